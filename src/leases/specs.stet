@@ -1,0 +1,72 @@
+// Says whether a machine equals or exceeds the specifications on a lease line.
+
+pub type Measure = Decimal(4)
+pub type Value = number(Measure) | word(Text)
+
+// How the lessor compares two values of one specification.
+pub type Scale =
+  | at_least            // a number where more is better, such as memory
+  | at_most             // a number where less is better, such as weight
+  | same                // a word with no better or worse, such as a keyboard layout
+  | ranked(List<Text>)  // a word from this list, which runs from worst to best
+
+// Both are keyed by the specification's name.
+pub type Specs = Map<Text, Value>
+pub type Scales = Map<Text, Scale>
+
+// Whether the value is one that this scale can compare.
+pub fn Scale.has(self, value: Value) -> Bool {
+  match self {
+    :at_least | :at_most => value is :number(_)
+    :same => value is :word(_)
+    :ranked(words) => value is :word(word) and words.has(word)
+  }
+}
+
+pub fn Scale.is_as_good(self, offered: Value, wanted: Value) -> Bool {
+  // An equal value always passes, and one that can't be compared never does.
+  claim if offered == wanted and @has(wanted) { result }
+  claim if result { @has(offered) and @has(wanted) }
+
+  claim if offered is :number(have) and wanted is :number(want) {
+    result == ((self is :at_least and have >= want) or (self is :at_most and have <= want))
+  }
+
+  claim if self is :same and result { offered == wanted }
+
+  // A ranked word passes unless it's listed before the wanted one.
+  claim if self is :ranked(words) and offered is :word(have) and wanted is :word(want) {
+    if words.has(have) and words.find(want) is some(rank) { result == not words[..rank].has(have) }
+  }
+
+  match (self, offered, wanted) {
+    (:at_least, :number(have), :number(want)) => have >= want
+    (:at_most, :number(have), :number(want)) => have <= want
+    (:same, :word(have), :word(want)) => have == want
+    (:ranked(words), :word(have), :word(want)) =>
+      words.find(have) is some(rank) and words.find(want) is some(needed) and rank >= needed
+    else => false
+  }
+}
+
+// Every specification that's wanted is known of the machine, and is at least as good.
+pub spec fn meets(scales: Scales, offered: Specs, wanted: Specs) -> Bool {
+  every name, want in wanted {
+    scales.get(name) is some(scale)
+      and offered.get(name) is some(have)
+      and scale.is_as_good(have, want)
+  }
+}
+
+// Names a specification in which the offer falls short, or is unknown.
+pub fn shortfall(scales: Scales, offered: Specs, wanted: Specs) -> Text? {
+  claim (result is none) == meets(scales, offered, wanted)
+
+  for name, want in wanted {
+    scale = scales.get(name) else return name
+    have = offered.get(name) else return name
+    if not scale.is_as_good(have, want) { return name }
+  }
+
+  none
+}
