@@ -1,0 +1,181 @@
+// The lease lines and the machines on hand, checked against each other and the lessor's terms.
+import time { Date }
+import ./money { Amount }
+import ./specs { Scales, Specs }
+import ./terms { Damage, Terms }
+
+// One leased machine, as the lease's schedule describes it.
+pub data Line {
+  lease: Text,
+  serial: Text,
+  rent: Amount,      // for each month
+  ends: Date,        // when the last rent is due
+  residual: Amount,  // what it costs to keep the machine when the lease ends
+  specs: Specs = Map(),
+}
+
+// A machine that's on hand. A line whose serial no machine has is lost.
+pub data Machine {
+  serial: Text,
+  ownership: Ownership,
+  status: Status,
+  damage: List<Text> = [],
+  value: Amount = 0,  // what it would be worth to own, such as its resale price
+  specs: Specs = Map(),
+}
+
+pub type Ownership = leased | owned
+
+// A broken machine may be shipped, as a spare may, but doesn't count among those that are needed.
+pub type Status = in_use | spare | broken
+
+pub fn Machine.works(self) -> Bool { @status is not :broken }
+
+pub type Problem =
+  | repeated_line(serial: Text)
+  | repeated_machine(serial: Text)
+  | not_on_schedule(serial: Text)
+  | owned_but_on_schedule(serial: Text)
+  | unknown_spec(serial: Text, name: Text)
+  | off_scale(serial: Text, name: Text)
+  | unknown_damage(serial: Text, name: Text)
+  | damage_too_costly(serial: Text)
+  | too_few_working(working: Size, needed: Size)
+
+Problem is Shown {
+  fn text(self) -> Text {
+    match self {
+      :repeated_line(serial) => "{serial} is on more than one lease line"
+      :repeated_machine(serial) => "{serial} is listed more than once among the machines"
+      :not_on_schedule(serial) => "{serial} is marked as leased, but is on no lease line"
+      :owned_but_on_schedule(serial) => "{serial} is marked as owned, but is on a lease line"
+      :unknown_spec(serial, name) => "{serial}: the terms don't say how to compare {name}"
+      :off_scale(serial, name) => "{serial}: its {name} isn't a value that the terms can compare"
+      :unknown_damage(serial, name) => "{serial}: the terms don't list the damage {name}"
+      :damage_too_costly(serial) => "{serial}: its damage costs more than an amount can be"
+      :too_few_working(working, needed) =>
+        "can't keep {needed} working machines, with only {working} on hand"
+    }
+  }
+}
+
+// All that a settlement depends on. Other modules name a line or a machine by its position here.
+pub type Fleet {
+  pub readonly terms: Terms,
+  pub readonly lines: List<Line>,
+  pub readonly machines: List<Machine>,
+  pub readonly date: Date,    // the day of the settlement
+  pub readonly needed: Size,  // how many working machines have to stay
+  line_positions: Map<Text, Size>,
+  machine_positions: Map<Text, Size>,
+}
+  // No serial is on two lines or two machines, and a search by serial is never wrong.
+  claim is_index(@line_positions, @lines.map(line => line.serial))
+  claim is_index(@machine_positions, @machines.map(machine => machine.serial))
+
+spec fn is_index(positions: Map<Text, Size>, serials: [Text]) -> Bool {
+  (every at, serial in serials { positions.get(serial) == at })
+    and (every serial, at in positions { at < serials.size and serials[at] == serial })
+}
+
+pub fn Fleet.new(
+  take terms: Terms,
+  take lines: List<Line>,
+  take machines: List<Machine>,
+  date: Date,
+  needed: Size = 0,
+) -> Fleet fails Problem {
+  line_positions = index(lines.map(line => line.serial)) catch e {
+    fail Problem.repeated_line(e.serial)
+  }
+
+  machine_positions = index(machines.map(machine => machine.serial)) catch e {
+    fail Problem.repeated_machine(e.serial)
+  }
+
+  for line in lines { check_specs(terms.specs, line.serial, line.specs) }
+  for machine in machines {
+    check_ownership(machine, line_positions.has(machine.serial))
+    check_specs(terms.specs, machine.serial, machine.specs)
+    _ = total_damage(terms.damage, machine)
+  }
+
+  working = machines.count(machine => machine.works())
+  if working < needed { fail Problem.too_few_working(working, needed) }
+
+  Fleet { terms, lines, machines, date, needed, line_positions, machine_positions }
+}
+
+// The machine that was leased on this line, or none if it's lost.
+pub fn Fleet.original_of(self, line: Size) -> Size? {
+  require line < @lines.size
+  claim match result {
+    some(at) => at < @machines.size and @machines[at].serial == @lines[line].serial
+    none => every machine in @machines { machine.serial != @lines[line].serial }
+  }
+
+  @machine_positions.get(@lines[line].serial)
+}
+
+// The line on which this machine is leased, or none if it's owned.
+pub fn Fleet.line_of(self, machine: Size) -> Size? {
+  require machine < @machines.size
+
+  @find_line(@machines[machine].serial)
+}
+
+pub fn Fleet.find_line(self, serial: Str) -> Size? {
+  claim if result is some(at) { at < @lines.size }
+  claim every at, line in @lines { (line.serial == serial) == (result == at) }
+
+  @line_positions.get(serial)
+}
+
+// What the lessor charges for this machine's damage, if it takes the machine.
+pub fn Fleet.damage_charge(self, machine: Size) -> Amount {
+  total_damage(@terms.damage, @machines[machine]) catch _ { panic("new has added up the damage") }
+}
+
+data Repeated { serial: Text }
+
+fn index(serials: [Text]) -> Map<Text, Size> {
+  claim if succeeds { is_index(result, serials) }
+
+  var positions = Map<Text, Size>()
+  for at, serial in serials {
+    invariant is_index(positions, serials[..at])
+
+    if positions.has(serial) { fail Repeated { serial } }
+    positions[serial] = at
+  }
+
+  positions
+}
+
+// Without this, a mistyped serial would pass as one lost machine and one that's ours to give away.
+fn check_ownership(machine: Machine, is_on_schedule: Bool) {
+  match machine.ownership {
+    :leased => if not is_on_schedule { fail Problem.not_on_schedule(machine.serial) }
+    :owned => if is_on_schedule { fail Problem.owned_but_on_schedule(machine.serial) }
+  }
+}
+
+fn check_specs(scales: Scales, serial: Str, values: Specs) {
+  for name, value in values {
+    scale = scales.get(name) else fail Problem.unknown_spec(serial, name)
+    if not scale.has(value) { fail Problem.off_scale(serial, name) }
+  }
+}
+
+fn total_damage(damage: Damage, machine: Machine) -> Amount {
+  var total: Amount = 0
+  for name in machine.damage {
+    if damage.charges.get(name) is some(charge) {
+      total = Amount.of(total + charge) else fail Problem.damage_too_costly(machine.serial)
+    } else if not damage.refused.has(name) {
+      fail Problem.unknown_damage(machine.serial, name)
+    }
+  }
+
+  total
+}

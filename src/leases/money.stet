@@ -1,0 +1,9 @@
+// Exact money, in any one currency.
+
+pub type Money = Decimal(2)
+
+// A price that comes from outside. The limit lets a rent be multiplied by the months between any
+// two dates without overflow.
+pub type Amount = Money where 0 <= it <= 10_000_000_000, "must be from 0 to 10,000,000,000"
+
+pub type Percent = Decimal(2) where 0 <= it <= 100, "must be from 0 to 100"

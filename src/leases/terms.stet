@@ -1,0 +1,25 @@
+// The lessor's terms, which cover all of its leases.
+import ./money { Amount, Percent }
+import ./specs { Scales }
+
+pub data Terms {
+  specs: Scales,
+  early_return: Closing,
+  buyout: Closing,  // A buyout costs the line's residual too.
+  substitutes: Substitutes,
+  damage: Damage = Damage {},
+  lost_may_stay_rented: Bool = true,
+}
+
+// The price of closing a line early: a share of the rent that's still to come, and a fee.
+pub data Closing { rent_percent: Percent, fee: Amount = 0 }
+
+pub data Substitutes { accepted: Accepted, fee: Amount = 0, may_be_damaged: Bool = true }
+
+// Which of the customer's machines the lessor takes in place of a lost one.
+pub type Accepted = nothing | owned | owned_or_leased
+
+pub data Damage {
+  charges: Map<Text, Amount> = Map(),
+  refused: List<Text> = [],  // The lessor won't take a machine that has any of these.
+}
