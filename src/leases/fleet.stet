@@ -131,6 +131,8 @@ pub fn Fleet.find_line(self, serial: Str) -> Size? {
   @line_positions.get(serial)
 }
 
+pub fn Fleet.has_ended(self, line: Size) -> Bool { @lines[line].ends <= @date }
+
 // What the lessor charges for this machine's damage, if it takes the machine.
 pub fn Fleet.damage_charge(self, machine: Size) -> Amount {
   total_damage(@terms.damage, @machines[machine]) catch _ { panic("new has added up the damage") }

@@ -1,0 +1,94 @@
+// Which machines may close which lease lines, and which lines may stay open.
+import ./fleet { Fleet }
+import ./specs
+
+pub type Refusal =
+  | in_use
+  | refused_damage(name: Text)
+  | falls_short(name: Text)
+  | original_on_hand
+  | no_substitutes
+  | leased_substitute
+  | damaged_substitute
+
+Refusal is Shown {
+  fn text(self) -> Text {
+    match self {
+      :in_use => "it's in use"
+      :refused_damage(name) => "the lessor refuses its damage: {name}"
+      :falls_short(name) => "its {name} doesn't meet the lease"
+      :original_on_hand => "the line's own machine isn't lost"
+      :no_substitutes => "the lessor takes no substitutes"
+      :leased_substitute => "the lessor takes no leased machine as a substitute"
+      :damaged_substitute => "the lessor takes no damaged machine as a substitute"
+    }
+  }
+}
+
+// Why this machine can't be sent back today to close this line, or none if it can.
+pub fn refusal(fleet: Fleet, line: Size, machine: Size) -> Refusal? {
+  require line < fleet.lines.size, machine < fleet.machines.size
+  claim (result is none) == may_close(fleet, line, machine)
+
+  if fleet.machines[machine].status is :in_use { return :in_use }
+  lessor_refusal(fleet, line, machine)
+}
+
+pub spec fn may_close(fleet: Fleet, line: Int, machine: Int) -> Bool {
+  leased = fleet.lines.get(line) else return false
+  sent = fleet.machines.get(machine) else return false
+  substitutes = fleet.terms.substitutes
+  is_lost = every other in fleet.machines { other.serial != leased.serial }
+  is_accepted = substitutes.accepted is :owned_or_leased
+    or (substitutes.accepted is :owned and sent.ownership is :owned)
+  is_substitute = is_lost and is_accepted and (substitutes.may_be_damaged or sent.damage.size == 0)
+
+  sent.status is not :in_use
+    and (every name in sent.damage { not fleet.terms.damage.refused.has(name) })
+    and specs.meets(fleet.terms.specs, sent.specs, leased.specs)
+    and (sent.serial == leased.serial or is_substitute)
+}
+
+// Why the lessor wouldn't take this machine for this line, even if the customer could spare it.
+pub fn lessor_refusal(fleet: Fleet, line: Size, machine: Size) -> Refusal? {
+  match fleet.original_of(line) {
+    some(original) => if original != machine { return :original_on_hand }
+    none => if substitute_refusal(fleet, machine) is some(reason) { return reason }
+  }
+
+  damage_refusal(fleet, machine) else shortfall(fleet, line, machine)
+}
+
+// Whether this machine may close any lost line whose specifications it meets.
+pub fn may_stand_in(fleet: Fleet, machine: Size) -> Bool {
+  fleet.machines[machine].status is not :in_use
+    and substitute_refusal(fleet, machine) is none
+    and damage_refusal(fleet, machine) is none
+}
+
+pub fn may_stay_rented(fleet: Fleet, line: Size) -> Bool {
+  not fleet.has_ended(line)
+    and (fleet.terms.lost_may_stay_rented or fleet.original_of(line) is not none)
+}
+
+fn substitute_refusal(fleet: Fleet, machine: Size) -> Refusal? {
+  substitutes = fleet.terms.substitutes
+  offered = fleet.machines[machine]
+  match substitutes.accepted {
+    :nothing => return :no_substitutes
+    :owned => if offered.ownership is :leased { return :leased_substitute }
+    :owned_or_leased => {}
+  }
+
+  if substitutes.may_be_damaged or offered.damage.is_empty() { none } else { :damaged_substitute }
+}
+
+fn damage_refusal(fleet: Fleet, machine: Size) -> Refusal? {
+  refused = fleet.terms.damage.refused
+  :refused_damage(try fleet.machines[machine].damage.first_where(name => refused.has(name)))
+}
+
+fn shortfall(fleet: Fleet, line: Size, machine: Size) -> Refusal? {
+  offered = fleet.machines[machine].specs
+  :falls_short(try specs.shortfall(fleet.terms.specs, offered, fleet.lines[line].specs))
+}
