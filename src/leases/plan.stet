@@ -1,0 +1,104 @@
+// A plan has one outcome for each lease line, in the schedule's order. This module holds the rules
+// that every plan has to keep, whoever made it.
+import ./eligibility { Refusal }
+import ./fleet { Fleet }
+
+pub type Outcome = returned(machine: Size) | bought_out | rented
+
+pub type Breach =
+  | wrong_size
+  | no_such_machine(line: Size)
+  | refused(line: Size, reason: Refusal)
+  | shipped_twice(machine: Size)
+  | must_close(line: Size)
+  | rents_shipped_machine(line: Size)
+  | too_few_left(working: Size)
+
+pub spec fn is_shipped(outcomes: [Outcome], machine: Int) -> Bool {
+  any outcome in outcomes { outcome is :returned(sent) and sent == machine }
+}
+
+pub spec fn returns_are_allowed(fleet: Fleet, outcomes: [Outcome]) -> Bool {
+  every line, outcome in outcomes {
+    if outcome is :returned(machine) { eligibility.may_close(fleet, line, machine) }
+  }
+}
+
+pub spec fn no_machine_closes_two_lines(outcomes: [Outcome]) -> Bool {
+  every line, outcome in outcomes {
+    every earlier in 0..line { outcome is not :returned(_) or outcomes[earlier] != outcome }
+  }
+}
+
+pub spec fn rentals_are_allowed(fleet: Fleet, outcomes: [Outcome]) -> Bool {
+  every at, line in fleet.lines {
+    if outcomes.get(at) is some(:rented) {
+      line.ends > fleet.date and match fleet.original_of(at) {
+        some(machine) => not is_shipped(outcomes, machine)
+        none => fleet.terms.lost_may_stay_rented
+      }
+    }
+  }
+}
+
+pub spec fn working_left(fleet: Fleet, outcomes: [Outcome]) -> Int {
+  range_list(0, fleet.machines.size)
+    .count(at => fleet.machines[at].status is not :broken and not is_shipped(outcomes, at))
+}
+
+pub spec fn keeps_rules(fleet: Fleet, outcomes: [Outcome]) -> Bool {
+  outcomes.size == fleet.lines.size
+    and returns_are_allowed(fleet, outcomes)
+    and no_machine_closes_two_lines(outcomes)
+    and rentals_are_allowed(fleet, outcomes)
+    and working_left(fleet, outcomes) >= fleet.needed
+}
+
+// Fails with the first rule that the plan breaks, or returns how many working machines stay.
+pub fn verify(fleet: Fleet, outcomes: [Outcome]) -> Size fails Breach {
+  claim succeeds == keeps_rules(fleet, outcomes)
+  claim if succeeds { result == working_left(fleet, outcomes) }
+
+  if outcomes.size != fleet.lines.size { fail :wrong_size }
+  shipped = verify_returns(fleet, outcomes)
+  for line, outcome in outcomes {
+    if outcome is not :rented { continue }
+    if not eligibility.may_stay_rented(fleet, line) { fail :must_close(line) }
+    if fleet.original_of(line) is some(machine) and shipped[machine] {
+      fail :rents_shipped_machine(line)
+    }
+  }
+
+  var working = 0
+  for at, machine in fleet.machines {
+    if machine.works() and not shipped[at] { working += 1 }
+  }
+
+  if working < fleet.needed { fail :too_few_left(working) }
+  working
+}
+
+// Returns a flag for each machine, which is set if the plan ships it.
+fn verify_returns(fleet: Fleet, outcomes: [Outcome]) -> List<Bool> fails Breach {
+  require outcomes.size == fleet.lines.size
+  claim succeeds == (returns_are_allowed(fleet, outcomes) and no_machine_closes_two_lines(outcomes))
+  claim if succeeds { result.size == fleet.machines.size }
+  claim if succeeds {
+    every machine, flag in result { flag == is_shipped(outcomes, machine) }
+  }
+
+  var shipped = List.filled(fleet.machines.size, false)
+  for line, outcome in outcomes {
+    invariant every machine, flag in shipped { flag == is_shipped(outcomes[..line], machine) }
+    invariant no_machine_closes_two_lines(outcomes[..line])
+    invariant returns_are_allowed(fleet, outcomes[..line])
+
+    :returned(machine) = outcome else continue
+    if machine >= fleet.machines.size { fail :no_such_machine(line) }
+    if eligibility.refusal(fleet, line, machine) is some(reason) { fail :refused(line, reason) }
+    if shipped[machine] { fail :shipped_twice(machine) }
+    shipped[machine] = true
+  }
+
+  shipped
+}
