@@ -131,6 +131,15 @@ pub fn Fleet.find_line(self, serial: Str) -> Size? {
   @line_positions.get(serial)
 }
 
+pub fn Fleet.lost_lines(self) -> List<Size> {
+  var lost = List<Size>()
+  for line in 0..@lines.size {
+    if @original_of(line) is none { lost.push(line) }
+  }
+
+  lost
+}
+
 pub fn Fleet.has_ended(self, line: Size) -> Bool { @lines[line].ends <= @date }
 
 // What the lessor charges for this machine's damage, if it takes the machine.

@@ -70,3 +70,27 @@ pub fn shortfall(scales: Scales, offered: Specs, wanted: Specs) -> Text? {
 
   none
 }
+
+// Numbers the different sets of specifications that it's shown, so that a batch of like lines is
+// compared with a machine only once.
+pub type Kinds { numbers: Map<List<(Text, Value)>, Size>, wanted: List<Specs> }
+
+pub fn Kinds.new() -> Kinds { Kinds { numbers: Map(), wanted: [] } }
+
+pub fn Kinds.count(self) -> Size { @wanted.size }
+
+pub fn Kinds.kind_of(edit self, wanted: Specs) -> Size {
+  kind = @numbers.get_or_insert(wanted.map((name, value) => (name, value)), @wanted.size)
+  if kind == @wanted.size { @wanted.push(wanted) }
+  kind
+}
+
+// The kinds that this offer meets, in order.
+pub fn Kinds.met_by(self, scales: Scales, offered: Specs) -> List<Size> {
+  var met = List<Size>()
+  for kind, wanted in @wanted {
+    if shortfall(scales, offered, wanted) is none { met.push(kind) }
+  }
+
+  met
+}

@@ -1,0 +1,85 @@
+// Finds the cheapest plan. Every line starts with the cheaper way to hold on to it, and the
+// matching then picks the returns that save most against that.
+import ./eligibility
+import ./fleet { Fleet }
+import ./matching { Gap, Market, Offer }
+import ./money { Money }
+import ./plan { Outcome }
+import ./pricing
+import ./specs { Kinds }
+
+// Nothing here is trusted to keep the rules: a plan is verified before it's settled.
+pub fn cheapest(fleet: Fleet) -> List<Outcome> {
+  lost = fleet.lost_lines()
+  var outcomes = List.filled_by(fleet.lines.size, line => holding(fleet, line).outcome)
+  for machine, use in matching.best_uses(market(fleet, lost)) {
+    own_line = fleet.line_of(machine)
+    match use {
+      :stays => {}
+      :closes_own_line => outcomes[own_line else panic("it has a saving")] = :returned(machine)
+      :fills(gap) => {
+        outcomes[lost[gap]] = :returned(machine)
+        if own_line is some(line) { outcomes[line] = :bought_out }
+      }
+    }
+  }
+
+  outcomes
+}
+
+// What this machine adds to the cost of a lost line's return. A leased one has to be bought first.
+pub fn stand_in_cost(fleet: Fleet, machine: Size) -> Money {
+  var cost: Money = fleet.terms.substitutes.fee
+  cost += fleet.damage_charge(machine) + fleet.machines[machine].value
+  if fleet.line_of(machine) is some(line) {
+    cost += pricing.buyout_cost(fleet, line) - holding(fleet, line).cost
+  }
+
+  cost
+}
+
+type Holding { outcome: Outcome, cost: Money }
+
+// The cheaper of renting on and buying out. Renting wins a tie, since its money is paid later.
+fn holding(fleet: Fleet, line: Size) -> Holding {
+  buying = Holding { outcome: :bought_out, cost: pricing.buyout_cost(fleet, line) }
+  if not eligibility.may_stay_rented(fleet, line) { return buying }
+  cost = pricing.renting_cost(fleet, line)
+  if cost <= buying.cost { Holding { outcome: :rented, cost } } else { buying }
+}
+
+// It has an offer for each machine, and a gap for each of the lost lines.
+fn market(fleet: Fleet, lost: [Size]) -> Market {
+  var wanted = Kinds.new(), gaps = List<Gap>()
+  for line in lost {
+    saving = holding(fleet, line).cost - pricing.early_return_charges(fleet, line).total()
+    gaps.push(Gap { kind: wanted.kind_of(fleet.lines[line].specs), saving })
+  }
+
+  // Machines that fit the same gaps are one kind of offer, however else they differ.
+  var offer_kinds = Map<List<Size>, Size>(), offers = List<Offer>()
+  for at, machine in fleet.machines {
+    fits = if eligibility.may_stand_in(fleet, at) {
+      wanted.met_by(fleet.terms.specs, machine.specs)
+    } else {
+      List<Size>()
+    }
+
+    offers.push(Offer {
+      kind: offer_kinds.get_or_insert(fits, offer_kinds.size),
+      is_limited: machine.works(),
+      own_saving: own_saving(fleet, at),
+      filling_cost: stand_in_cost(fleet, at),
+    })
+  }
+
+  limit = fleet.machines.count(machine => machine.works()) - fleet.needed
+  Market { offers, gaps, gap_kind_count: wanted.count(), fits: offer_kinds.keys(), limit }
+}
+
+// What's saved by sending a machine back on its own line, where that's allowed and it pays.
+fn own_saving(fleet: Fleet, machine: Size) -> Money {
+  line = fleet.line_of(machine) else return 0
+  if eligibility.refusal(fleet, line, machine) is not none { return 0 }
+  max(holding(fleet, line).cost - pricing.return_cost(fleet, line, machine), 0)
+}

@@ -1,0 +1,51 @@
+import ./fleet { Line, Machine }
+import ./model
+import ./samples { fleet_of, leased, line, owned, ram, today }
+
+test "the dearest leases are closed, down to the number that's needed" {
+  lines: List<Line> = [line("A"), Line { ..line("B"), rent: 50 }, Line { ..line("C"), rent: 40 }]
+  batch = fleet_of(lines, [leased("A"), leased("B"), leased("C")], needed: 1)
+  expect cheapest(batch) == [:rented, :returned(1), :returned(2)]
+}
+
+test "a spare stays if returning it costs as much as its rent" {
+  expect cheapest(fleet_of([Line { ..line("A"), rent: 4 }], [leased("A")])) == [:rented]
+}
+
+test "a machine is bought if that's cheaper than its damage" {
+  cracked = Machine { ..leased("A"), damage: ["screen", "screen"] }
+  expect cheapest(fleet_of([line("A")], [cracked])) == [:bought_out]
+}
+
+test "a broken machine goes back even when every working one is needed" {
+  machines: List<Machine> = [leased("A"), Machine { ..leased("B"), status: :broken }]
+  expect cheapest(fleet_of([line("A"), line("B")], machines, needed: 1)) == [:rented, :returned(1)]
+}
+
+test "a lost line takes the cheapest machine that's good enough" {
+  machines: List<Machine> = [
+    Machine { ..owned("SMALL"), specs: ram(8) },
+    Machine { ..owned("DEAR"), value: 200 },
+    Machine { ..owned("CHEAP"), value: 100, specs: ram(32) },
+  ]
+  expect cheapest(fleet_of([line("LOST")], machines)) == [:returned(2)]
+}
+
+test "a leased machine that stands in is bought out of its own line" {
+  lines: List<Line> = [Line { ..line("LOST"), residual: 900 }, line("A")]
+  expect cheapest(fleet_of(lines, [leased("A")])) == [:returned(0), :bought_out]
+}
+
+test "a machine that's needed after its lease has ended is bought" {
+  batch = fleet_of([Line { ..line("A"), ends: today() }], [leased("A")], needed: 1)
+  expect cheapest(batch) == [:bought_out]
+}
+
+test "an empty schedule has an empty plan" { expect cheapest(fleet_of([], [owned("A")])) == [] }
+
+test "no plan is cheaper, by a search of them all" {
+  for seed in 0..2000 {
+    world = model.random_world(u64(seed))
+    expect world.cost(cheapest(world.fleet())) == world.least_cost()
+  }
+}
