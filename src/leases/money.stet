@@ -7,3 +7,17 @@ pub type Money = Decimal(2)
 pub type Amount = Money where 0 <= it <= 10_000_000_000, "must be from 0 to 10,000,000,000"
 
 pub type Percent = Decimal(2) where 0 <= it <= 100, "must be from 0 to 100"
+
+pub data TooLarge {}
+
+TooLarge is Shown {
+  fn text(self) -> Text { "the amounts are too large to add up" }
+}
+
+pub fn total<T>(items: [T], amount_of: pure fn(T) -> Money) -> Money fails TooLarge {
+  claim if succeeds { result == items.sum(amount_of) }
+
+  var sum: Money = 0
+  for item in items { sum = sum.checked_add(amount_of(item)) else fail TooLarge {} }
+  sum
+}

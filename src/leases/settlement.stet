@@ -1,0 +1,179 @@
+// Turns a plan into its papers: the packing list, the charges and the new monthly rent.
+import time { Date }
+import ./fleet { Fleet }
+import ./money { Money, TooLarge }
+import ./plan { Breach, Outcome }
+import ./planner
+import ./pricing { Charges }
+import ./specs
+
+pub data Settlement {
+  date: Date,
+  packing_list: List<Parcel>,
+  lines: List<Entry>,
+  due_now: Money,
+  rent_before: Money,
+  rent_after: Money,
+  working_machines_left: Size,
+}
+
+// A machine to ship, and the serial on the line that it closes.
+pub data Parcel { machine: Text, lease: Text, closes: Text, damage: List<Text> }
+
+pub data Entry {
+  lease: Text,
+  serial: Text,
+  is_lost: Bool,
+  state: State,
+  charges: Charges,
+  due_now: Money,
+  rent_after: Money,
+}
+
+pub type State = returned | bought_out | rented
+
+pub fn settle_cheapest(fleet: Fleet) -> Settlement fails TooLarge {
+  claim if succeeds { is_sound(fleet, result) }
+
+  settle(fleet, planner.cheapest(fleet)) catch Breach(_) { panic("the planner broke a rule") }
+}
+
+// Settles a plan of the caller's choice, unless it breaks a rule.
+pub fn settle(fleet: Fleet, outcomes: [Outcome]) -> Settlement fails Breach | TooLarge {
+  claim if succeeds { plan.keeps_rules(fleet, outcomes) }
+  claim if succeeds { is_sound(fleet, result) }
+
+  working_machines_left = plan.verify(fleet, outcomes)
+  lines = entries(fleet, outcomes)
+  Settlement {
+    date: fleet.date,
+    packing_list: packing_list(fleet, outcomes),
+    due_now: money.total(lines, entry => entry.due_now),
+    rent_before: money.total(fleet.lines, line => line.rent),
+    rent_after: money.total(lines, entry => entry.rent_after),
+    lines,
+    working_machines_left,
+  }
+}
+
+// The rules as a reader of the papers would check them, by serial.
+pub spec fn is_sound(fleet: Fleet, papers: Settlement) -> Bool {
+  has_each_line_once(fleet, papers.lines)
+    and has_no_repeats(papers.packing_list)
+    and (every parcel in papers.packing_list { is_fit_to_ship(fleet, parcel) })
+    and (every entry in papers.lines { agrees(entry, papers.packing_list) })
+    and papers.due_now == papers.lines.sum(entry => entry.due_now)
+    and papers.rent_before == fleet.lines.sum(line => line.rent)
+    and papers.rent_after == papers.lines.sum(entry => entry.rent_after)
+    and papers.working_machines_left >= fleet.needed
+}
+
+pub spec fn has_each_line_once(fleet: Fleet, lines: [Entry]) -> Bool {
+  lines.size == fleet.lines.size and every at, entry in lines {
+    line = fleet.lines[at]
+    charges = entry.charges
+    entry.lease == line.lease
+      and entry.serial == line.serial
+      and entry.due_now == charges.rent + charges.residual + charges.damage + charges.fees
+      and if entry.state is :rented {
+        entry.rent_after == line.rent and entry.due_now == 0
+      } else {
+        entry.rent_after == 0
+      }
+  }
+}
+
+pub spec fn has_no_repeats(parcels: [Parcel]) -> Bool {
+  parcels.all_distinct(parcel => parcel.machine) and parcels.all_distinct(parcel => parcel.closes)
+}
+
+pub spec fn is_fit_to_ship(fleet: Fleet, parcel: Parcel) -> Bool {
+  any machine in fleet.machines {
+    machine.serial == parcel.machine and machine.status is not :in_use and any line in fleet.lines {
+      line.serial == parcel.closes and specs.meets(fleet.terms.specs, machine.specs, line.specs)
+    }
+  }
+}
+
+// A line is returned just if a parcel closes it, and isn't rented if its own machine is shipped.
+pub spec fn agrees(entry: Entry, parcels: [Parcel]) -> Bool {
+  (entry.state is :returned) == (any parcel in parcels { parcel.closes == entry.serial })
+    and (entry.state is not :rented or every parcel in parcels { parcel.machine != entry.serial })
+}
+
+table state_of(outcome: Outcome) -> State {
+  :returned(_) => :returned
+  :bought_out  => :bought_out
+  :rented      => :rented
+}
+
+fn entries(fleet: Fleet, outcomes: [Outcome]) -> List<Entry> {
+  require outcomes.size == fleet.lines.size
+  claim has_each_line_once(fleet, result)
+  claim every at, outcome in outcomes { result[at].state == state_of(outcome) }
+
+  List.filled_by(outcomes.size, line => entry_for(fleet, line, outcomes[line]))
+}
+
+fn entry_for(fleet: Fleet, line: Size, outcome: Outcome) -> Entry {
+  charges = match outcome {
+    :returned(machine) => pricing.return_charges(fleet, line, machine)
+    :bought_out => pricing.buyout_charges(fleet, line)
+    :rented => Charges {}
+  }
+
+  Entry {
+    lease: fleet.lines[line].lease,
+    serial: fleet.lines[line].serial,
+    is_lost: fleet.original_of(line) is none,
+    state: state_of(outcome),
+    charges,
+    due_now: charges.total(),
+    rent_after: if outcome is :rented { fleet.lines[line].rent } else { 0 },
+  }
+}
+
+fn packing_list(fleet: Fleet, outcomes: [Outcome]) -> List<Parcel> {
+  proved require plan.keeps_rules(fleet, outcomes)
+  claim has_no_repeats(result)
+  claim lists_returns(fleet, outcomes, result, outcomes.size)
+
+  var parcels = List<Parcel>()
+  for at, outcome in outcomes {
+    invariant has_no_repeats(parcels)
+    invariant lists_returns(fleet, outcomes, parcels, at)
+
+    :returned(sent) = outcome else continue
+    line = fleet.lines[at]
+    machine = fleet.machines[sent]
+    parcels.push(Parcel {
+      machine: machine.serial,
+      lease: line.lease,
+      closes: line.serial,
+      damage: machine.damage,
+    })
+  }
+
+  parcels
+}
+
+// The parcels are those of the returns among the first `count` lines.
+spec fn lists_returns(fleet: Fleet, outcomes: [Outcome], parcels: [Parcel], count: Int) -> Bool {
+  (every parcel in parcels {
+    any line in 0..count { is_parcel_for(fleet, outcomes, parcel, line) }
+  })
+    and every line in 0..count {
+      if outcomes.get(line) is some(:returned(_)) {
+        any parcel in parcels { is_parcel_for(fleet, outcomes, parcel, line) }
+      }
+    }
+}
+
+spec fn is_parcel_for(fleet: Fleet, outcomes: [Outcome], parcel: Parcel, line: Int) -> Bool {
+  0 <= line < outcomes.size
+    and line < fleet.lines.size
+    and outcomes[line] is :returned(machine)
+    and machine < fleet.machines.size
+    and parcel.closes == fleet.lines[line].serial
+    and parcel.machine == fleet.machines[machine].serial
+}
