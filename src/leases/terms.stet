@@ -1,4 +1,5 @@
 // The lessor's terms, which cover all of its leases.
+import json { Json }
 import ./money { Amount, Percent }
 import ./specs { Scales }
 
@@ -10,6 +11,11 @@ pub data Terms {
   damage: Damage = Damage {},
   lost_may_stay_rented: Bool = true,
 }
+
+pub Terms is Json
+
+// A name that Terms doesn't have is refused, so that a misspelled fee isn't taken for no fee.
+pub fn read_json(source: Str) -> Terms fails json.Error { json.decode_strict<Terms>(source) }
 
 // The price of closing a line early: a share of the rent that's still to come, and a fee.
 pub data Closing { rent_percent: Percent, fee: Amount = 0 }

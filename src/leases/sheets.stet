@@ -1,0 +1,104 @@
+// Reads the lease schedule and the list of machines from CSV.
+import csv
+import format { Flat }
+import time { Date }
+import unicode
+import ./fleet { Line, Machine, Ownership, Status }
+import ./money { Amount }
+import ./specs { Measure, Scale, Scales, Specs, Value }
+
+pub data BadSheet { message: Text }
+
+BadSheet is Shown {
+  fn text(self) -> Text { @message }
+}
+
+type Name = Text where not it.is_blank(), "can't be blank"
+type Cells = Map<Text, Text>
+
+data LineRow is csv.Csv {
+  lease: Name,
+  serial: Name,
+  rent: Amount,
+  ends: Date,
+  residual: Amount,
+  others: Flat<Cells>,
+}
+
+data MachineRow is csv.Csv {
+  serial: Name,
+  ownership: Ownership,
+  status: Status,
+  damage: Text,
+  value: Amount?,
+  others: Flat<Cells>,
+}
+
+// Every column beyond a Line's own is a specification. None is ignored, since a lease's condition
+// would then go unchecked.
+pub fn read_schedule(text: Str, scales: Scales) -> List<Line> fails BadSheet {
+  rows<LineRow>(text).map(row => Line {
+    lease: row.lease,
+    serial: tidy_serial(row.serial),
+    rent: row.rent,
+    ends: row.ends,
+    residual: row.residual,
+    specs: read_specs(row.others.value, scales),
+  })
+}
+
+// Columns that the terms don't name, such as a machine's user, are ignored.
+pub fn read_machines(text: Str, scales: Scales) -> List<Machine> fails BadSheet {
+  rows<MachineRow>(text).map(row => read_machine(row, scales))
+}
+
+// Serials are typed by hand, so their case and the spaces around them don't count.
+pub fn tidy_serial(typed: Str) -> Text { unicode.trim(typed).upper_ascii() }
+
+fn read_machine(row: MachineRow, scales: Scales) -> Machine fails BadSheet {
+  // Taken as 0, this would have a new machine given away to save a few cents.
+  if row.ownership is :owned and row.status is not :in_use and row.value is none {
+    fail BadSheet { message: "{row.serial} is owned and could be shipped, so it needs a value" }
+  }
+
+  var cells = Cells()
+  for name, _ in scales {
+    cells[name] = row.others.value.get(name)
+      else fail BadSheet { message: "there's no column for {name}, which the terms compare" }
+  }
+
+  Machine {
+    serial: tidy_serial(row.serial),
+    ownership: row.ownership,
+    status: row.status,
+    damage: row.damage.split(';')
+      .filter(name => not name.is_blank())
+      .map(name => Text(name.trim())),
+    value: row.value else 0,
+    specs: read_specs(cells, scales),
+  }
+}
+
+fn rows<Row: csv.Csv + Owned>(text: Str) -> List<Row> fails BadSheet {
+  csv.decode<Row>(text, ',', csv.RecordOptions { trim_cells: true }) catch e {
+    fail BadSheet { message: "{e}" }
+  }
+}
+
+fn read_specs(cells: Cells, scales: Scales) -> Specs {
+  var values = Specs()
+  for name, cell in cells {
+    if not cell.is_empty() { values[name] = read_value(cell, scales.get(name)) }
+  }
+
+  values
+}
+
+// A cell that doesn't suit its scale is kept as a word, which Fleet.new then refuses by name.
+fn read_value(cell: Str, scale: read Scale?) -> Value {
+  match scale {
+    some(:at_least | :at_most) if Measure.read(cell) is some(number) => :number(number)
+    some(:same) => :word(unicode.name_key(cell))
+    else => :word(cell)
+  }
+}

@@ -1,0 +1,24 @@
+const sample = """
+  \{
+    "specs": \{"ram": "at_least", "cpu": \{"ranked": ["i5", "i7"]}},
+    "early_return": \{"rent_percent": 62.5, "fee": 20},
+    "buyout": \{"rent_percent": 90},
+    "substitutes": \{"accepted": "owned"},
+    "damage": \{"charges": \{"dent": 39.99}, "refused": ["liquid"]}
+  }
+  """
+
+test "terms are read, with their defaults" {
+  terms = read_json(sample)
+  expect terms.specs.get("ram") == :at_least and terms.specs.get("cpu") == :ranked(["i5", "i7"])
+  expect terms.early_return == Closing { rent_percent: 62.5, fee: 20 }
+  expect terms.buyout == Closing { rent_percent: 90, fee: 0 }
+  expect terms.substitutes == Substitutes { accepted: :owned, fee: 0, may_be_damaged: true }
+  expect terms.damage.charges.get("dent") == 39.99 and terms.damage.refused == ["liquid"]
+  expect terms.lost_may_stay_rented
+}
+
+test "a misspelled name or a number out of range is refused" {
+  (right, wrong) = each((`"fee"`, `"fees"`), ("90", "101"), ("20", "-20"), ("39.99", "39.999"))
+  expect read_json(sample.replace(right, wrong)) fails json.Error { .. }
+}
