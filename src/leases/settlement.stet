@@ -1,4 +1,5 @@
 // Turns a plan into its papers: the packing list, the charges and the new monthly rent.
+import json { Json }
 import time { Date }
 import ./fleet { Fleet }
 import ./money { Money, TooLarge }
@@ -16,6 +17,8 @@ pub data Settlement {
   rent_after: Money,
   working_machines_left: Size,
 }
+
+pub Settlement is Json
 
 // A machine to ship, and the serial on the line that it closes.
 pub data Parcel { machine: Text, lease: Text, closes: Text, damage: List<Text> }

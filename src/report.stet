@@ -1,0 +1,84 @@
+// Lays out the library's answers as plain text.
+import unicode { Align }
+import ./leases/money { Money }
+import ./leases/settlement { Entry, Parcel, Settlement, State }
+
+type Row = List<Text>
+
+pub fn settlement_text(papers: Settlement) -> Text {
+  """
+    Packing list
+    {packing_list(papers.packing_list)}
+    Settlement on {papers.date}
+    {charges(papers.lines)}
+    Leases
+    {leases(papers.lines)}
+    Due now: {amount(papers.due_now)}
+    Monthly rent: {amount(papers.rent_after)} (was {amount(papers.rent_before)})
+    Working machines left: {papers.working_machines_left}
+
+    """
+}
+
+fn packing_list(parcels: [Parcel]) -> Text {
+  var rows = List<Row>()
+  for parcel in parcels {
+    sent_as = if parcel.machine == parcel.closes { "original" } else { "substitute" }
+    rows.push([parcel.machine, parcel.lease, parcel.closes, sent_as, parcel.damage.join(", ")])
+  }
+
+  tabulate(["Machine", "Lease", "Closes", "As", "Damage"], [], rows)
+}
+
+fn charges(entries: [Entry]) -> Text {
+  var rows = List<Row>()
+  for entry in entries {
+    rows.push([
+      entry.lease,
+      line_name(entry.serial, entry.is_lost),
+      state_name(entry.state),
+      amount(entry.charges.rent),
+      amount(entry.charges.residual),
+      amount(entry.charges.damage),
+      amount(entry.charges.fees),
+      amount(entry.due_now),
+    ])
+  }
+
+  tabulate(["Lease", "Line", "Outcome"], ["Rent", "Residual", "Damage", "Fees", "Due now"], rows)
+}
+
+fn leases(entries: [Entry]) -> Text {
+  var rows = List<Row>()
+  for lease, lines in entries.group_by(entry => entry.lease) {
+    rows.push([
+      lease,
+      "{lines.count(line => line.state is :returned)}",
+      "{lines.count(line => line.state is :bought_out)}",
+      "{lines.count(line => line.state is :rented)}",
+      amount(lines.sum(line => line.due_now)),
+      amount(lines.sum(line => line.rent_after)),
+    ])
+  }
+
+  tabulate(["Lease"], ["Returned", "Bought out", "Still rented", "Due now", "Monthly rent"], rows)
+}
+
+table state_name(state: State) -> Str {
+  :returned   => "returned"
+  :bought_out => "bought out"
+  :rented     => "still rented"
+}
+
+fn line_name(serial: Str, is_lost: Bool) -> Text {
+  if is_lost { "{serial} (lost)" } else { serial }
+}
+
+fn amount(money: Money) -> Text { money.text().with_commas() }
+
+// The columns of words come first, and those of numbers are aligned to the right.
+fn tabulate(words: Row, numbers: Row, take rows: List<Row>) -> Text {
+  if rows.is_empty() { return "(none)\n" }
+  rows.insert(0, words + numbers)
+  unicode.format_table(rows, words.map(_ => Align.left) + numbers.map(_ => Align.right))
+}
