@@ -1,0 +1,95 @@
+// Sets each line's choices side by side, to show why a plan chose as it did.
+import ./eligibility { Refusal }
+import ./fleet { Fleet }
+import ./money { Money }
+import ./plan { Outcome }
+import ./planner
+import ./pricing
+import ./specs { Kinds }
+
+// What each choice for a line would cost until the end of its lease.
+pub data Quote {
+  line: Size,
+  renting: Money?,  // none if the line has to be closed
+  buying: Money,
+  returning: ReturnQuote?,  // none if the line is lost, and no machine is left to stand in
+}
+
+pub data ReturnQuote { machine: Size, answer: Answer }
+
+// For a leased substitute, the cost includes what its own line's buyout adds.
+pub type Answer = costs(Money) | refused(Refusal)
+
+pub fn ReturnQuote.cost(self) -> Money? {
+  if @answer is :costs(cost) { cost } else { none }
+}
+
+// The cheaper of returning and buying.
+pub fn Quote.closing(self) -> Money {
+  if @returning?.cost() is some(cost) { min(cost, @buying) } else { @buying }
+}
+
+// Quotes every line, with the cheapest to close first. A lost line that the plan doesn't return is
+// quoted with the cheapest substitute that the plan leaves, so several may name the same machine.
+pub fn for_lines(fleet: Fleet, outcomes: [Outcome]) -> List<Quote> {
+  require outcomes.size == fleet.lines.size
+
+  spares = unshipped_substitutes(fleet, outcomes)
+  var quotes = List<Quote>(), kinds = Kinds.new(), spare_for_kind = Map<Size, Size?>()
+  for line, outcome in outcomes {
+    var machine: Size? = if outcome is :returned(sent) { sent } else { fleet.original_of(line) }
+    if machine is none {
+      machine = spare_for_kind.get_or_insert_by(kinds.kind_of(fleet.lines[line].specs), () => {
+        spares.first_where(spare => eligibility.refusal(fleet, line, spare) is none)
+      })
+    }
+
+    may_rent = eligibility.may_stay_rented(fleet, line)
+    quotes.push(Quote {
+      line,
+      renting: if may_rent { pricing.renting_cost(fleet, line) } else { none },
+      buying: pricing.buyout_cost(fleet, line),
+      returning: machine.map(offered => for_return(fleet, line, offered)),
+    })
+  }
+
+  quotes.sort_by(quote => quote.closing())
+  quotes
+}
+
+// Tries every machine on one line. Those that may close it come first, from the cheapest.
+pub fn for_machines(fleet: Fleet, line: Size) -> List<ReturnQuote> {
+  var quotes = List.filled_by(fleet.machines.size, machine => for_return(fleet, line, machine))
+  quotes.sort_by(quote => (quote.answer is :refused(_), quote.cost() else 0))
+  quotes
+}
+
+fn for_return(fleet: Fleet, line: Size, machine: Size) -> ReturnQuote {
+  if eligibility.refusal(fleet, line, machine) is some(reason) {
+    return ReturnQuote { machine, answer: :refused(reason) }
+  }
+
+  cost = if fleet.original_of(line) == machine {
+    pricing.return_cost(fleet, line, machine)
+  } else {
+    pricing.early_return_charges(fleet, line).total() + planner.stand_in_cost(fleet, machine)
+  }
+
+  ReturnQuote { machine, answer: :costs(cost) }
+}
+
+// The cheapest comes first.
+fn unshipped_substitutes(fleet: Fleet, outcomes: [Outcome]) -> List<Size> {
+  var is_free = List.filled_by(fleet.machines.size, at => eligibility.may_stand_in(fleet, at))
+  for outcome in outcomes {
+    if outcome is :returned(machine) { is_free[machine] = false }
+  }
+
+  var spares = List<Size>()
+  for machine, free in is_free {
+    if free { spares.push(machine) }
+  }
+
+  spares.sort_by_int(machine => planner.stand_in_cost(fleet, machine).units)
+  spares
+}
