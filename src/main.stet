@@ -5,6 +5,8 @@ import json
 import system
 import time { Date }
 import ./leases/fleet { Fleet }
+import ./leases/planner
+import ./leases/quotes
 import ./leases/settlement
 import ./leases/sheets
 import ./leases/terms
@@ -21,7 +23,9 @@ data Options {
 }
 
 type Command =
-  | settle(Settle)  // print the cheapest plan's packing list, settlement and new rent
+  | settle(Settle)           // print the cheapest plan's packing list, settlement and new rent
+  | compare                  // price returning, buying and renting each line
+  | stand_ins(serial: Text)  // list the machines that may stand in for a lost one
 
 data Settle {
   json: Bool,  // print JSON
@@ -48,12 +52,26 @@ fn read_fleet(options: Options) -> Fleet {
   Fleet.new(lessor, lines, machines, options.date, options.keep)
 }
 
+fn find_lost_line(fleet: Fleet, serial: Str) -> Size {
+  line = fleet.find_line(serial) else fail BadInput { message: "{serial} is on no lease line" }
+  if fleet.original_of(line) is not none { fail BadInput { message: "{serial} isn't lost" } }
+  line
+}
+
 fn run(options: Options) -> Text {
   fleet = read_fleet(options)
   match options.command {
     :settle(how) => {
       papers = settlement.settle_cheapest(fleet)
       if how.json { json.encode(papers) + "\n" } else { report.settlement_text(papers) }
+    }
+    :compare => {
+      outcomes = planner.cheapest(fleet)
+      report.comparison_text(fleet, outcomes, quotes.for_lines(fleet, outcomes))
+    }
+    :stand_ins(serial) => {
+      line = find_lost_line(fleet, sheets.tidy_serial(serial))
+      report.stand_ins_text(fleet, quotes.for_machines(fleet, line))
     }
   }
 }

@@ -6,6 +6,8 @@ const demo_terms: Str = embed "../demo/terms.json"
 const demo_schedule: Str = embed "../demo/schedule.csv"
 const demo_machines: Str = embed "../demo/machines.csv"
 const demo_settlement: Str = embed "../demo/settle.txt"
+const demo_comparison: Str = embed "../demo/compare.txt"
+const demo_stand_ins: Str = embed "../demo/stand-ins.txt"
 
 fn with_demo(scene: fn()) {
   files: List<(Str, [u8])> = [
@@ -35,6 +37,20 @@ test "a settlement can be read back from JSON" with scenarios {
     papers = json.decode<settlement.Settlement>(handback("settle --keep 4 --json").stdout)
     expect papers.packing_list.map(parcel => parcel.machine) == ["OLD1", "D1", "D2"]
     expect papers.due_now == 4862.50 and papers.rent_after == 97.50
+  })
+}
+
+test "the demo's choices are compared" with scenarios {
+  with_demo(() => {
+    expect handback("compare --keep 4") == CommandResult { stdout: demo_comparison }
+  })
+}
+
+test "stand-ins are listed for a lost line alone" with scenarios {
+  with_demo(() => {
+    expect handback("stand-ins s4") == CommandResult { stdout: demo_stand_ins }
+    expect handback("stand-ins S1") == refused("S1 isn't lost")
+    expect handback("stand-ins S9") == refused("S9 is on no lease line")
   })
 }
 

@@ -1,7 +1,10 @@
 // Lays out the library's answers as plain text.
 import unicode { Align }
+import ./leases/fleet { Fleet }
 import ./leases/money { Money }
-import ./leases/settlement { Entry, Parcel, Settlement, State }
+import ./leases/plan { Outcome }
+import ./leases/quotes { Quote, ReturnQuote }
+import ./leases/settlement { Entry, Parcel, Settlement, State, state_of }
 
 type Row = List<Text>
 
@@ -64,6 +67,45 @@ fn leases(entries: [Entry]) -> Text {
   tabulate(["Lease"], ["Returned", "Bought out", "Still rented", "Due now", "Monthly rent"], rows)
 }
 
+pub fn comparison_text(fleet: Fleet, outcomes: [Outcome], line_quotes: [Quote]) -> Text {
+  var rows = List<Row>()
+  for quote in line_quotes {
+    line = fleet.lines[quote.line]
+    rows.push([
+      line.lease,
+      line_name(line.serial, fleet.original_of(quote.line) is none),
+      state_name(state_of(outcomes[quote.line])),
+      returned_with(fleet, quote.returning),
+      amount_or_dash(quote.returning?.cost()),
+      amount(quote.buying),
+      amount_or_dash(quote.renting),
+    ])
+  }
+
+  tabulate(["Lease", "Line", "Outcome", "Machine"], ["Return", "Buy", "Keep renting"], rows)
+}
+
+fn returned_with(fleet: Fleet, returning: ReturnQuote?) -> Text {
+  quote = returning else return "no substitute is left"
+  serial = fleet.machines[quote.machine].serial
+  if quote.answer is :refused(reason) { "{serial} ({reason})" } else { serial }
+}
+
+pub fn stand_ins_text(fleet: Fleet, machine_quotes: [ReturnQuote]) -> Text {
+  var rows = List<Row>()
+  for quote in machine_quotes {
+    verdict: Text = match quote.answer {
+      :refused(reason) => "no, {reason}"
+      :costs(_) if fleet.line_of(quote.machine) is none => "yes"
+      :costs(_) => "yes, if its own line is bought out"
+    }
+
+    rows.push([fleet.machines[quote.machine].serial, verdict, amount_or_dash(quote.cost())])
+  }
+
+  tabulate(["Machine", "May stand in"], ["Cost"], rows)
+}
+
 table state_name(state: State) -> Str {
   :returned   => "returned"
   :bought_out => "bought out"
@@ -75,6 +117,8 @@ fn line_name(serial: Str, is_lost: Bool) -> Text {
 }
 
 fn amount(money: Money) -> Text { money.text().with_commas() }
+
+fn amount_or_dash(money: Money?) -> Text { amount(money else return "-") }
 
 // The columns of words come first, and those of numbers are aligned to the right.
 fn tabulate(words: Row, numbers: Row, take rows: List<Row>) -> Text {

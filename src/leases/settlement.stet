@@ -104,7 +104,7 @@ pub spec fn agrees(entry: Entry, parcels: [Parcel]) -> Bool {
     and (entry.state is not :rented or every parcel in parcels { parcel.machine != entry.serial })
 }
 
-table state_of(outcome: Outcome) -> State {
+pub table state_of(outcome: Outcome) -> State {
   :returned(_) => :returned
   :bought_out  => :bought_out
   :rented      => :rented
