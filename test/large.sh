@@ -1,0 +1,44 @@
+#!/bin/sh
+# Runs each command on 100,000 lines in 100 batches, with a tenth of their machines lost.
+set -eu
+
+cat > terms.json <<'END'
+{
+  "specs": {"ram": "at_least", "weight": "at_most"},
+  "early_return": {"rent_percent": 50, "fee": 20},
+  "buyout": {"rent_percent": 90},
+  "substitutes": {"accepted": "owned_or_leased", "fee": 15},
+  "damage": {"charges": {"dent": 40}}
+}
+END
+
+awk 'BEGIN {
+  print "lease,serial,rent,ends,residual,ram,weight" > "schedule.csv"
+  print "serial,ownership,status,damage,value,ram,weight" > "machines.csv"
+  for (i = 0; i < 100000; i++) {
+    batch = int(i / 1000)
+    specs = (batch % 10) "," int(batch / 10)
+    print "L" batch ",S" i "," (20 + i % 71) ",2028-06-01," (100 + i * 37 % 801) "," specs > "schedule.csv"
+    if (i % 10) print "S" i ",leased,spare," (i % 7 ? "" : "dent") ",," specs > "machines.csv"
+    else if (i % 20) print "O" i ",owned,spare,," (i % 499) "," specs > "machines.csv"
+  }
+}'
+
+handback() {
+  "$PROGRAM" "$@" --terms terms.json --schedule schedule.csv --machines machines.csv \
+    --on 2027-01-15 --keep 55000
+}
+
+# Of the 95,000 machines, 40,000 may go, and every leased one would save something.
+handback settle > out
+grep -qxF 'Working machines left: 55000' out
+awk '$4 == "original" || $4 == "substitute" { print $1 }' out > shipped
+[ "$(wc -l < shipped)" -eq 40000 ]
+[ "$(sort -u shipped | wc -l)" -eq 40000 ]
+
+handback compare > out
+[ "$(wc -l < out)" -eq 100001 ]
+[ "$(grep -c ' returned ' out)" -eq 40000 ]
+
+handback stand-ins S0 > out
+[ "$(wc -l < out)" -eq 95001 ]
