@@ -43,8 +43,11 @@ pub fn settle_cheapest(fleet: Fleet) -> Settlement fails TooLarge {
 
 // Settles a plan of the caller's choice, unless it breaks a rule.
 pub fn settle(fleet: Fleet, outcomes: [Outcome]) -> Settlement fails Breach | TooLarge {
-  claim if succeeds { plan.keeps_rules(fleet, outcomes) }
+  claim (fails Breach) == not plan.keeps_rules(fleet, outcomes)
   claim if succeeds { is_sound(fleet, result) }
+  claim if succeeds {
+    every at, outcome in outcomes { result.lines[at].state == state_of(outcome) }
+  }
 
   working_machines_left = plan.verify(fleet, outcomes)
   lines = entries(fleet, outcomes)
@@ -68,7 +71,19 @@ pub spec fn is_sound(fleet: Fleet, papers: Settlement) -> Bool {
     and papers.due_now == papers.lines.sum(entry => entry.due_now)
     and papers.rent_before == fleet.lines.sum(line => line.rent)
     and papers.rent_after == papers.lines.sum(entry => entry.rent_after)
+    and papers.working_machines_left == working_unpacked(fleet, papers.packing_list)
     and papers.working_machines_left >= fleet.needed
+}
+
+pub spec fn working_unpacked(fleet: Fleet, parcels: [Parcel]) -> Int {
+  range_list(0, fleet.machines.size).count(
+    at => fleet.machines[at].status is not :broken
+      and not is_packed(parcels, fleet.machines[at].serial)
+  )
+}
+
+pub spec fn is_packed(parcels: [Parcel], serial: Text) -> Bool {
+  any parcel in parcels { parcel.machine == serial }
 }
 
 pub spec fn has_each_line_once(fleet: Fleet, lines: [Entry]) -> Bool {
@@ -93,7 +108,9 @@ pub spec fn has_no_repeats(parcels: [Parcel]) -> Bool {
 pub spec fn is_fit_to_ship(fleet: Fleet, parcel: Parcel) -> Bool {
   any machine in fleet.machines {
     machine.serial == parcel.machine and machine.status is not :in_use and any line in fleet.lines {
-      line.serial == parcel.closes and specs.meets(fleet.terms.specs, machine.specs, line.specs)
+      line.serial == parcel.closes
+        and line.lease == parcel.lease
+        and specs.meets(fleet.terms.specs, machine.specs, line.specs)
     }
   }
 }
@@ -101,7 +118,7 @@ pub spec fn is_fit_to_ship(fleet: Fleet, parcel: Parcel) -> Bool {
 // A line is returned just if a parcel closes it, and isn't rented if its own machine is shipped.
 pub spec fn agrees(entry: Entry, parcels: [Parcel]) -> Bool {
   (entry.state is :returned) == (any parcel in parcels { parcel.closes == entry.serial })
-    and (entry.state is not :rented or every parcel in parcels { parcel.machine != entry.serial })
+    and (entry.state is not :rented or not is_packed(parcels, entry.serial))
 }
 
 pub table state_of(outcome: Outcome) -> State {
@@ -139,11 +156,14 @@ fn entry_for(fleet: Fleet, line: Size, outcome: Outcome) -> Entry {
 fn packing_list(fleet: Fleet, outcomes: [Outcome]) -> List<Parcel> {
   proved require plan.keeps_rules(fleet, outcomes)
   claim has_no_repeats(result)
+  claim every parcel in result { is_fit_to_ship(fleet, parcel) }
   claim lists_returns(fleet, outcomes, result, outcomes.size)
+  claim working_unpacked(fleet, result) == plan.working_left(fleet, outcomes)
 
   var parcels = List<Parcel>()
   for at, outcome in outcomes {
     invariant has_no_repeats(parcels)
+    invariant every parcel in parcels { is_fit_to_ship(fleet, parcel) }
     invariant lists_returns(fleet, outcomes, parcels, at)
 
     :returned(sent) = outcome else continue
@@ -155,6 +175,10 @@ fn packing_list(fleet: Fleet, outcomes: [Outcome]) -> List<Parcel> {
       closes: line.serial,
       damage: machine.damage,
     })
+  }
+
+  prove every at, machine in fleet.machines {
+    is_packed(parcels, machine.serial) == plan.is_shipped(outcomes, at)
   }
 
   parcels
