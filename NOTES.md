@@ -16,3 +16,18 @@ SPEC.md is a brief, so these were decided here. The owner may want them otherwis
 5. We never ship a machine that someone is using, or end up with fewer working machines than we need.
 6. The papers agree: the packing list has just the machines of the returned lines, the amount due is the sum of the lines' charges, and the new rent is that of the lines still rented.
 7. No other plan that keeps these rules costs us less.
+
+## Other rules
+- Rent is due each month on the day that the lease ends, or on the last day of a shorter month. What's due on the day of the settlement counts as paid, and nothing is prorated.
+- A share of the rent is rounded to the cent for each line, with a half going up. There's no tax, and later payments aren't discounted.
+- A line whose lease has ended is returned or bought out, with no closing fee.
+- The machines that are needed are counted on the day of the settlement, however soon their leases end.
+- A line's own machine has to meet its specifications too. One that's unknown doesn't meet it.
+- A line that stays rented is expected to cost its residual at the end if its machine is lost, or the lessor would refuse it.
+- Damage is charged each time that it's listed. A kind that's both priced and refused is refused.
+- Renting wins a tie with buying, and no machine is shipped for no saving.
+- `compare` quotes a lost line that isn't returned with the cheapest substitute that the plan leaves, even if that machine is needed, or is quoted for another line.
+- In the CSV files, serials and `same` specifications match in any case. Other words have to be as the terms spell them.
+- A repeated serial is refused. So is a leased machine that's on no line, or an owned one that's on a line, since a mistyped serial would otherwise pass as a loss.
+- A specification or a kind of damage that the terms don't list is refused. The machines' other columns are ignored.
+- An amount is from 0 to 10,000,000,000 with at most two decimal places, and a specification's number has at most four.
