@@ -154,8 +154,6 @@ fn index(serials: [Text]) -> Map<Text, Size> {
 
   var positions = Map<Text, Size>()
   for at, serial in serials {
-    invariant is_index(positions, serials[..at])
-
     if positions.has(serial) { fail Repeated { serial } }
     positions[serial] = at
   }

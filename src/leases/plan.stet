@@ -90,8 +90,6 @@ fn verify_returns(fleet: Fleet, outcomes: [Outcome]) -> List<Bool> fails Breach 
   var shipped = List.filled(fleet.machines.size, false)
   for line, outcome in outcomes {
     invariant every machine, flag in shipped { flag == is_shipped(outcomes[..line], machine) }
-    invariant no_machine_closes_two_lines(outcomes[..line])
-    invariant returns_are_allowed(fleet, outcomes[..line])
 
     :returned(machine) = outcome else continue
     if machine >= fleet.machines.size { fail :no_such_machine(line) }

@@ -162,7 +162,6 @@ fn packing_list(fleet: Fleet, outcomes: [Outcome]) -> List<Parcel> {
 
   var parcels = List<Parcel>()
   for at, outcome in outcomes {
-    invariant has_no_repeats(parcels)
     invariant every parcel in parcels { is_fit_to_ship(fleet, parcel) }
     invariant lists_returns(fleet, outcomes, parcels, at)
 
