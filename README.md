@@ -39,7 +39,7 @@ tmp/main stand-ins S4 $files --on 2027-01-15
 
 | Member | Says |
 |-|-|
-| `specs` | How each specification compares: `"at_least"`, `"at_most"`, `"same"`, or `{"ranked": […]}` from worst to best |
+| `specs` | How each specification compares: `"at_least"`, `"at_most"`, `"same"`, or `{"ranked": […]}` from worst to best, with no word twice |
 | `early_return`, `buyout` | The `rent_percent` of the remaining rent that's billed, and a `fee` for each line |
 | `substitutes` | Which are `accepted` (`"nothing"`, `"owned"` or `"owned_or_leased"`), their `fee`, and whether one `may_be_damaged` |
 | `damage` | The `charges` for each kind, and the kinds that are `refused` |

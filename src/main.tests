@@ -66,6 +66,15 @@ test "bad input is named, and nothing is printed" with scenarios {
   })
 }
 
+test "an i3 isn't shipped for an i7 because the terms rank the i7 twice" with scenarios {
+  with_demo(() => {
+    write_file("terms", demo_terms.replace(`["i3",`, `["i7", "i3",`))
+    write_file("machines", demo_machines + "SLOW,owned,spare,,1,i3,32,1.8,us\n")
+    expect handback(each("settle", "compare", "stand-ins D4"))
+      == refused(`terms: "specs.*.ranked, line 3": can't rank a word twice`)
+  })
+}
+
 test "a wrong command line exits with 2" with scenarios {
   with_demo(() => {
     expect run_command("settle").exit_code == 2

@@ -5,10 +5,24 @@ pub type Value = number(Measure) | word(Text)
 
 // How the lessor compares two values of one specification.
 pub type Scale =
-  | at_least            // a number where more is better, such as memory
-  | at_most             // a number where less is better, such as weight
-  | same                // a word with no better or worse, such as a keyboard layout
-  | ranked(List<Text>)  // a word from this list, which runs from worst to best
+  | at_least         // a number where more is better, such as memory
+  | at_most          // a number where less is better, such as weight
+  | same             // a word with no better or worse, such as a keyboard layout
+  | ranked(Ranking)  // a word from this list, such as a processor
+
+// Words from worst to best. One that came twice would be both worse and better than those between.
+pub type Ranking = List<Text> where is_order(it), "can't rank a word twice"
+
+fn is_order(words: [Text]) -> Bool {
+  claim result == words.all_distinct(word => word)
+
+  var seen = Set<Text>()
+  for word in words {
+    if not seen.add(word) { return false }
+  }
+
+  true
+}
 
 // Both are keyed by the specification's name.
 pub type Specs = Map<Text, Value>
@@ -34,9 +48,13 @@ pub fn Scale.is_as_good(self, offered: Value, wanted: Value) -> Bool {
 
   claim if self is :same and result { offered == wanted }
 
-  // A ranked word passes unless it's listed before the wanted one.
+  // A ranked word passes unless it's listed before the wanted one, wherever either is listed.
   claim if self is :ranked(words) and offered is :word(have) and wanted is :word(want) {
-    if words.has(have) and words.find(want) is some(rank) { result == not words[..rank].has(have) }
+    every rank, word in words {
+      every needed, other in words {
+        if word == have and other == want { result == (rank >= needed) }
+      }
+    }
   }
 
   match (self, offered, wanted) {

@@ -44,3 +44,8 @@ test "what's unknown doesn't pass" {
 test "what the lease doesn't name doesn't matter" {
   expect shortfall(scales, original(), Map()) is none
 }
+
+test "a ranking has each word once" {
+  expect Ranking.of(["i7", "i3", "i5", "i7"]) is none
+  expect Ranking.of(["i3", "i5", "i7"]) is not none and Ranking.of([]) is not none
+}

@@ -22,3 +22,8 @@ test "a misspelled name or a number out of range is refused" {
   (right, wrong) = each((`"fee"`, `"fees"`), ("90", "101"), ("20", "-20"), ("39.99", "39.999"))
   expect read_json(sample.replace(right, wrong)) fails json.Error { .. }
 }
+
+test "a ranked list that repeats a word is refused" {
+  repeating = each(`["i7", "i3", "i5", "i7"]`, `["i5", "i5"]`, `["i3", "i5", "i7", "i5", "i9"]`)
+  expect read_json(sample.replace(`["i5", "i7"]`, repeating)) fails json.Error { .. }
+}
