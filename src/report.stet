@@ -68,6 +68,8 @@ fn leases(entries: [Entry]) -> Text {
 }
 
 pub fn comparison_text(fleet: Fleet, outcomes: [Outcome], line_quotes: [Quote]) -> Text {
+  proved require plan.keeps_rules(fleet, outcomes)
+
   var rows = List<Row>()
   for quote in line_quotes {
     line = fleet.lines[quote.line]

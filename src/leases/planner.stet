@@ -8,8 +8,16 @@ import ./plan { Outcome }
 import ./pricing
 import ./specs { Kinds }
 
-// Nothing here is trusted to keep the rules: a plan is verified before it's settled.
+// The search isn't trusted to keep the rules, so its plan is verified before any caller sees it.
 pub fn cheapest(fleet: Fleet) -> List<Outcome> {
+  claim plan.keeps_rules(fleet, result)
+
+  outcomes = search(fleet)
+  _ = plan.verify(fleet, outcomes) catch _ { panic("the planner broke a rule") }
+  outcomes
+}
+
+fn search(fleet: Fleet) -> List<Outcome> {
   lost = fleet.lost_lines()
   var outcomes = List.filled_by(fleet.lines.size, line => holding(fleet, line).outcome)
   for machine, use in matching.best_uses(market(fleet, lost)) {

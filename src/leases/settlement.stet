@@ -38,7 +38,7 @@ pub type State = returned | bought_out | rented
 pub fn settle_cheapest(fleet: Fleet) -> Settlement fails TooLarge {
   claim if succeeds { is_sound(fleet, result) }
 
-  settle(fleet, planner.cheapest(fleet)) catch Breach(_) { panic("the planner broke a rule") }
+  settle(fleet, planner.cheapest(fleet)) catch Breach(_) { panic("the plan was verified") }
 }
 
 // Settles a plan of the caller's choice, unless it breaks a rule.
