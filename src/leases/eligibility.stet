@@ -1,5 +1,5 @@
 // Which machines may close which lease lines, and which lines may stay open.
-import ./fleet { Fleet }
+import ./fleet { Fleet, Line, Machine }
 import ./specs
 
 pub type Refusal =
@@ -37,16 +37,30 @@ pub fn refusal(fleet: Fleet, line: Size, machine: Size) -> Refusal? {
 pub spec fn may_close(fleet: Fleet, line: Int, machine: Int) -> Bool {
   leased = fleet.lines.get(line) else return false
   sent = fleet.machines.get(machine) else return false
-  substitutes = fleet.terms.substitutes
-  is_lost = every other in fleet.machines { other.serial != leased.serial }
-  is_accepted = substitutes.accepted is :owned_or_leased
-    or (substitutes.accepted is :owned and sent.ownership is :owned)
-  is_substitute = is_lost and is_accepted and (substitutes.may_be_damaged or sent.damage.size == 0)
 
   sent.status is not :in_use
-    and (every name in sent.damage { not fleet.terms.damage.refused.has(name) })
     and specs.meets(fleet.terms.specs, sent.specs, leased.specs)
+    and terms_allow(fleet, leased, sent)
+}
+
+// The lessor's terms for damage and for substitutes.
+pub spec fn terms_allow(fleet: Fleet, leased: Line, sent: Machine) -> Bool {
+  substitutes = fleet.terms.substitutes
+  is_accepted = substitutes.accepted is :owned_or_leased
+    or (substitutes.accepted is :owned and sent.ownership is :owned)
+  is_substitute =
+    is_lost(fleet, leased) and is_accepted and (substitutes.may_be_damaged or sent.damage.size == 0)
+
+  (every name in sent.damage { not fleet.terms.damage.refused.has(name) })
     and (sent.serial == leased.serial or is_substitute)
+}
+
+pub spec fn is_lost(fleet: Fleet, leased: Line) -> Bool {
+  every machine in fleet.machines { machine.serial != leased.serial }
+}
+
+pub spec fn may_stay_open(fleet: Fleet, leased: Line) -> Bool {
+  leased.ends > fleet.date and (fleet.terms.lost_may_stay_rented or not is_lost(fleet, leased))
 }
 
 // Why the lessor wouldn't take this machine for this line, even if the customer could spare it.
@@ -67,6 +81,9 @@ pub fn may_stand_in(fleet: Fleet, machine: Size) -> Bool {
 }
 
 pub fn may_stay_rented(fleet: Fleet, line: Size) -> Bool {
+  require line < fleet.lines.size
+  claim result == may_stay_open(fleet, fleet.lines[line])
+
   not fleet.has_ended(line)
     and (fleet.terms.lost_may_stay_rented or fleet.original_of(line) is not none)
 }

@@ -1,6 +1,7 @@
 // Turns a plan into its papers: the packing list, the charges and the new monthly rent.
 import json { Json }
 import time { Date }
+import ./eligibility
 import ./fleet { Fleet }
 import ./money { Money, TooLarge }
 import ./plan { Breach, Outcome }
@@ -64,7 +65,8 @@ pub fn settle(fleet: Fleet, outcomes: [Outcome]) -> Settlement fails Breach | To
 
 // The rules as a reader of the papers would check them, by serial.
 pub spec fn is_sound(fleet: Fleet, papers: Settlement) -> Bool {
-  has_each_line_once(fleet, papers.lines)
+  papers.date == fleet.date
+    and has_each_line_once(fleet, papers.lines)
     and has_no_repeats(papers.packing_list)
     and (every parcel in papers.packing_list { is_fit_to_ship(fleet, parcel) })
     and (every entry in papers.lines { agrees(entry, papers.packing_list) })
@@ -92,9 +94,12 @@ pub spec fn has_each_line_once(fleet: Fleet, lines: [Entry]) -> Bool {
     charges = entry.charges
     entry.lease == line.lease
       and entry.serial == line.serial
+      and entry.is_lost == eligibility.is_lost(fleet, line)
       and entry.due_now == charges.rent + charges.residual + charges.damage + charges.fees
       and if entry.state is :rented {
-        entry.rent_after == line.rent and entry.due_now == 0
+        eligibility.may_stay_open(fleet, line)
+          and entry.rent_after == line.rent
+          and entry.due_now == 0
       } else {
         entry.rent_after == 0
       }
@@ -111,6 +116,7 @@ pub spec fn is_fit_to_ship(fleet: Fleet, parcel: Parcel) -> Bool {
       line.serial == parcel.closes
         and line.lease == parcel.lease
         and specs.meets(fleet.terms.specs, machine.specs, line.specs)
+        and eligibility.terms_allow(fleet, line, machine)
     }
   }
 }
@@ -121,6 +127,19 @@ pub spec fn agrees(entry: Entry, parcels: [Parcel]) -> Bool {
     and (entry.state is not :rented or not is_packed(parcels, entry.serial))
 }
 
+// We never give away what we only rent: a leased machine that stands in is bought out of its line.
+pub proof fn stand_ins_are_paid_for(
+  fleet: Fleet,
+  papers: Settlement,
+  parcel: Parcel,
+  entry: Entry,
+) {
+  require is_sound(fleet, papers), papers.packing_list.has(parcel), papers.lines.has(entry)
+  require parcel.machine == entry.serial, parcel.closes != entry.serial
+
+  claim entry.state is :bought_out
+}
+
 pub table state_of(outcome: Outcome) -> State {
   :returned(_) => :returned
   :bought_out  => :bought_out
@@ -128,7 +147,7 @@ pub table state_of(outcome: Outcome) -> State {
 }
 
 fn entries(fleet: Fleet, outcomes: [Outcome]) -> List<Entry> {
-  require outcomes.size == fleet.lines.size
+  proved require plan.keeps_rules(fleet, outcomes)
   claim has_each_line_once(fleet, result)
   claim every at, outcome in outcomes { result[at].state == state_of(outcome) }
 

@@ -1,6 +1,6 @@
 import ./fleet { Line, Machine }
 import ./model
-import ./samples { day, fleet_of, leased, line, today }
+import ./samples { day, fleet_of, leased, line, owned, today, usual_terms }
 
 test "the papers for a leased machine that stands in for a lost one" {
   lines: List<Line> = [Line { ..line("LOST"), residual: 900 }, line("A"), line("B")]
@@ -52,4 +52,19 @@ test "what's due, what's handed over and what's still to pay add up to the model
   }
 
   expect cost.units == world.least_cost()
+}
+
+test "the lessor's terms hold even where breaking them would be cheaper" {
+  wet = Machine { ..leased("A"), damage: ["liquid"] }
+  expect settle_cheapest(fleet_of([line("A")], [wet])).packing_list == []
+
+  var strict = usual_terms()
+  strict.substitutes.accepted = :nothing
+  strict.lost_may_stay_rented = false
+  strict.buyout.fee = 1000
+  papers = settle_cheapest(Fleet.new(strict, [line("LOST")], [owned("OURS")], today()))
+  expect papers.packing_list == [] and papers.lines[0].state == :bought_out
+
+  ended = fleet_of([Line { ..line("A"), ends: today() }], [leased("A")], needed: 1)
+  expect settle_cheapest(ended).lines[0].state == :bought_out
 }
