@@ -73,9 +73,34 @@ pub type Fleet {
   claim is_index(@line_positions, @lines.map(line => line.serial))
   claim is_index(@machine_positions, @machines.map(machine => machine.serial))
 
+  // A machine that passes as ours to give away is on no lease.
+  claim every machine in @machines { has_right_owner(@lines, machine) }
+
+  // Shipping nothing always leaves enough machines, so there's always a plan.
+  claim @needed <= @machines.count(machine => machine.status is not :broken)
+
 spec fn is_index(positions: Map<Text, Size>, serials: [Text]) -> Bool {
   (every at, serial in serials { positions.get(serial) == at })
     and (every serial, at in positions { at < serials.size and serials[at] == serial })
+}
+
+spec fn has_right_owner(lines: [Line], machine: Machine) -> Bool {
+  (machine.ownership is :leased) == any line in lines { line.serial == machine.serial }
+}
+
+spec fn are_comparable(scales: Scales, values: Specs) -> Bool {
+  every name, value in values { scales.get(name) is some(scale) and scale.has(value) }
+}
+
+// The terms list each kind, and its price fits in an Amount.
+spec fn can_price(damage: Damage, names: [Text]) -> Bool {
+  (every name in names { damage.charges.has(name) or damage.refused.has(name) })
+    and damage_cents(damage, names) <= 10_000_000_000 * 100
+}
+
+// A kind is charged each time that it's listed. One that's only refused has no price.
+pub spec fn damage_cents(damage: Damage, names: [Text]) -> Int {
+  names.sum(name => damage.charges.get(name)?.units else 0)
 }
 
 pub fn Fleet.new(
@@ -85,6 +110,26 @@ pub fn Fleet.new(
   date: Date,
   needed: Size = 0,
 ) -> Fleet fails Problem {
+  claim succeeds
+    == (lines.all_distinct(line => line.serial)
+      and machines.all_distinct(machine => machine.serial)
+      and (every line in lines { are_comparable(terms.specs, line.specs) })
+      and (every machine in machines {
+        has_right_owner(lines, machine)
+          and are_comparable(terms.specs, machine.specs)
+          and can_price(terms.damage, machine.damage)
+      })
+      and needed <= machines.count(machine => machine.status is not :broken))
+
+  // Every later proof is about the Fleet, so it has to hold just what the caller gave.
+  claim if succeeds {
+    identical(result.terms, terms)
+      and identical(result.lines, lines)
+      and identical(result.machines, machines)
+      and result.date == date
+      and result.needed == needed
+  }
+
   line_positions = index(lines.map(line => line.serial)) catch e {
     fail Problem.repeated_line(e.serial)
   }
@@ -144,12 +189,16 @@ pub fn Fleet.has_ended(self, line: Size) -> Bool { @lines[line].ends <= @date }
 
 // What the lessor charges for this machine's damage, if it takes the machine.
 pub fn Fleet.damage_charge(self, machine: Size) -> Amount {
+  require machine < @machines.size
+  claim result.units == damage_cents(@terms.damage, @machines[machine].damage)
+
   total_damage(@terms.damage, @machines[machine]) catch _ { panic("new has added up the damage") }
 }
 
 data Repeated { serial: Text }
 
 fn index(serials: [Text]) -> Map<Text, Size> {
+  claim succeeds == serials.all_distinct(serial => serial)
   claim if succeeds { is_index(result, serials) }
 
   var positions = Map<Text, Size>()
@@ -170,6 +219,8 @@ fn check_ownership(machine: Machine, is_on_schedule: Bool) {
 }
 
 fn check_specs(scales: Scales, serial: Str, values: Specs) {
+  claim succeeds == are_comparable(scales, values)
+
   for name, value in values {
     scale = scales.get(name) else fail Problem.unknown_spec(serial, name)
     if not scale.has(value) { fail Problem.off_scale(serial, name) }
@@ -177,6 +228,9 @@ fn check_specs(scales: Scales, serial: Str, values: Specs) {
 }
 
 fn total_damage(damage: Damage, machine: Machine) -> Amount {
+  claim succeeds == can_price(damage, machine.damage)
+  claim if succeeds { result.units == damage_cents(damage, machine.damage) }
+
   var total: Amount = 0
   for name in machine.damage {
     if damage.charges.get(name) is some(charge) {
