@@ -5,8 +5,9 @@
 // compare.
 import time { Date }
 import ./eligibility { lessor_refusal }
-import ./fleet { Fleet }
+import ./fleet { Fleet, Line, Machine, damage_cents }
 import ./money { Amount, Money, Percent }
+import ./terms { Closing }
 
 // What the lessor bills today for one line.
 pub data Charges {
@@ -18,10 +19,44 @@ pub data Charges {
 
 pub fn Charges.total(self) -> Money { @rent + @residual + @damage + @fees }
 
+// README.md's table of prices, in cents.
+pub spec fn bills_buyout(fleet: Fleet, line: Line, charges: Charges) -> Bool {
+  charges.rent.units == closing_rent_cents(fleet, line, fleet.terms.buyout)
+    and charges.residual == line.residual
+    and charges.damage == 0
+    and charges.fees.units == closing_fee_cents(fleet, line, fleet.terms.buyout)
+}
+
+pub spec fn bills_return(fleet: Fleet, line: Line, sent: Machine, charges: Charges) -> Bool {
+  terms = fleet.terms
+  substitute_fee = if sent.serial == line.serial { 0 } else { terms.substitutes.fee.units }
+
+  charges.rent.units == closing_rent_cents(fleet, line, terms.early_return)
+    and charges.residual == 0
+    and charges.damage.units == damage_cents(terms.damage, sent.damage)
+    and charges.fees.units == closing_fee_cents(fleet, line, terms.early_return) + substitute_fee
+}
+
+spec fn closing_rent_cents(fleet: Fleet, line: Line, closing: Closing) -> Int {
+  share_cents(line.rent.units * payments_left(line.ends, fleet.date), closing.rent_percent)
+}
+
+spec fn closing_fee_cents(fleet: Fleet, line: Line, closing: Closing) -> Int {
+  if line.ends > fleet.date { closing.fee.units } else { 0 }
+}
+
+// To the nearest cent, with a half going up.
+spec fn share_cents(cents: Int, percent: Percent) -> Int { (cents * percent.units + 5000) / 10_000 }
+
 // Rent is due each month on the same day as the lease ends, or on the last day of a shorter month.
 // What's due on the day of the settlement counts as paid.
 pub fn payments_left(ends: Date, date: Date) -> Int {
   claim 0 <= result <= 120_000
+
+  // Counting back from the last payment, just those that fall after the settlement are left.
+  claim every back in 0..=120_000 {
+    (back < result) == (ends.plus_months(-back) is some(due) and due > date)
+  }
 
   if ends <= date { return 0 }
   later_months = (ends.year - date.year) * 12 + ends.month - date.month
@@ -36,11 +71,15 @@ fn rent_left(fleet: Fleet, line: Size) -> Money {
 fn share(amount: Money, percent: Percent) -> Money {
   // Closing early is never billed more rent than staying would be, and never earns any.
   claim if amount >= 0 { 0 <= result <= amount }
+  claim if amount >= 0 { result.units == share_cents(amount.units, percent) }
 
   amount.mul_div(percent.units, 10_000, :half_up) else panic("a share is at most the whole")
 }
 
 pub fn buyout_charges(fleet: Fleet, line: Size) -> Charges {
+  require line < fleet.lines.size
+  claim bills_buyout(fleet, fleet.lines[line], result)
+
   buyout = fleet.terms.buyout
   Charges {
     rent: share(rent_left(fleet, line), buyout.rent_percent),
@@ -50,6 +89,9 @@ pub fn buyout_charges(fleet: Fleet, line: Size) -> Charges {
 }
 
 pub fn return_charges(fleet: Fleet, line: Size, machine: Size) -> Charges {
+  require line < fleet.lines.size, machine < fleet.machines.size
+  claim bills_return(fleet, fleet.lines[line], fleet.machines[machine], result)
+
   var charges = early_return_charges(fleet, line)
   charges.damage = fleet.damage_charge(machine)
   if fleet.original_of(line) != machine { charges.fees += fleet.terms.substitutes.fee }
