@@ -2,7 +2,7 @@
 import json { Json }
 import time { Date }
 import ./eligibility
-import ./fleet { Fleet }
+import ./fleet { Fleet, Line }
 import ./money { Money, TooLarge }
 import ./plan { Breach, Outcome }
 import ./planner
@@ -38,6 +38,7 @@ pub type State = returned | bought_out | rented
 
 pub fn settle_cheapest(fleet: Fleet) -> Settlement fails TooLarge {
   claim if succeeds { is_sound(fleet, result) }
+  claim if succeeds { follows(fleet, planner.cheapest(fleet), result) }
 
   settle(fleet, planner.cheapest(fleet)) catch Breach(_) { panic("the plan was verified") }
 }
@@ -46,9 +47,7 @@ pub fn settle_cheapest(fleet: Fleet) -> Settlement fails TooLarge {
 pub fn settle(fleet: Fleet, outcomes: [Outcome]) -> Settlement fails Breach | TooLarge {
   claim (fails Breach) == not plan.keeps_rules(fleet, outcomes)
   claim if succeeds { is_sound(fleet, result) }
-  claim if succeeds {
-    every at, outcome in outcomes { result.lines[at].state == state_of(outcome) }
-  }
+  claim if succeeds { follows(fleet, outcomes, result) }
 
   working_machines_left = plan.verify(fleet, outcomes)
   lines = entries(fleet, outcomes)
@@ -63,6 +62,13 @@ pub fn settle(fleet: Fleet, outcomes: [Outcome]) -> Settlement fails Breach | To
   }
 }
 
+// Each line has the state that the plan chose, and is closed by the machine that it chose.
+pub spec fn follows(fleet: Fleet, outcomes: [Outcome], papers: Settlement) -> Bool {
+  papers.lines.size == outcomes.size
+    and (every at, outcome in outcomes { papers.lines[at].state == state_of(outcome) })
+    and lists_returns(fleet, outcomes, papers.packing_list, outcomes.size)
+}
+
 // The rules as a reader of the papers would check them, by serial.
 pub spec fn is_sound(fleet: Fleet, papers: Settlement) -> Bool {
   papers.date == fleet.date
@@ -70,6 +76,9 @@ pub spec fn is_sound(fleet: Fleet, papers: Settlement) -> Bool {
     and has_no_repeats(papers.packing_list)
     and (every parcel in papers.packing_list { is_fit_to_ship(fleet, parcel) })
     and (every entry in papers.lines { agrees(entry, papers.packing_list) })
+    and (every at, entry in papers.lines {
+      is_billed_right(fleet, fleet.lines[at], entry, papers.packing_list)
+    })
     and papers.due_now == papers.lines.sum(entry => entry.due_now)
     and papers.rent_before == fleet.lines.sum(line => line.rent)
     and papers.rent_after == papers.lines.sum(entry => entry.rent_after)
@@ -112,12 +121,15 @@ pub spec fn has_no_repeats(parcels: [Parcel]) -> Bool {
 
 pub spec fn is_fit_to_ship(fleet: Fleet, parcel: Parcel) -> Bool {
   any machine in fleet.machines {
-    machine.serial == parcel.machine and machine.status is not :in_use and any line in fleet.lines {
-      line.serial == parcel.closes
-        and line.lease == parcel.lease
-        and specs.meets(fleet.terms.specs, machine.specs, line.specs)
-        and eligibility.terms_allow(fleet, line, machine)
-    }
+    machine.serial == parcel.machine
+      and machine.damage == parcel.damage
+      and machine.status is not :in_use
+      and any line in fleet.lines {
+        line.serial == parcel.closes
+          and line.lease == parcel.lease
+          and specs.meets(fleet.terms.specs, machine.specs, line.specs)
+          and eligibility.terms_allow(fleet, line, machine)
+      }
   }
 }
 
@@ -125,6 +137,21 @@ pub spec fn is_fit_to_ship(fleet: Fleet, parcel: Parcel) -> Bool {
 pub spec fn agrees(entry: Entry, parcels: [Parcel]) -> Bool {
   (entry.state is :returned) == (any parcel in parcels { parcel.closes == entry.serial })
     and (entry.state is not :rented or not is_packed(parcels, entry.serial))
+}
+
+// A return is billed for the machine that the packing list sends for it.
+pub spec fn is_billed_right(fleet: Fleet, line: Line, entry: Entry, parcels: [Parcel]) -> Bool {
+  match entry.state {
+    :returned => every parcel in parcels {
+      every sent in fleet.machines {
+        if parcel.closes == line.serial and parcel.machine == sent.serial {
+          pricing.bills_return(fleet, line, sent, entry.charges)
+        }
+      }
+    }
+    :bought_out => pricing.bills_buyout(fleet, line, entry.charges)
+    :rented => entry.charges == Charges {}
+  }
 }
 
 // We never give away what we only rent: a leased machine that stands in is bought out of its line.
@@ -150,8 +177,18 @@ fn entries(fleet: Fleet, outcomes: [Outcome]) -> List<Entry> {
   proved require plan.keeps_rules(fleet, outcomes)
   claim has_each_line_once(fleet, result)
   claim every at, outcome in outcomes { result[at].state == state_of(outcome) }
+  claim every at, outcome in outcomes { bills(fleet, fleet.lines[at], outcome, result[at].charges) }
 
   List.filled_by(outcomes.size, line => entry_for(fleet, line, outcomes[line]))
+}
+
+spec fn bills(fleet: Fleet, line: Line, outcome: Outcome, charges: Charges) -> Bool {
+  match outcome {
+    :returned(machine) =>
+      fleet.machines.get(machine) is some(sent) and pricing.bills_return(fleet, line, sent, charges)
+    :bought_out => pricing.bills_buyout(fleet, line, charges)
+    :rented => charges == Charges {}
+  }
 }
 
 fn entry_for(fleet: Fleet, line: Size, outcome: Outcome) -> Entry {

@@ -20,6 +20,14 @@ test "the papers for a leased machine that stands in for a lost one" {
   expect papers.date == today() and papers.working_machines_left == 1
 }
 
+test "a caller's choice of substitute is shipped and billed, though another is cheaper" {
+  dented = Machine { ..owned("DENTED"), damage: ["screen", "dent"] }
+  papers = settle(fleet_of([line("LOST")], [owned("CLEAN"), dented]), [:returned(1)])
+  expect papers.packing_list
+    == [Parcel { machine: "DENTED", lease: "L", closes: "LOST", damage: ["screen", "dent"] }]
+  expect papers.lines[0].charges == Charges { rent: 150, damage: 290, fees: 35 }
+}
+
 test "a plan that breaks a rule gets no papers" {
   batch = fleet_of([line("LOST"), line("A")], [leased("A")])
   expect settle(batch, [:returned(0), :returned(0)]) fails Breach(:shipped_twice(0))
