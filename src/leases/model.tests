@@ -1,25 +1,36 @@
 // A slow model of the rules and prices, in whole cents. It only uses the library to build a Fleet,
 // and has to stay apart from it, so that a slip there isn't repeated here.
-import random
+import random { Rng }
+import time { Date }
 import ./fleet { Fleet, Line, Machine, Status }
 import ./money { Money, Percent }
 import ./plan { Outcome }
-import ./samples { ram, today }
-import ./specs { Scale }
+import ./specs { Measure, Scale, Specs }
 import ./terms { Accepted, Closing, Damage, Substitutes, Terms }
 
-data Lease { rent: Int, months: Int, residual: Int, ram: u8 }
-data Laptop { lease: Int?, status: Status, dents: Size, is_wet: Bool, value: Int, ram: u8 }
+// These run from worst to best, which isn't the alphabet's order.
+const cpus: List<Text> = ["pentium", "i5", "xeon", "m3"]
+const keyboards: List<Text> = ["us", "uk"]
 
+// One specification on each kind of scale. A none is a blank.
+data Build { ram: Int?, grams: Int?, keyboard: Int?, cpu: Int? }
+
+data Lease { rent: Int, ends: Date, residual: Int, build: Build }
+
+data Laptop { lease: Int?, status: Status, dents: Size, is_wet: Bool, value: Int, build: Build }
+
+// A share is in hundredths of a percent.
 pub type World {
   leases: List<Lease>,
   laptops: List<Laptop>,
+  date: Date,
   needed: Size,
-  return_percent: Int,
+  return_share: Int,
   return_fee: Int,
-  buyout_percent: Int,
+  buyout_share: Int,
   buyout_fee: Int,
   dent_charge: Int,
+  is_wet_priced: Bool,  // It's refused either way.
   accepted: Accepted,
   substitute_fee: Int,
   may_be_damaged: Bool,
@@ -28,15 +39,17 @@ pub type World {
 
 pub fn random_world(seed: u64) -> World {
   var rng = random.new(seed)
+  date = random_date(edit rng, months: 3)
+  named = 1 + rng.below(4)
   leases = List.filled_by(1 + rng.below(4), _ => Lease {
     rent: rng.below(40),
-    months: rng.below(6),
+    ends: if rng.below(10) == 0 { date } else { random_date(edit rng, months: 9) },
     residual: rng.below(150),
-    ram: u8(rng.below(3)),
+    build: random_build(edit rng, grade: 0, known: named),
   })
 
   var laptops = List<Laptop>()
-  for at in reverse 0..leases.size + 2 {
+  for at in 0..leases.size + 2 {
     if rng.below(5) < 2 { continue }
     laptops.push(Laptop {
       lease: if at < leases.size { at } else { none },
@@ -44,19 +57,22 @@ pub fn random_world(seed: u64) -> World {
       dents: rng.below(2) * rng.below(3),
       is_wet: rng.below(10) == 0,
       value: rng.below(50),
-      ram: u8(1 + rng.below(3)),
+      build: random_build(edit rng, grade: 1, known: 7),
     })
   }
 
+  rng.shuffle(edit laptops)
   World {
     needed: rng.below(1 + laptops.count(laptop => laptop.status is not :broken)),
     leases,
     laptops,
-    return_percent: rng.below(101),
+    date,
+    return_share: random_share(edit rng),
     return_fee: rng.below(15),
-    buyout_percent: rng.below(101),
+    buyout_share: random_share(edit rng),
     buyout_fee: rng.below(15),
     dent_charge: rng.below(40),
+    is_wet_priced: rng.below(2) == 0,
     accepted: [Accepted.nothing, :owned, :owned_or_leased, :owned_or_leased][rng.below(4)],
     substitute_fee: rng.below(10),
     may_be_damaged: rng.below(2) == 0,
@@ -64,11 +80,59 @@ pub fn random_world(seed: u64) -> World {
   }
 }
 
+// A day in the months from December 2027 on, so that a new year and a leap day come soon. Half are
+// at a month's end.
+fn random_date(edit rng: Rng, months: Size) -> Date {
+  elapsed = 11 + rng.below(months)
+  (year, month) = (2027 + elapsed / 12, 1 + elapsed % 12)
+  last = time.days_in_month(year, month)
+  Date.of(year, month, last - rng.below(if rng.below(2) == 0 { 3 } else { last }))
+    else panic("that day is in the month")
+}
+
+fn random_share(edit rng: Rng) -> Int {
+  if rng.below(2) == 0 { 100 * rng.below(101) } else { rng.below(10_001) }
+}
+
+// A higher grade tends to be better. Each specification is filled in `known` times out of 8.
+fn random_build(edit rng: Rng, grade: Int, known: Int) -> Build {
+  Build {
+    ram: if rng.below(8) < known { grade + rng.below(3) } else { none },
+    grams: if rng.below(8) < known { 1400 - grade - rng.below(3) } else { none },
+    keyboard: if rng.below(8) < known { Int(rng.below(6) == 0) } else { none },
+    cpu: if rng.below(8) < known { grade + rng.below(3) } else { none },
+  }
+}
+
+fn Build.specs(self) -> Specs {
+  var values = Specs()
+  if @ram is some(ram) { values["ram"] = :number(Measure(ram)) }
+  if @grams is some(grams) { values["kg"] = :number(Measure.units(grams * 10)) }
+  if @keyboard is some(at) { values["keyboard"] = :word(keyboards[at]) }
+  if @cpu is some(at) { values["cpu"] = :word(cpus[at]) }
+  values
+}
+
+fn Build.meets(self, wanted: Build) -> Bool {
+  if wanted.ram is some(least) and not (@ram is some(ram) and ram >= least) { return false }
+  if wanted.grams is some(most) and not (@grams is some(grams) and grams <= most) { return false }
+  if wanted.cpu is some(worst) and not (@cpu is some(cpu) and cpu >= worst) { return false }
+  wanted.keyboard is none or @keyboard == wanted.keyboard
+}
+
 pub fn World.fleet(self) -> Fleet {
-  terms = Terms {
-    specs: Map.of_pairs([("ram", Scale.at_least)]),
-    early_return: Closing { rent_percent: Percent(@return_percent), fee: Money.units(@return_fee) },
-    buyout: Closing { rent_percent: Percent(@buyout_percent), fee: Money.units(@buyout_fee) },
+  var terms = Terms {
+    specs: Map.of_pairs([
+      ("ram", Scale.at_least),
+      ("kg", Scale.at_most),
+      ("keyboard", Scale.same),
+      ("cpu", Scale.ranked(cpus)),
+    ]),
+    early_return: Closing {
+      rent_percent: Percent.units(@return_share),
+      fee: Money.units(@return_fee),
+    },
+    buyout: Closing { rent_percent: Percent.units(@buyout_share), fee: Money.units(@buyout_fee) },
     substitutes: Substitutes {
       accepted: @accepted,
       fee: Money.units(@substitute_fee),
@@ -81,15 +145,17 @@ pub fn World.fleet(self) -> Fleet {
     lost_may_stay_rented: @lost_may_stay_rented,
   }
 
+  if @is_wet_priced { terms.damage.charges["wet"] = 0.01 }
+
   var lines = List<Line>(), machines = List<Machine>()
   for at, lease in @leases {
     lines.push(Line {
       lease: "L{at % 2}",
       serial: "S{at}",
       rent: Money.units(lease.rent),
-      ends: today().plus_months(lease.months) else panic("that's in range"),
+      ends: lease.ends,
       residual: Money.units(lease.residual),
-      specs: ram(lease.ram),
+      specs: lease.build.specs(),
     })
   }
 
@@ -102,11 +168,11 @@ pub fn World.fleet(self) -> Fleet {
       status: laptop.status,
       damage,
       value: Money.units(laptop.value),
-      specs: ram(laptop.ram),
+      specs: laptop.build.specs(),
     })
   }
 
-  Fleet.new(terms, lines, machines, today(), @needed)
+  Fleet.new(terms, lines, machines, @date, @needed)
 }
 
 // What a plan costs to the end of every lease, or none if it breaks a rule.
@@ -126,13 +192,14 @@ pub fn World.cost(self, outcomes: [Outcome]) -> Int? {
 
 pub fn World.line_cost(self, at: Int, outcome: Outcome) -> Int? {
   lease = @leases[at]
-  rent = lease.rent * lease.months
-  is_early = Int(lease.months > 0)
+  months = @payments_left(lease)
+  rent = lease.rent * months
+  is_early = Int(months > 0)
   original = @laptops.first_where(laptop => laptop.lease == at)
   match outcome {
-    :bought_out => (rent * @buyout_percent + 50) / 100 + is_early * @buyout_fee + lease.residual
+    :bought_out => (rent * @buyout_share + 5000) / 10_000 + is_early * @buyout_fee + lease.residual
     :rented => {
-      if lease.months == 0 or (original is none and not @lost_may_stay_rented) { return none }
+      if months == 0 or (original is none and not @lost_may_stay_rented) { return none }
       if original is some(laptop) and @handover_cost(laptop, lease) is some(cost) {
         return rent + min(cost, lease.residual)
       }
@@ -142,7 +209,7 @@ pub fn World.line_cost(self, at: Int, outcome: Outcome) -> Int? {
     :returned(sent) => {
       laptop = @laptops[sent]
       if laptop.status is :in_use { return none }
-      cost = (rent * @return_percent + 50) / 100
+      cost = (rent * @return_share + 5000) / 10_000
         + is_early * @return_fee
         + try @handover_cost(laptop, lease)
       if laptop.lease == at { return cost }
@@ -154,8 +221,19 @@ pub fn World.line_cost(self, at: Int, outcome: Outcome) -> Int? {
   }
 }
 
+fn World.payments_left(self, lease: Lease) -> Int {
+  var count = 0
+  for months in @date.year * 12 + @date.month - 1..lease.ends.year * 12 + lease.ends.month {
+    (year, month) = (months / 12, 1 + months % 12)
+    due_day = min(lease.ends.day, time.days_in_month(year, month))
+    if year != @date.year or month != @date.month or due_day > @date.day { count += 1 }
+  }
+
+  count
+}
+
 fn World.handover_cost(self, laptop: Laptop, lease: Lease) -> Int? {
-  if laptop.is_wet or laptop.ram < lease.ram { return none }
+  if laptop.is_wet or not laptop.build.meets(lease.build) { return none }
   laptop.dents * @dent_charge + laptop.value
 }
 

@@ -1,6 +1,7 @@
 import ./fleet { Line, Machine }
 import ./model
 import ./samples { fleet_of, leased, line, owned, ram, today }
+import ./specs { Measure, Specs }
 
 test "the dearest leases are closed, down to the number that's needed" {
   lines: List<Line> = [line("A"), Line { ..line("B"), rent: 50 }, Line { ..line("C"), rent: 40 }]
@@ -29,6 +30,28 @@ test "a lost line takes the cheapest machine that's good enough" {
     Machine { ..owned("CHEAP"), value: 100, specs: ram(32) },
   ]
   expect cheapest(fleet_of([line("LOST")], machines)) == [:returned(2)]
+}
+
+fn ram_and_weight(gigabytes: u8, kilograms: u8) -> Specs {
+  var values = ram(gigabytes)
+  values["weight"] = :number(Measure(kilograms))
+  values
+}
+
+test "machines that are better in different ways each take the line that they meet" {
+  lines: List<Line> = [
+    Line { ..line("ANY"), specs: Map(), residual: 900 },
+    Line { ..line("LIGHT"), specs: ram_and_weight(8, 1) },
+    Line { ..line("BIG"), specs: ram(32) },
+    Line { ..line("BOTH"), specs: ram_and_weight(32, 1), residual: 900 },
+  ]
+  machines: List<Machine> = [
+    Machine { ..owned("HEAVY"), specs: ram_and_weight(32, 2) },
+    Machine { ..owned("SMALL"), specs: ram_and_weight(8, 1) },
+    Machine { ..owned("UNKNOWN"), specs: Map(), value: 100 },
+  ]
+  expect cheapest(fleet_of(lines, machines))
+    == [:returned(2), :returned(1), :returned(0), :bought_out]
 }
 
 test "a leased machine that stands in is bought out of its own line" {
