@@ -37,11 +37,11 @@ pub type World {
   lost_may_stay_rented: Bool,
 }
 
-pub fn random_world(seed: u64) -> World {
+pub fn random_world(seed: u64, most_lines: Size = 4) -> World {
   var rng = random.new(seed)
   date = random_date(edit rng, months: 3)
   named = 1 + rng.below(4)
-  leases = List.filled_by(1 + rng.below(4), _ => Lease {
+  leases = List.filled_by(1 + rng.below(most_lines), _ => Lease {
     rent: rng.below(40),
     ends: if rng.below(10) == 0 { date } else { random_date(edit rng, months: 9) },
     residual: rng.below(150),
@@ -49,7 +49,7 @@ pub fn random_world(seed: u64) -> World {
   })
 
   var laptops = List<Laptop>()
-  for at in 0..leases.size + 2 {
+  for at in 0..leases.size + most_lines / 2 {
     if rng.below(5) < 2 { continue }
     laptops.push(Laptop {
       lease: if at < leases.size { at } else { none },
@@ -237,11 +237,49 @@ fn World.handover_cost(self, laptop: Laptop, lease: Lease) -> Int? {
   laptop.dents * @dent_charge + laptop.value
 }
 
+// Each outcome that a line could be given, whether or not it's allowed.
+pub fn World.choices(self) -> List<Outcome> {
+  [Outcome.rented, :bought_out] + List.filled_by(@laptops.size, at => Outcome.returned(at))
+}
+
 // Tries every way to finish the plan that has been begun.
 pub fn World.least_cost(self, begun: [Outcome] = []) -> Int? {
   if begun.size == @leases.size { return @cost(begun) }
-  var choices: List<Outcome> = [:rented, :bought_out]
-  for at in 0..@laptops.size { choices.push(:returned(at)) }
-  choices.retain(choice => @line_cost(begun.size, choice) is not none)
-  choices.filter_map(choice => @least_cost(begun + [choice])).min()
+  allowed = @choices().filter(choice => @line_cost(begun.size, choice) is not none)
+  allowed.filter_map(choice => @least_cost(begun + [choice])).min()
+}
+
+// The same search, for larger worlds. Two begun plans can be finished in the same ways if they've
+// taken the same machines and left as many working ones, so only the cheaper is followed.
+pub fn World.least_cost_by_merging(self) -> Int? {
+  all_working = @laptops.count(laptop => laptop.status is not :broken)
+  var begun = Map<(u64, Int), Int>.of_pairs([((0, all_working), 0)])
+  for at in 0..@leases.size {
+    var longer = Map<(u64, Int), Int>()
+    for choice in @choices() {
+      price = @line_cost(at, choice) else continue
+      takes = @taken_by(at, choice)
+      leaving = Int(choice is :returned(sent) and @laptops[sent].status is not :broken)
+      for (taken, working), cost in begun {
+        if (taken & takes) != 0 or working - leaving < @needed { continue }
+        edit least = longer.get_or_insert((taken | takes, working - leaving), cost + price)
+        least = min(least, cost + price)
+      }
+    }
+
+    begun = longer
+  }
+
+  begun.values().min()
+}
+
+// The bit of the machine that this outcome ships or goes on renting, if there is one.
+fn World.taken_by(self, at: Int, outcome: Outcome) -> u64 {
+  laptop = match outcome {
+    :returned(sent) => sent
+    :rented => @laptops.find_where(own => own.lease == at) else return 0
+    :bought_out => return 0
+  }
+
+  u64(1) << laptop
 }

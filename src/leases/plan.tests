@@ -1,4 +1,5 @@
 import ./fleet { Line, Machine }
+import ./model
 import ./samples { fleet_of, leased, line, owned, ram, today }
 
 // Lines 0 and 1 are lost. Machine 0 is leased on line 2, and machine 1 is broken and too small.
@@ -36,4 +37,24 @@ test "no rent is paid for a machine that was shipped, or a lease that has ended"
 
 test "a broken machine doesn't make up the number that's needed" {
   expect verify(two_lost(needed: 1), [:rented, :rented, :returned(0)]) fails :too_few_left(0)
+}
+
+// `verify` is proved to follow `keeps_rules`, so this would catch a rule that's missing from both.
+test "the model refuses the same plans" {
+  for seed in 0..300 {
+    world = model.random_world(u64(seed))
+    batch = world.fleet()
+    var plans: List<List<Outcome>> = [[]]
+    for _ in batch.lines {
+      plans = plans.flat_map(begun => world.choices().map(choice => begun + [choice]))
+    }
+
+    for outcomes in plans {
+      if world.cost(outcomes) is none {
+        expect verify(batch, outcomes) fails _
+      } else {
+        expect verify(batch, outcomes) >= batch.needed
+      }
+    }
+  }
 }

@@ -72,3 +72,26 @@ test "no plan is cheaper, by a search of them all" {
     expect world.cost(cheapest(world.fleet())) == world.least_cost()
   }
 }
+
+test "the model's two searches agree" {
+  for seed in 0..500 {
+    world = model.random_world(u64(seed), most_lines: 6)
+    expect world.least_cost_by_merging() == world.least_cost()
+  }
+}
+
+test "no plan is cheaper for up to 12 lines" {
+  var with_three_substitutes = 0
+  for seed in 0..2000 {
+    world = model.random_world(u64(seed), most_lines: 12)
+    batch = world.fleet()
+    outcomes = cheapest(batch)
+    expect world.cost(outcomes) is some(cost) and world.least_cost_by_merging() == cost
+
+    substitutes = batch.lost_lines().count(lost => outcomes[lost] is :returned(_))
+    with_three_substitutes += Int(substitutes >= 3)
+  }
+
+  // The test would show little if machines seldom competed for the lost lines.
+  expect with_three_substitutes >= 100
+}
