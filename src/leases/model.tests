@@ -221,6 +221,15 @@ pub fn World.line_cost(self, at: Int, outcome: Outcome) -> Int? {
   }
 }
 
+// A leased substitute's own line has to be bought out, which may cost more than renting it would.
+pub fn World.quoted_return(self, at: Int, sent: Size) -> Int? {
+  cost = try @line_cost(at, :returned(sent))
+  own = @laptops[sent].lease else return cost
+  if own == at { return cost }
+  renting = @line_cost(own, :rented) else return cost
+  cost + max((try @line_cost(own, :bought_out)) - renting, 0)
+}
+
 fn World.payments_left(self, lease: Lease) -> Int {
   var count = 0
   for months in @date.year * 12 + @date.month - 1..lease.ends.year * 12 + lease.ends.month {

@@ -26,19 +26,53 @@ test "a lost line is quoted with the cheapest machine that the plan leaves" {
   expect quotes[1] == Quote { line: 0, renting: 500, buying: 480, returning: none }
 }
 
-test "quotes agree with the model" (seed: u64) {
-  world = model.random_world(seed)
+test "every machine's quote for every line agrees with the model" (seed: u64) {
+  world = model.random_world(seed, most_lines: 12)
   batch = world.fleet()
-  for quote in for_lines(batch, planner.cheapest(batch)) {
-    expect quote.renting?.units == world.line_cost(quote.line, :rented)
-    expect quote.buying.units == world.line_cost(quote.line, :bought_out)
-    for offer in for_machines(batch, quote.line) {
-      expected = world.line_cost(quote.line, :returned(offer.machine))
-      if batch.line_of(offer.machine) is some(own) and own != quote.line {
-        expect (offer.cost() is none) == (expected is none)
-      } else {
-        expect offer.cost()?.units == expected
+  for at in 0..batch.lines.size {
+    offers = for_machines(batch, at)
+    expect offers.map(offer => offer.machine).sorted() == every_machine(batch)
+    for offer in offers {
+      expect offer.cost()?.units == world.quoted_return(at, offer.machine)
+    }
+
+    costs = offers.filter_map(offer => offer.cost())
+    expect costs.is_sorted() and offers[costs.size..].all(offer => offer.cost() is none)
+  }
+}
+
+test "every line's quote agrees with the model" (seed: u64) {
+  world = model.random_world(seed, most_lines: 12)
+  batch = world.fleet()
+  outcomes = planner.cheapest(batch)
+  unshipped = every_machine(batch).filter(machine => not outcomes.has(:returned(machine)))
+
+  quotes = for_lines(batch, outcomes)
+  expect quotes.map(quote => quote.line).sorted() == List.filled_by(outcomes.size, at => Size(at))
+
+  var closings = List<Int>()
+  for quote in quotes {
+    at = quote.line
+    expect quote.renting?.units == world.line_cost(at, :rented)
+    expect quote.buying.units == world.line_cost(at, :bought_out)
+
+    returning = quote.returning?.cost()?.units
+    closings.push(min(quote.buying.units, returning else quote.buying.units))
+    if quote.returning is some(offer) { expect returning == world.quoted_return(at, offer.machine) }
+
+    if outcomes[at] is :returned(sent) {
+      expect quote.returning?.machine == sent
+    } else if batch.original_of(at) is some(original) {
+      expect quote.returning?.machine == original
+    } else {
+      expect returning == unshipped.filter_map(spare => world.quoted_return(at, spare)).min()
+      if quote.returning is some(offer) {
+        expect returning is not none and unshipped.has(offer.machine)
       }
     }
   }
+
+  expect closings.is_sorted()
 }
+
+fn every_machine(batch: Fleet) -> List<Size> { List.filled_by(batch.machines.size, at => Size(at)) }
