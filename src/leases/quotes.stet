@@ -24,6 +24,12 @@ pub fn ReturnQuote.cost(self) -> Money? {
   if @answer is :costs(cost) { cost } else { none }
 }
 
+// A return has a price just when the rules allow it.
+pub spec fn is_truthful(fleet: Fleet, line: Int, quote: ReturnQuote) -> Bool {
+  quote.machine < fleet.machines.size
+    and (quote.answer is :costs(_)) == eligibility.may_close(fleet, line, quote.machine)
+}
+
 // The cheaper of returning and buying.
 pub fn Quote.closing(self) -> Money {
   if @returning?.cost() is some(cost) { min(cost, @buying) } else { @buying }
@@ -33,6 +39,9 @@ pub fn Quote.closing(self) -> Money {
 // quoted with the cheapest substitute that the plan leaves, so several may name the same machine.
 pub fn for_lines(fleet: Fleet, outcomes: [Outcome]) -> List<Quote> {
   require outcomes.size == fleet.lines.size
+  claim every quote in result {
+    if quote.returning is some(offer) { is_truthful(fleet, quote.line, offer) }
+  }
 
   spares = unshipped_substitutes(fleet, outcomes)
   var quotes = List<Quote>(), kinds = Kinds.new(), spare_for_kind = Map<Size, Size?>()
@@ -59,6 +68,9 @@ pub fn for_lines(fleet: Fleet, outcomes: [Outcome]) -> List<Quote> {
 
 // Tries every machine on one line. Those that may close it come first, from the cheapest.
 pub fn for_machines(fleet: Fleet, line: Size) -> List<ReturnQuote> {
+  claim result.size == fleet.machines.size and result.all_distinct(quote => quote.machine)
+  claim every quote in result { is_truthful(fleet, line, quote) }
+
   var quotes = List.filled_by(fleet.machines.size, machine => for_return(fleet, line, machine))
   quotes.sort_by(quote => (quote.answer is :refused(_), quote.cost() else 0))
   quotes
