@@ -1,6 +1,10 @@
-// These tests run the real main on a simulated machine that has the files in demo/.
+// These tests run the real main on a simulated machine that starts with the files in demo/.
 import json
 import server/scenarios { CommandResult, run_command, write_file }
+import ./leases/model
+import ./leases/plan { Outcome }
+import ./leases/settlement { Entry, Settlement }
+import ./leases/specs { Specs }
 
 const demo_terms: Str = embed "../demo/terms.json"
 const demo_schedule: Str = embed "../demo/schedule.csv"
@@ -18,8 +22,8 @@ fn with_demo(scene: fn()) {
   scenarios.run(main, autostart: false, files: files, scene)
 }
 
-fn handback(command: Str) -> CommandResult {
-  run_command("{command} --terms terms --schedule schedule --machines machines --on 2027-01-15")
+fn handback(command: Str, date: Str = "2027-01-15") -> CommandResult {
+  run_command("{command} --terms terms --schedule schedule --machines machines --on {date}")
 }
 
 fn refused(message: Str) -> CommandResult {
@@ -34,7 +38,7 @@ test "the demo is settled" with scenarios {
 
 test "a settlement can be read back from JSON" with scenarios {
   with_demo(() => {
-    papers = json.decode<settlement.Settlement>(handback("settle --keep 4 --json").stdout)
+    papers = json.decode<Settlement>(handback("settle --keep 4 --json").stdout)
     expect papers.packing_list.map(parcel => parcel.machine) == ["OLD1", "D1", "D2"]
     expect papers.due_now == 4862.50 and papers.rent_after == 97.50
   })
@@ -79,5 +83,64 @@ test "a wrong command line exits with 2" with scenarios {
   with_demo(() => {
     expect run_command("settle").exit_code == 2
     expect handback("settle --keep -1").exit_code == 2
+  })
+}
+
+fn spec_cells(names: [Text], values: Specs) -> Text {
+  cells = names.map(name => match values.get(name) {
+    some(:number(number)) => "{number}"
+    some(:word(word)) => "{word}"
+    none => ""
+  })
+
+  cells.join(",")
+}
+
+// The two sheets have their specifications in opposite orders.
+fn write_fleet(batch: Fleet) {
+  names = batch.terms.specs.keys()
+  var schedule = "lease,serial,rent,ends,residual,{names.join(",")}\n"
+  for line in batch.lines {
+    schedule.add("{line.lease},{line.serial},{line.rent},{line.ends},{line.residual},")
+    schedule.add("{spec_cells(names, line.specs)}\n")
+  }
+
+  var machines = "serial,ownership,status,damage,value,{names.reversed().join(",")}\n"
+  for machine in batch.machines {
+    machines.add("{machine.serial},{machine.ownership.name},{machine.status.name},")
+    machines.add("{machine.damage.join(";")},{machine.value},")
+    machines.add("{spec_cells(names.reversed(), machine.specs)}\n")
+  }
+
+  write_file("terms", json.encode(batch.terms))
+  write_file("schedule", schedule)
+  write_file("machines", machines)
+}
+
+fn printed_outcome(batch: Fleet, papers: Settlement, entry: Entry) -> Outcome? {
+  match entry.state {
+    :rented => :rented
+    :bought_out => :bought_out
+    :returned => {
+      parcel = try papers.packing_list.first_where(packed => packed.closes == entry.serial)
+      :returned(try batch.machines.find_where(machine => machine.serial == parcel.machine))
+    }
+  }
+}
+
+test "from the files to the printed papers, the plan costs the model's least" with scenarios {
+  with_demo(() => {
+    for seed in 0..100 {
+      world = model.random_world(u64(seed), most_lines: 8)
+      batch = world.fleet()
+      write_fleet(batch)
+      printed = handback("settle --json --keep {batch.needed}", date: "{batch.date}")
+      papers = json.decode<Settlement>(printed.stdout)
+      expect papers == settlement.settle_cheapest(batch)
+
+      outcomes = papers.lines.filter_map(entry => printed_outcome(batch, papers, entry))
+      expect outcomes.size == batch.lines.size
+      expect world.cost(outcomes) is some(cost) and world.least_cost_by_merging() == cost
+    }
   })
 }
