@@ -25,6 +25,12 @@ grep -qxF 'Monthly rent: 0.00 (was 30.00)' out
 handback settle --keep 1 > out
 grep -qxF 'Monthly rent: 30.00 (was 30.00)' out
 
+# Standard output is open only for reading, so the papers are lost.
+code=0
+handback settle 1< out 2> err || code=$?
+[ "$code" = 3 ]
+grep -q '^handback: the output is incomplete' err
+
 rm machines.csv
 code=0
 handback settle > out 2> err || code=$?

@@ -13,6 +13,12 @@ test "a spare stays if returning it costs as much as its rent" {
   expect cheapest(fleet_of([Line { ..line("A"), rent: 4 }], [leased("A")])) == [:rented]
 }
 
+test "renting wins a tie with buying" {
+  tied = fleet_of([Line { ..line("LOST"), rent: 10 }], [])
+  expect pricing.renting_cost(tied, 0) == 300 and pricing.buyout_cost(tied, 0) == 300
+  expect cheapest(tied) == [:rented]
+}
+
 test "a machine is bought if that's cheaper than its damage" {
   cracked = Machine { ..leased("A"), damage: ["screen", "screen"] }
   expect cheapest(fleet_of([line("A")], [cracked])) == [:bought_out]
@@ -52,6 +58,12 @@ test "machines that are better in different ways each take the line that they me
   ]
   expect cheapest(fleet_of(lines, machines))
     == [:returned(2), :returned(1), :returned(0), :bought_out]
+}
+
+test "lines aren't alike because different specifications have the same number" {
+  weight: Specs = Map.of_pairs([("weight", specs.Value.number(16))])
+  lines: List<Line> = [Line { ..line("X"), specs: weight }, line("Y")]
+  expect cheapest(fleet_of(lines, [owned("OURS")])) == [:bought_out, :returned(0)]
 }
 
 test "a leased machine that stands in is bought out of its own line" {

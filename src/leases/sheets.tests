@@ -45,7 +45,7 @@ test "machines are read" {
 
 test "an owned machine that could be shipped needs a value" {
   expect machines_with("B,owned,in_use,,,16,,").size == 1
-  expect machines_with("B,owned,spare,,,16,,") fails BadSheet {
+  expect machines_with("B,owned,{each("spare", "broken")},,,16,,") fails BadSheet {
     message: "B is owned and could be shipped, so it needs a value",
   }
 }
@@ -55,4 +55,32 @@ test "a misspelled column isn't taken for an unknown specification" {
     "serial,ownership,status,damage,value,rma,keys\nA,leased,spare,,,16,",
     scales,
   ) fails BadSheet { message: "there's no column for ram, which the terms compare" }
+}
+
+test "a zero is a specification, and not a blank" {
+  expect schedule_with("L,A,30,2027-11-15,200,0,")[0].specs == samples.ram(0)
+}
+
+test "a number that can't be read exactly is refused, and not dropped or rounded" {
+  cell = each("16GB", "16.00004", "?", `"1,5"`)
+  lines = schedule_with("L,A,30,2027-11-15,200,{cell},")
+  machines = machines_with("B,owned,spare,,0,{cell},,")
+  expect samples.fleet_of(lines, []) fails :off_scale("A", "ram")
+  expect samples.fleet_of([], machines) fails :off_scale("B", "ram")
+}
+
+test "a specification can't have two columns" {
+  sheet = "lease,serial,rent,ends,residual,ram,ram\nL,A,30,2027-11-15,200,16,4"
+  expect read_schedule(sheet, scales) fails BadSheet { .. }
+}
+
+test "ranked words and kinds of damage keep their case" {
+  ranked: Scales = Map.of_pairs([("cpu", Scale.ranked(["M1", "m1"]))])
+  sheet = "serial,ownership,status,damage,value,cpu\nA,leased,spare,LCD,,M1"
+  machines = read_machines(sheet, ranked)
+  expect machines[0].damage == ["LCD"] and machines[0].specs.get("cpu") == :word("M1")
+}
+
+test "a serial that's pasted with a no-break space still matches" {
+  expect machines_with("a\u{a0},leased,spare,,,16,,") == [leased("A")]
 }
