@@ -16,6 +16,9 @@ TooLarge is Shown {
 
 pub fn total<T>(items: [T], amount_of: pure fn(T) -> Money) -> Money fails TooLarge {
   claim if succeeds { result == items.sum(amount_of) }
+  claim if items.all(item => amount_of(item) >= 0) {
+    fails == (items.sum(item => amount_of(item).units) > Int.max_value())
+  }
 
   var sum: Money = 0
   for item in items { sum = sum.checked_add(amount_of(item)) else fail TooLarge {} }

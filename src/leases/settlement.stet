@@ -46,6 +46,11 @@ pub fn settle_cheapest(fleet: Fleet) -> Settlement fails TooLarge {
 // Settles a plan of the caller's choice, unless it breaks a rule.
 pub fn settle(fleet: Fleet, outcomes: [Outcome]) -> Settlement fails Breach | TooLarge {
   claim (fails Breach) == not plan.keeps_rules(fleet, outcomes)
+  claim if fails TooLarge(_) {
+    fleet.lines.sum(line => line.rent.units) > Int.max_value()
+      or entries(fleet, outcomes).sum(entry => entry.due_now.units) > Int.max_value()
+  }
+
   claim if succeeds { is_sound(fleet, result) }
   claim if succeeds { follows(fleet, outcomes, result) }
 
@@ -176,6 +181,8 @@ pub table state_of(outcome: Outcome) -> State {
 fn entries(fleet: Fleet, outcomes: [Outcome]) -> List<Entry> {
   proved require plan.keeps_rules(fleet, outcomes)
   claim has_each_line_once(fleet, result)
+  claim result.sum(entry => entry.rent_after.units) <= fleet.lines.sum(line => line.rent.units)
+  claim every entry in result { entry.due_now >= 0 and entry.rent_after >= 0 }
   claim every at, outcome in outcomes { result[at].state == state_of(outcome) }
   claim every at, outcome in outcomes { bills(fleet, fleet.lines[at], outcome, result[at].charges) }
 
