@@ -10,12 +10,13 @@ SPEC.md is a brief, so these were decided here. The owner may want them otherwis
 
 ## Rules that must always hold
 1. No machine closes more than one lease line.
-2. A substitute meets or exceeds the original in every specification that the lease names.
+2. A substitute meets or exceeds the original in every specification that the lease names. So a ranked list has no word twice.
 3. Each line ends up returned, bought out or still rented, and in only one of those states.
 4. We never go on paying rent for a machine that we've shipped.
 5. We never ship a machine that someone is using, or end up with fewer working machines than we need.
-6. The papers agree: the packing list has just the machines of the returned lines, the amount due is the sum of the lines' charges, and the new rent is that of the lines still rented.
-7. No other plan that keeps these rules costs us less.
+6. The papers agree: the packing list has just the machines of the returned lines, with their damage, each line is billed as the terms say, the amount due is the sum of the lines' charges, and the new rent is that of the lines still rented.
+7. No other plan that keeps the other rules costs us less.
+8. We keep the lessor's terms: we ship no damage or substitute that they refuse, and rent no line that has to close.
 
 ## Other rules
 - Rent is due each month on the day that the lease ends, or on the last day of a shorter month. What's due on the day of the settlement counts as paid, and nothing is prorated.

@@ -84,13 +84,24 @@ These are proved of every settlement that the library returns:
 - No machine closes more than one line.
 - Every shipped machine meets or exceeds each specification that its line names.
 - Each line appears once, as returned, bought out or still rented. It's returned just when a machine on the packing list closes it.
-- No line stays rented if its own machine is shipped.
+- No line stays rented if its own machine is shipped. A leased machine that stands in has its own line bought out.
 - No machine in use is shipped, and at least as many working machines stay as you need.
+- No shipped machine has damage that the lessor refuses. A substitute closes only a lost line, and only if the terms accept it.
+- No line stays rented after its lease has ended, or if it's lost and the terms forbid that.
+- Each line has the state and the machine that the plan chose, and each parcel lists its machine's damage.
+- Each line is billed what the table above says is due now, to the cent. That covers the count of payments left, and the rounding.
 - The amount due is the sum of the lines' charges, and the new rent is that of the lines still rented.
 
-The search for the cheapest plan isn't proved. Its plan is checked against the rules on every call, and the program would panic sooner than settle a bad one. That check is proved to refuse just the plans that break a rule.
+These are proved too:
+- `Fleet.new` keeps the records that it's given unchanged. It refuses them just when a serial is repeated, a machine's ownership disagrees with the schedule, the terms can't compare a specification or price a machine's damage, or too few machines work.
+- `settle` refuses a plan only if it breaks a rule, or if the rent or the amount due is too large to hold.
+- In the quotes behind `compare` and `stand-ins`, a machine has a price just when it may close that line. `stand-ins` quotes each machine once.
 
-These are only tested:
-- That the plan is the cheapest. It's compared with a search of every plan for small fleets, and the matching with a plain min-cost flow for larger ones.
-- The prices and the quotes, against worked examples and a separate model.
-- Reading the files, and printing the results.
+These are checked at run time:
+- The search for the cheapest plan isn't proved. `planner.cheapest` checks its plan against the rules on every call, for `settle` and `compare` alike, and would panic sooner than return a bad one. That check is proved to refuse just the plans that break a rule.
+- A ranked list is checked for a repeated word whenever one is made. Terms that have one are refused. Building one in code panics, unless you use `specs.Ranking.of`.
+
+The proofs begin at the records that are given to `Fleet.new`, and stop at the values that the library returns. They're about calls that return, so they don't rule out a panic. These are only tested:
+- That the plan is the cheapest, and how ties are broken. Its cost is compared with a separate model's search of every plan, for fleets of up to 12 lines with all four kinds of specification, blanks, and leases that end on any day. The matching is also compared with a plain min-cost flow, for up to 39 machines.
+- The costs that are only counted when choosing, the amounts and order of the quotes, and which machine `compare` names for a line. They're compared with worked examples and the same model.
+- Reading the files, and printing the results. The model's fleets are run from the files to the JSON, and the text is compared with the demo's.
