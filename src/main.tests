@@ -79,6 +79,22 @@ test "an i3 isn't shipped for an i7 because the terms rank the i7 twice" with sc
   })
 }
 
+test "a machine that's listed in two spellings doesn't close two lines" with scenarios {
+  (serial, again) = each(("X1", "X1\u{200b}"), ("X 1", "X\u{a0}1"), ("BÜRO1", "büro1"))
+  row = "owned,spare,,1,i7,32,1.8,us"
+  with_demo(() => {
+    write_file("machines", demo_machines + "{serial},{row}\n{again},{row}\n")
+    expect handback("settle") == refused("{serial} is listed more than once among the machines")
+  })
+}
+
+test "a mark that can't be seen doesn't make a leased machine ours to give away" with scenarios {
+  with_demo(() => {
+    write_file("machines", demo_machines + "\u{200e}S4,owned,spare,,1,i7,32,1.8,us\n")
+    expect handback("settle") == refused("S4 is marked as owned, but is on a lease line")
+  })
+}
+
 test "a wrong command line exits with 2" with scenarios {
   with_demo(() => {
     expect run_command("settle").exit_code == 2

@@ -84,3 +84,7 @@ test "ranked words and kinds of damage keep their case" {
 test "a serial that's pasted with a no-break space still matches" {
   expect machines_with("a\u{a0},leased,spare,,,16,,") == [leased("A")]
 }
+
+test "a specification's cell that looks blank is blank" {
+  expect schedule_with("L,A,30,2027-11-15,200,16,\u{a0}") == [line("A")]
+}
