@@ -1,3 +1,4 @@
+import random { Rng }
 import ./samples { leased, line, owned }
 
 const scales: Scales = Map.of_pairs([("ram", Scale.at_least), ("keys", Scale.same)])
@@ -87,4 +88,55 @@ test "a serial that's pasted with a no-break space still matches" {
 
 test "a specification's cell that looks blank is blank" {
   expect schedule_with("L,A,30,2027-11-15,200,16,\u{a0}") == [line("A")]
+}
+
+// Each entry has the ways to type one letter, and no two entries are the same letter.
+const letters: List<List<Text>> = [
+  ["A", "a", "\u{ff21}"],
+  ["1", "\u{ff11}"],
+  ["E", "e"],
+  ["É", "é", "E\u{301}", "e\u{301}"],
+  ["Ж", "ж"],
+  ["Σ", "σ", "ς"],
+  ["X Y", "x\u{a0}y", "X  y", "x\tY"],
+  ["XY"],
+]
+
+const unseen: List<Text> = ["", "", "\u{200b}", "\u{200e}", "\u{feff}", "\u{ad}", "\u{0}"]
+const margins: List<Text> = ["", "", " ", "\u{a0}", "\u{3000}", "\u{feff} ", " \u{202c}"]
+
+fn pick(edit rng: Rng, choices: [Text]) -> Text { choices[rng.below(choices.size)] }
+
+fn random_name(edit rng: Rng) -> List<Int> {
+  List.filled_by(1 + rng.below(3), _ => Int(rng.below(letters.size)))
+}
+
+fn type_out(edit rng: Rng, name: [Int]) -> Text {
+  var typed = pick(edit rng, margins)
+  for letter in name {
+    typed += pick(edit rng, letters[letter])
+    typed += pick(edit rng, unseen)
+  }
+
+  typed + pick(edit rng, margins)
+}
+
+test "serials and words match just when a person would read them as the same" (seed: u64) {
+  var rng = random.new(seed)
+  name = random_name(edit rng)
+  other = if rng.below(2) == 0 { name } else { random_name(edit rng) }
+  (first, second) = (type_out(edit rng, name), type_out(edit rng, other))
+
+  lines = schedule_with("L,{first},30,2027-11-15,200,,{first}")
+  machines = machines_with("{second},leased,spare,,,,{second},")
+  expect (lines[0].serial == machines[0].serial) == (name == other)
+  expect (lines[0].specs == machines[0].specs) == (name == other)
+}
+
+test "a cell with nothing to see is no serial, and no specification" {
+  blank = each(margins) + each(unseen)
+  expect schedule_with("L,{blank},30,2027-11-15,200,,") fails BadSheet { .. }
+  expect machines_with("{blank},owned,spare,,1,,,") fails BadSheet { .. }
+  expect schedule_with("L,A,30,2027-11-15,200,{blank},{blank}")[0].specs.is_empty()
+  expect machines_with("A,leased,spare,,,{blank},{blank},")[0].specs.is_empty()
 }
