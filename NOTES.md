@@ -28,7 +28,7 @@ SPEC.md is a brief, so these were decided here. The owner may want them otherwis
 - Damage is charged each time that it's listed. A kind that's both priced and refused is refused.
 - Renting wins a tie with buying, and no machine is shipped for no saving.
 - `compare` quotes a lost line that isn't returned with the cheapest substitute that the plan leaves, even if that machine is needed, or is quoted for another line.
-- In the CSV files, serials and `same` specifications match in any case. Other words have to be as the terms spell them.
+- Serials, and `same` specifications in the CSV files, match whatever their case, the encoding or width of their letters, the kind or number of spaces in a gap, and any invisible characters. A cell with nothing visible is blank. Other words have to be as the terms spell them.
 - A repeated serial is refused. So is a leased machine that's on no line, or an owned one that's on a line, since a mistyped serial would otherwise pass as a loss.
 - A specification or a kind of damage that the terms don't list is refused. The machines' other columns are ignored.
 - An amount is from 0 to 10,000,000,000 with at most two decimal places, and a specification's number has at most four.

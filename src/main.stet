@@ -9,6 +9,7 @@ import ./leases/planner
 import ./leases/quotes
 import ./leases/settlement
 import ./leases/sheets
+import ./leases/spelling { Serial }
 import ./leases/terms
 import ./report
 
@@ -23,9 +24,9 @@ data Options {
 }
 
 type Command =
-  | settle(Settle)           // print the cheapest plan's packing list, settlement and new rent
-  | compare                  // price returning, buying and renting each line
-  | stand_ins(serial: Text)  // list the machines that may stand in for a lost one
+  | settle(Settle)             // print the cheapest plan's packing list, settlement and new rent
+  | compare                    // price returning, buying and renting each line
+  | stand_ins(serial: Serial)  // list the machines that may stand in for a lost one
 
 data Settle {
   json: Bool,  // print JSON
@@ -52,7 +53,7 @@ fn read_fleet(options: Options) -> Fleet {
   Fleet.new(lessor, lines, machines, options.date, options.keep)
 }
 
-fn find_lost_line(fleet: Fleet, serial: Str) -> Size {
+fn find_lost_line(fleet: Fleet, serial: Serial) -> Size {
   line = fleet.find_line(serial) else fail BadInput { message: "{serial} is on no lease line" }
   if fleet.original_of(line) is not none { fail BadInput { message: "{serial} isn't lost" } }
   line
@@ -70,7 +71,7 @@ fn run(options: Options) -> Text {
       report.comparison_text(fleet, outcomes, quotes.for_lines(fleet, outcomes))
     }
     :stand_ins(serial) => {
-      line = find_lost_line(fleet, sheets.tidy_serial(serial))
+      line = find_lost_line(fleet, serial)
       report.stand_ins_text(fleet, quotes.for_machines(fleet, line))
     }
   }

@@ -5,6 +5,7 @@ import ./leases/money { Money }
 import ./leases/plan { Outcome }
 import ./leases/quotes { Quote, ReturnQuote }
 import ./leases/settlement { Entry, Parcel, Settlement, State, state_of }
+import ./leases/spelling { Serial }
 
 type Row = List<Text>
 
@@ -27,7 +28,13 @@ fn packing_list(parcels: [Parcel]) -> Text {
   var rows = List<Row>()
   for parcel in parcels {
     sent_as = if parcel.machine == parcel.closes { "original" } else { "substitute" }
-    rows.push([parcel.machine, parcel.lease, parcel.closes, sent_as, parcel.damage.join(", ")])
+    rows.push([
+      "{parcel.machine}",
+      parcel.lease,
+      "{parcel.closes}",
+      sent_as,
+      parcel.damage.join(", "),
+    ])
   }
 
   tabulate(["Machine", "Lease", "Closes", "As", "Damage"], [], rows)
@@ -90,7 +97,7 @@ pub fn comparison_text(fleet: Fleet, outcomes: [Outcome], line_quotes: [Quote]) 
 fn returned_with(fleet: Fleet, returning: ReturnQuote?) -> Text {
   quote = returning else return "no substitute is left"
   serial = fleet.machines[quote.machine].serial
-  if quote.answer is :refused(reason) { "{serial} ({reason})" } else { serial }
+  if quote.answer is :refused(reason) { "{serial} ({reason})" } else { "{serial}" }
 }
 
 pub fn stand_ins_text(fleet: Fleet, machine_quotes: [ReturnQuote]) -> Text {
@@ -102,7 +109,7 @@ pub fn stand_ins_text(fleet: Fleet, machine_quotes: [ReturnQuote]) -> Text {
       :costs(_) => "yes, if its own line is bought out"
     }
 
-    rows.push([fleet.machines[quote.machine].serial, verdict, amount_or_dash(quote.cost())])
+    rows.push(["{fleet.machines[quote.machine].serial}", verdict, amount_or_dash(quote.cost())])
   }
 
   tabulate(["Machine", "May stand in"], ["Cost"], rows)
@@ -114,8 +121,8 @@ table state_name(state: State) -> Str {
   :rented     => "still rented"
 }
 
-fn line_name(serial: Str, is_lost: Bool) -> Text {
-  if is_lost { "{serial} (lost)" } else { serial }
+fn line_name(serial: Serial, is_lost: Bool) -> Text {
+  if is_lost { "{serial} (lost)" } else { "{serial}" }
 }
 
 fn amount(money: Money) -> Text { money.text().with_commas() }

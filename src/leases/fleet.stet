@@ -2,12 +2,13 @@
 import time { Date }
 import ./money { Amount }
 import ./specs { Scales, Specs }
+import ./spelling { Serial }
 import ./terms { Damage, Terms }
 
 // One leased machine, as the lease's schedule describes it.
 pub data Line {
   lease: Text,
-  serial: Text,
+  serial: Serial,
   rent: Amount,      // for each month
   ends: Date,        // when the last rent is due
   residual: Amount,  // what it costs to keep the machine when the lease ends
@@ -16,7 +17,7 @@ pub data Line {
 
 // A machine that's on hand. A line whose serial no machine has is lost.
 pub data Machine {
-  serial: Text,
+  serial: Serial,
   ownership: Ownership,
   status: Status,
   damage: List<Text> = [],
@@ -32,14 +33,14 @@ pub type Status = in_use | spare | broken
 pub fn Machine.works(self) -> Bool { @status is not :broken }
 
 pub type Problem =
-  | repeated_line(serial: Text)
-  | repeated_machine(serial: Text)
-  | not_on_schedule(serial: Text)
-  | owned_but_on_schedule(serial: Text)
-  | unknown_spec(serial: Text, name: Text)
-  | off_scale(serial: Text, name: Text)
-  | unknown_damage(serial: Text, name: Text)
-  | damage_too_costly(serial: Text)
+  | repeated_line(serial: Serial)
+  | repeated_machine(serial: Serial)
+  | not_on_schedule(serial: Serial)
+  | owned_but_on_schedule(serial: Serial)
+  | unknown_spec(serial: Serial, name: Text)
+  | off_scale(serial: Serial, name: Text)
+  | unknown_damage(serial: Serial, name: Text)
+  | damage_too_costly(serial: Serial)
   | too_few_working(working: Size, needed: Size)
 
 Problem is Shown {
@@ -66,8 +67,8 @@ pub type Fleet {
   pub readonly machines: List<Machine>,
   pub readonly date: Date,    // the day of the settlement
   pub readonly needed: Size,  // how many working machines have to stay
-  line_positions: Map<Text, Size>,
-  machine_positions: Map<Text, Size>,
+  line_positions: Map<Serial, Size>,
+  machine_positions: Map<Serial, Size>,
 }
   // No serial is on two lines or two machines, and a search by serial is never wrong.
   claim is_index(@line_positions, @lines.map(line => line.serial))
@@ -79,7 +80,7 @@ pub type Fleet {
   // Shipping nothing always leaves enough machines, so there's always a plan.
   claim @needed <= @machines.count(machine => machine.status is not :broken)
 
-spec fn is_index(positions: Map<Text, Size>, serials: [Text]) -> Bool {
+spec fn is_index(positions: Map<Serial, Size>, serials: [Serial]) -> Bool {
   (every at, serial in serials { positions.get(serial) == at })
     and (every serial, at in positions { at < serials.size and serials[at] == serial })
 }
@@ -169,7 +170,7 @@ pub fn Fleet.line_of(self, machine: Size) -> Size? {
   @find_line(@machines[machine].serial)
 }
 
-pub fn Fleet.find_line(self, serial: Str) -> Size? {
+pub fn Fleet.find_line(self, serial: Serial) -> Size? {
   claim if result is some(at) { at < @lines.size }
   claim every at, line in @lines { (line.serial == serial) == (result == at) }
 
@@ -195,13 +196,13 @@ pub fn Fleet.damage_charge(self, machine: Size) -> Amount {
   total_damage(@terms.damage, @machines[machine]) catch _ { panic("new has added up the damage") }
 }
 
-data Repeated { serial: Text }
+data Repeated { serial: Serial }
 
-fn index(serials: [Text]) -> Map<Text, Size> {
+fn index(serials: [Serial]) -> Map<Serial, Size> {
   claim succeeds == serials.all_distinct(serial => serial)
   claim if succeeds { is_index(result, serials) }
 
-  var positions = Map<Text, Size>()
+  var positions = Map<Serial, Size>()
   for at, serial in serials {
     if positions.has(serial) { fail Repeated { serial } }
     positions[serial] = at
@@ -218,7 +219,7 @@ fn check_ownership(machine: Machine, is_on_schedule: Bool) {
   }
 }
 
-fn check_specs(scales: Scales, serial: Str, values: Specs) {
+fn check_specs(scales: Scales, serial: Serial, values: Specs) {
   claim succeeds == are_comparable(scales, values)
 
   for name, value in values {

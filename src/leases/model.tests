@@ -6,6 +6,7 @@ import ./fleet { Fleet, Line, Machine, Status }
 import ./money { Money, Percent }
 import ./plan { Outcome }
 import ./specs { Measure, Scale, Specs }
+import ./spelling { Serial }
 import ./terms { Accepted, Closing, Damage, Substitutes, Terms }
 
 // These run from worst to best, which isn't the alphabet's order.
@@ -151,7 +152,7 @@ pub fn World.fleet(self) -> Fleet {
   for at, lease in @leases {
     lines.push(Line {
       lease: "L{at % 2}",
-      serial: "S{at}",
+      serial: Serial("S{at}"),
       rent: Money.units(lease.rent),
       ends: lease.ends,
       residual: Money.units(lease.residual),
@@ -163,7 +164,7 @@ pub fn World.fleet(self) -> Fleet {
     var damage = List<Text>.filled(laptop.dents, "dent")
     if laptop.is_wet { damage.push("wet") }
     machines.push(Machine {
-      serial: if laptop.lease is some(lease) { "S{lease}" } else { "OURS{at}" },
+      serial: Serial(if laptop.lease is some(lease) { "S{lease}" } else { "OURS{at}" }),
       ownership: if laptop.lease is none { :owned } else { :leased },
       status: laptop.status,
       damage,

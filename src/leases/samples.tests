@@ -3,6 +3,7 @@ import time { Date }
 import ./fleet { Fleet, Line, Machine }
 import ./money { Amount }
 import ./specs { Measure, Scale, Specs, Value }
+import ./spelling { Serial }
 import ./terms { Closing, Damage, Substitutes, Terms }
 
 pub fn day(text: Str) -> Date { Date.read(text) else panic("that's a date") }
@@ -25,15 +26,15 @@ pub fn usual_terms() -> Terms {
 }
 
 // It has ten payments of 30 left.
-pub fn line(serial: Str) -> Line {
+pub fn line(serial: Serial) -> Line {
   Line { lease: "L", serial, rent: 30, ends: day("2027-11-15"), residual: 200, specs: ram(16) }
 }
 
-pub fn leased(serial: Str) -> Machine {
+pub fn leased(serial: Serial) -> Machine {
   Machine { serial, ownership: :leased, status: :spare, specs: ram(16) }
 }
 
-pub fn owned(serial: Str) -> Machine { Machine { ..leased(serial), ownership: :owned } }
+pub fn owned(serial: Serial) -> Machine { Machine { ..leased(serial), ownership: :owned } }
 
 pub fn fleet_of(take lines: List<Line>, take machines: List<Machine>, needed: Size = 0) -> Fleet {
   Fleet.new(usual_terms(), lines, machines, today(), needed)

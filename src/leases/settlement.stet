@@ -8,6 +8,7 @@ import ./plan { Breach, Outcome }
 import ./planner
 import ./pricing { Charges }
 import ./specs
+import ./spelling { Serial }
 
 pub data Settlement {
   date: Date,
@@ -22,11 +23,11 @@ pub data Settlement {
 pub Settlement is Json
 
 // A machine to ship, and the serial on the line that it closes.
-pub data Parcel { machine: Text, lease: Text, closes: Text, damage: List<Text> }
+pub data Parcel { machine: Serial, lease: Text, closes: Serial, damage: List<Text> }
 
 pub data Entry {
   lease: Text,
-  serial: Text,
+  serial: Serial,
   is_lost: Bool,
   state: State,
   charges: Charges,
@@ -98,7 +99,7 @@ pub spec fn working_unpacked(fleet: Fleet, parcels: [Parcel]) -> Int {
   )
 }
 
-pub spec fn is_packed(parcels: [Parcel], serial: Text) -> Bool {
+pub spec fn is_packed(parcels: [Parcel], serial: Serial) -> Bool {
   any parcel in parcels { parcel.machine == serial }
 }
 
@@ -226,11 +227,14 @@ fn packing_list(fleet: Fleet, outcomes: [Outcome]) -> List<Parcel> {
   var parcels = List<Parcel>()
   for at, outcome in outcomes {
     invariant every parcel in parcels { is_fit_to_ship(fleet, parcel) }
+    invariant has_no_repeats(parcels)
     invariant lists_returns(fleet, outcomes, parcels, at)
 
     :returned(sent) = outcome else continue
     line = fleet.lines[at]
     machine = fleet.machines[sent]
+    prove every parcel in parcels { parcel.closes != line.serial }
+    prove every parcel in parcels { parcel.machine != machine.serial }
     parcels.push(Parcel {
       machine: machine.serial,
       lease: line.lease,

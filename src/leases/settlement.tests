@@ -35,7 +35,7 @@ test "a plan that breaks a rule gets no papers" {
 
 test "a total that's too large is a failure" {
   lines = List.filled_by(200, at => Line {
-    ..line("S{at}"),
+    ..line(Serial("S{at}")),
     rent: 10_000_000_000,
     ends: day("9999-12-31"),
   })

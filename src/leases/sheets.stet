@@ -2,10 +2,10 @@
 import csv
 import format { Flat }
 import time { Date }
-import unicode
 import ./fleet { Line, Machine, Ownership, Status }
 import ./money { Amount }
 import ./specs { Measure, Scale, Scales, Specs, Value }
+import ./spelling { Serial }
 
 pub data BadSheet { message: Text }
 
@@ -18,7 +18,7 @@ type Cells = Map<Text, Text>
 
 data LineRow is csv.Csv {
   lease: Name,
-  serial: Name,
+  serial: Serial,
   rent: Amount,
   ends: Date,
   residual: Amount,
@@ -26,7 +26,7 @@ data LineRow is csv.Csv {
 }
 
 data MachineRow is csv.Csv {
-  serial: Name,
+  serial: Serial,
   ownership: Ownership,
   status: Status,
   damage: Text,
@@ -39,7 +39,7 @@ data MachineRow is csv.Csv {
 pub fn read_schedule(text: Str, scales: Scales) -> List<Line> fails BadSheet {
   rows<LineRow>(text).map(row => Line {
     lease: row.lease,
-    serial: tidy_serial(row.serial),
+    serial: row.serial,
     rent: row.rent,
     ends: row.ends,
     residual: row.residual,
@@ -51,9 +51,6 @@ pub fn read_schedule(text: Str, scales: Scales) -> List<Line> fails BadSheet {
 pub fn read_machines(text: Str, scales: Scales) -> List<Machine> fails BadSheet {
   rows<MachineRow>(text).map(row => read_machine(row, scales))
 }
-
-// Serials are typed by hand, so their case and the spaces around them don't count.
-pub fn tidy_serial(typed: Str) -> Text { unicode.trim(typed).upper_ascii() }
 
 fn read_machine(row: MachineRow, scales: Scales) -> Machine fails BadSheet {
   // Taken as 0, this would have a new machine given away to save a few cents.
@@ -68,7 +65,7 @@ fn read_machine(row: MachineRow, scales: Scales) -> Machine fails BadSheet {
   }
 
   Machine {
-    serial: tidy_serial(row.serial),
+    serial: row.serial,
     ownership: row.ownership,
     status: row.status,
     damage: row.damage.split(';')
@@ -88,7 +85,7 @@ fn rows<Row: csv.Csv + Owned>(text: Str) -> List<Row> fails BadSheet {
 fn read_specs(cells: Cells, scales: Scales) -> Specs {
   var values = Specs()
   for name, cell in cells {
-    if not cell.is_empty() { values[name] = read_value(cell, scales.get(name)) }
+    if not spelling.looks_blank(cell) { values[name] = read_value(cell, scales.get(name)) }
   }
 
   values
@@ -98,7 +95,7 @@ fn read_specs(cells: Cells, scales: Scales) -> Specs {
 fn read_value(cell: Str, scale: read Scale?) -> Value {
   match scale {
     some(:at_least | :at_most) if Measure.read(cell) is some(number) => :number(number)
-    some(:same) => :word(unicode.name_key(cell))
+    some(:same) => :word(spelling.key(cell))
     else => :word(cell)
   }
 }

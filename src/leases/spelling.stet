@@ -1,0 +1,36 @@
+// Gives one spelling to each serial or word that people type or paste.
+import unicode
+
+// The rules tell machines apart by serial, so a second spelling would be a second machine.
+pub type Serial = distinct Text where is_serial(it)
+
+pub Serial is Shown {
+  fn text(self) -> Text { Text(self) }
+}
+
+pub Serial is FromText {
+  misfit = "can't be blank"
+
+  fn read(typed: Str) -> Serial? { Serial.of(in_capitals(typed)) }
+}
+
+fn is_serial(text: Str) -> Bool { not text.is_empty() and text == in_capitals(text) }
+
+fn in_capitals(typed: Str) -> Text { unicode.nfc(unicode.upper(key(typed))) }
+
+// Two texts have one key if they differ only in case, in the kind or amount of a space, in how a
+// letter is encoded, or in characters that can't be seen.
+pub fn key(typed: Str) -> Text {
+  var seen = ""
+  for c in typed.chars {
+    if c.is_space() or is_visible(c) { seen.push_char(c) }
+  }
+
+  unicode.name_key(unicode.words(unicode.nfkc(seen)).join(" "))
+}
+
+pub fn looks_blank(typed: Str) -> Bool { not typed.chars.any(c => is_visible(c)) }
+
+fn is_visible(c: Char) -> Bool {
+  not (c.is_space() or c.is_unsafe_to_print() or unicode.is_default_ignorable(c))
+}

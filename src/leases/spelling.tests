@@ -1,0 +1,21 @@
+fn expect_one_spelling(typed: Str) {
+  match Serial.read(typed) {
+    some(serial) => expect Serial.read("{serial}") == serial and not looks_blank(typed)
+    none => expect looks_blank(typed)
+  }
+}
+
+test "all but a blank is a serial, which reads back as itself" (typed: Text) {
+  expect_one_spelling(typed)
+}
+
+test "so is each character that could have a case or another form" {
+  for code in 0..0x20000 {
+    if Char.of(u32(code)) is some(c) { expect_one_spelling("{c}") }
+  }
+}
+
+test "code can't make a serial in a second spelling" {
+  expect Serial.of("A1") == Serial.read(" a1 ")
+  expect Serial.of(each("a1", " A1", "A1\u{200b}", "")) is none
+}
