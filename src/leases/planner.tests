@@ -76,6 +76,17 @@ test "a machine that's needed after its lease has ended is bought" {
   expect cheapest(batch) == [:bought_out]
 }
 
+test "a broken machine isn't given away for no saving" {
+  lines: List<Line> = [Line { ..line("X"), residual: 900 }, Line { ..line("Y"), specs: ram(32) }]
+  machines: List<Machine> = [
+    Machine { ..owned("GOOD"), specs: ram(32) },
+    Machine { ..owned("BROKEN"), status: :broken, value: 295 },
+  ]
+
+  // Sending BROKEN for X would free GOOD for Y, which saves just what BROKEN is worth.
+  expect cheapest(fleet_of(lines, machines)) == [:returned(0), :bought_out]
+}
+
 test "an empty schedule has an empty plan" { expect cheapest(fleet_of([], [owned("A")])) == [] }
 
 test "no plan is cheaper, by a search of them all" {
