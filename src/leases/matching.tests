@@ -84,9 +84,12 @@ fn saving_of(market: Market, uses: [Use]) -> Money {
   saving
 }
 
+data Best { saving: Money, shipped: Int }
+
 // The same problem as a plain flow, with a node for every offer and gap. Each unit of flow costs
-// `most_cents` less what it saves, and a unit that ships nothing goes straight to the sink.
-fn saving_by_plain_flow(market: Market) -> Money {
+// `most_cents` less what it saves, and a unit that ships nothing goes straight to the sink. To
+// break ties, shipping a machine weighs 1, and a cent weighs more than shipping them all.
+fn best_by_plain_flow(market: Market) -> Best {
   (source, sink, limiter, first_offer) = (0, 1, 2, 3)
   first_gap = first_offer + market.offers.size
   units = market.offers.size
@@ -110,14 +113,18 @@ fn saving_by_plain_flow(market: Market) -> Money {
 
   network = graph.Network.from_edges(first_gap + market.gaps.size, edges.map(e => (e.0, e.1)))
     else panic("every node is in range")
-  costs = edges.map(e => u32(e.3))
+  cent = units + 1
+  costs = edges.map(e => u32(e.3 * cent + Int(first_offer <= e.1 < first_gap)))
   flow = network.min_cost_flow(source, sink, edges.map(e => u32(e.2)), costs, units)
-  Money.units(units * most_cents - Int(flow.cost(costs)))
+  weight = Int(flow.cost(costs))
+  Best { saving: Money.units(units * most_cents - weight / cent), shipped: weight % cent }
 }
 
-test "it saves as much as a plain min-cost flow" {
+test "it saves as much as a plain min-cost flow, with as few machines" {
   for seed in 0..3000 {
     market = random_market(u64(seed))
-    expect saving_of(market, best_uses(market)) == saving_by_plain_flow(market)
+    uses = best_uses(market)
+    shipped = uses.count(use => use is not :stays)
+    expect Best { saving: saving_of(market, uses), shipped } == best_by_plain_flow(market)
   }
 }
