@@ -1,4 +1,4 @@
-// Chooses the machines to ship that save the most money. It knows nothing of leases.
+// Chooses the fewest machines to ship that save the most money. It knows nothing of leases.
 //
 // Each machine is an offer, which can close its own line or fill a gap (a lost line). This is a
 // min-cost flow, solved by successive best paths: each round ships one more machine, and may move
@@ -46,8 +46,13 @@ type GapGroup {
   filled_by: Map<Size, Int> = Map(),
 }
 
+// Of two moves that save the same, the better one takes a machine off the packing list.
+type Gain { saving: Money, spares_a_machine: Bool = false }
+
+Gain is Ordered
+
 // `relief` is what's regained if this offer stops filling a gap, and closes its own line or stays.
-type Substitute { offer: Size, relief: Money }
+type Substitute { offer: Size, relief: Gain }
 
 fn has_more_relief(a: Substitute, b: Substitute) -> Bool { a.relief > b.relief }
 
@@ -59,7 +64,7 @@ type Solver {
 
 // A path makes a substitute of `start`. It ends by filling an open gap, or by relieving another
 // substitute.
-type Route { start: Size, end: End, saving: Money }
+type Route { start: Size, end: End, gain: Gain }
 type End = fill(gap_kind: Size) | relieve(offer_kind: Size)
 
 // How a search first reached each kind, from which a path is traced back.
@@ -102,7 +107,8 @@ fn Solver.ship(edit self, market: Market, is_limited: Bool, count: Size) {
 
     // Closing an offer's own line opens no new path, so one search serves for a run of these.
     while left > 0 and @best_idle(edit by_saving) is some(offer) {
-      if best is some(route) and route.saving > market.offers[offer].own_saving { break }
+      own_gain = Gain { saving: market.offers[offer].own_saving }
+      if best is some(route) and route.gain > own_gain { break }
       @roles[offer] = :own_line
       left -= 1
     }
@@ -138,8 +144,9 @@ fn Solver.search(self, market: Market, take starts: List<Size>) -> (Route?, Trai
   for start in starts {
     offer = market.offers[start]
     @visit_ends(market, offer.kind, edit trail, (end, worth) => {
-      saving = worth - offer.filling_cost
-      if saving > (best?.saving else 0) { best = Route { start, end, saving } }
+      gain = Gain { ..worth, saving: worth.saving - offer.filling_cost }
+      if best is some(route) and route.gain >= gain { return }
+      if gain.saving > 0 { best = Route { start, end, gain } }
     })
   }
 
@@ -152,7 +159,7 @@ fn Solver.visit_ends(
   market: Market,
   first_kind: Size,
   edit trail: Trail,
-  report: fn(End, Money),
+  report: fn(End, Gain),
 ) {
   if trail.to_offers[first_kind] is not :unseen { return }
   trail.to_offers[first_kind] = :start
@@ -163,7 +170,10 @@ fn Solver.visit_ends(
       if trail.to_gaps[gap_kind] is not :unseen { continue }
       trail.to_gaps[gap_kind] = :from(kind)
       group = @groups[gap_kind]
-      if group.open.last() is some(gap) { report(:fill(gap_kind), market.gaps[gap].saving) }
+      if group.open.last() is some(gap) {
+        report(:fill(gap_kind), Gain { saving: market.gaps[gap].saving })
+      }
+
       for displaced, count in group.filled_by {
         if count == 0 or trail.to_offers[displaced] is not :unseen { continue }
         trail.to_offers[displaced] = :from(gap_kind)
@@ -183,8 +193,7 @@ fn Solver.follow(edit self, market: Market, route: Route, trail: Trail) {
     }
     :relieve(offer_kind) => {
       relieved = @substitutes[offer_kind].pop(has_more_relief) else panic("the search saw one")
-      has_own_line = market.offers[relieved.offer].own_saving > 0
-      @roles[relieved.offer] = if has_own_line { :own_line } else { :idle }
+      @roles[relieved.offer] = if relieved.relief.spares_a_machine { :idle } else { :own_line }
       offer_kind
     }
   }
@@ -195,7 +204,11 @@ fn Solver.follow(edit self, market: Market, route: Route, trail: Trail) {
   }
 
   offer = market.offers[route.start]
-  relief = offer.filling_cost + offer.own_saving
+  relief = Gain {
+    saving: offer.filling_cost + offer.own_saving,
+    spares_a_machine: offer.own_saving == 0,
+  }
+
   @substitutes[kind].push(Substitute { offer: route.start, relief }, has_more_relief)
   @roles[route.start] = :substitute
 }
