@@ -1,0 +1,26 @@
+#!/bin/sh
+# Adds the library to a new project, as a user would, and runs README.md's example there.
+set -eu
+
+project=$(cd "$(dirname "$0")/.." && pwd)
+scratch=$(mktemp -d)
+trap 'rm -rf "$scratch"' EXIT
+cd "$scratch"
+
+stet new user tool empty
+cd user
+stet add "$project" acme/handback
+cp "$project"/demo/terms.json "$project"/demo/*.csv src/
+sed -n '/^```stet$/,/^```$/p' "$project/README.md" | grep -v '^```' > src/example.stet
+cat > src/example.tests <<'END'
+const terms: Str = embed "terms.json"
+const schedule: Str = embed "schedule.csv"
+const on_hand: Str = embed "machines.csv"
+
+test "the demo is settled" {
+  papers = downsize(terms, schedule, on_hand, Date.of(2027, 1, 15) else panic("that's a date"))
+  expect papers.due_now == 4862.50 and papers.rent_after == 97.50
+  expect papers.packing_list.map(parcel => parcel.machine) == ["OLD1", "D1", "D2"]
+}
+END
+stet test src/example.tests
