@@ -5,11 +5,11 @@ A library that settles early returns of leased computers, and a small command th
 ## Try it
 
 ```sh
-stet build
+stet build src/handback/main.stet -o tmp/handback
 files="--terms demo/terms.json --schedule demo/schedule.csv --machines demo/machines.csv"
-tmp/main settle $files --on 2027-01-15 --keep 4
-tmp/main compare $files --on 2027-01-15 --keep 4
-tmp/main stand-ins S4 $files --on 2027-01-15
+tmp/handback settle $files --on 2027-01-15 --keep 4
+tmp/handback compare $files --on 2027-01-15 --keep 4
+tmp/handback stand-ins S4 $files --on 2027-01-15
 ```
 
 | Command | Prints |
@@ -57,24 +57,21 @@ A leased machine that stands in has its own line bought out, and what that adds 
 
 ## The library
 
-It's in src/leases/, and uses no files or clock. Build the records yourself, or read them as this does from a file in src/:
+[handback.stet](handback.stet) has all that a caller sees, and uses no files or clock. Add it to your project with `stet add THIS_FOLDER acme/handback`, under any scope. Build the records yourself, with `Serial.read` for their serials, or read them as this does:
 
 ```stet
+import acme/handback { Fleet, Settlement }
 import time { Date }
-import ./leases/fleet { Fleet }
-import ./leases/settlement { Settlement }
-import ./leases/sheets
-import ./leases/terms
 
 pub fn downsize(terms_json: Str, schedule_csv: Str, machines_csv: Str, day: Date) -> Settlement {
-  lessor = terms.read_json(terms_json)
-  lines = sheets.read_schedule(schedule_csv, lessor.specs)
-  machines = sheets.read_machines(machines_csv, lessor.specs)
-  settlement.settle_cheapest(Fleet.new(lessor, lines, machines, day, needed: 4))
+  lessor = handback.read_terms(terms_json)
+  lines = handback.read_schedule(schedule_csv, lessor.specs)
+  machines = handback.read_machines(machines_csv, lessor.specs)
+  handback.settle_cheapest(Fleet.new(lessor, lines, machines, day, needed: 4))
 }
 ```
 
-To overrule a choice, change the outcomes that `planner.cheapest` returns and pass them to `settlement.settle`, which refuses a plan that breaks a rule. `quotes` has the prices behind `compare` and `stand-ins`.
+To overrule a choice, change the outcomes that `handback.cheapest_plan` returns and pass them to `handback.settle`, which refuses a plan that breaks a rule. `quote_lines` and `quote_machines` give the prices behind `compare` and `stand-ins`.
 
 100,000 lines in 100 batches take about a second. The time also grows with the number of different specifications among the lost lines.
 
@@ -98,8 +95,8 @@ These are proved too:
 - In the quotes behind `compare` and `stand-ins`, a machine has a price just when it may close that line. `stand-ins` quotes each machine once.
 
 These are checked at run time:
-- The search for the cheapest plan isn't proved. `planner.cheapest` checks its plan against the rules on every call, for `settle` and `compare` alike, and would panic sooner than return a bad one. That check is proved to refuse just the plans that break a rule.
-- A ranked list is checked for a repeated word whenever one is made. Terms that have one are refused. Building one in code panics, unless you use `specs.Ranking.of`.
+- The search for the cheapest plan isn't proved. `handback.cheapest_plan` checks its plan against the rules on every call, for `settle` and `compare` alike, and would panic sooner than return a bad one. That check is proved to refuse just the plans that break a rule.
+- A ranked list is checked for a repeated word whenever one is made. Terms that have one are refused. Building one in code panics, unless you use `Ranking.of`.
 
 The proofs begin at the records that are given to `Fleet.new`, and stop at the values that the library returns. They're about calls that return, so they don't rule out a panic. These are only tested:
 - That the plan is the cheapest, and how ties are broken. Its cost is compared with a separate model's search of every plan, for fleets of up to 12 lines with all four kinds of specification, blanks, and leases that end on any day. The matching is also compared with a plain min-cost flow, for up to 39 machines.

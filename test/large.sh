@@ -2,6 +2,10 @@
 # Runs each command on 100,000 lines in 100 batches, with a tenth of their machines lost.
 set -eu
 
+scratch=$(mktemp -d)
+trap 'rm -rf "$scratch"' EXIT
+cd "$scratch"
+
 cat > terms.json <<'END'
 {
   "specs": {"ram": "at_least", "weight": "at_most"},

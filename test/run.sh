@@ -2,6 +2,10 @@
 # Runs the built program, $PROGRAM, on one lost laptop and one spare.
 set -eu
 
+scratch=$(mktemp -d)
+trap 'rm -rf "$scratch"' EXIT
+cd "$scratch"
+
 cat > terms.json <<'END'
 {
   "specs": {"ram": "at_least"},

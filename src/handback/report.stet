@@ -1,11 +1,8 @@
 // Lays out the library's answers as plain text.
+import handback {
+  Entry, Fleet, Money, Outcome, Parcel, Quote, ReturnQuote, Serial, Settlement, State,
+}
 import unicode { Align }
-import ./leases/fleet { Fleet }
-import ./leases/money { Money }
-import ./leases/plan { Outcome }
-import ./leases/quotes { Quote, ReturnQuote }
-import ./leases/settlement { Entry, Parcel, Settlement, State, state_of }
-import ./leases/spelling { Serial }
 
 type Row = List<Text>
 
@@ -75,7 +72,7 @@ fn leases(entries: [Entry]) -> Text {
 }
 
 pub fn comparison_text(fleet: Fleet, outcomes: [Outcome], line_quotes: [Quote]) -> Text {
-  proved require plan.keeps_rules(fleet, outcomes)
+  proved require handback.keeps_rules(fleet, outcomes)
 
   var rows = List<Row>()
   for quote in line_quotes {
@@ -83,7 +80,7 @@ pub fn comparison_text(fleet: Fleet, outcomes: [Outcome], line_quotes: [Quote]) 
     rows.push([
       line.lease,
       line_name(line.serial, fleet.original_of(quote.line) is none),
-      state_name(state_of(outcomes[quote.line])),
+      state_name(handback.state_of(outcomes[quote.line])),
       returned_with(fleet, quote.returning),
       amount_or_dash(quote.returning?.cost()),
       amount(quote.buying),

@@ -1,17 +1,15 @@
 // These tests run the real main on a simulated machine that starts with the files in demo/.
+import handback { Entry, Outcome, Settlement, Specs }
 import json
 import server/scenarios { CommandResult, run_command, write_file }
-import ./leases/model
-import ./leases/plan { Outcome }
-import ./leases/settlement { Entry, Settlement }
-import ./leases/specs { Specs }
+import ../leases/model
 
-const demo_terms: Str = embed "../demo/terms.json"
-const demo_schedule: Str = embed "../demo/schedule.csv"
-const demo_machines: Str = embed "../demo/machines.csv"
-const demo_settlement: Str = embed "../demo/settle.txt"
-const demo_comparison: Str = embed "../demo/compare.txt"
-const demo_stand_ins: Str = embed "../demo/stand-ins.txt"
+const demo_terms: Str = embed "../../demo/terms.json"
+const demo_schedule: Str = embed "../../demo/schedule.csv"
+const demo_machines: Str = embed "../../demo/machines.csv"
+const demo_settlement: Str = embed "../../demo/settle.txt"
+const demo_comparison: Str = embed "../../demo/compare.txt"
+const demo_stand_ins: Str = embed "../../demo/stand-ins.txt"
 
 fn with_demo(scene: fn()) {
   files: List<(Str, [u8])> = [
@@ -152,7 +150,7 @@ test "from the files to the printed papers, the plan costs the model's least" wi
       write_fleet(batch)
       printed = handback("settle --json --keep {batch.needed}", date: "{batch.date}")
       papers = json.decode<Settlement>(printed.stdout)
-      expect papers == settlement.settle_cheapest(batch)
+      expect papers == handback.settle_cheapest(batch)
 
       outcomes = papers.lines.filter_map(entry => printed_outcome(batch, papers, entry))
       expect outcomes.size == batch.lines.size

@@ -1,16 +1,10 @@
-// The handback command, which reads three files and drives the library in leases/.
+// The handback command, which reads three files and drives the library.
 import cli
+import handback { Fleet, Serial }
 import io
 import json
 import system
 import time { Date }
-import ./leases/fleet { Fleet }
-import ./leases/planner
-import ./leases/quotes
-import ./leases/settlement
-import ./leases/sheets
-import ./leases/spelling { Serial }
-import ./leases/terms
 import ./report
 
 // Settles the early return of leased computers.
@@ -47,9 +41,9 @@ fn read_file<T: Owned, E: Shown>(file: cli.File, parse: fn(Str) -> T fails E) ->
 }
 
 fn read_fleet(options: Options) -> Fleet {
-  lessor = read_file(options.terms, text => terms.read_json(text))
-  lines = read_file(options.schedule, text => sheets.read_schedule(text, lessor.specs))
-  machines = read_file(options.machines, text => sheets.read_machines(text, lessor.specs))
+  lessor = read_file(options.terms, text => handback.read_terms(text))
+  lines = read_file(options.schedule, text => handback.read_schedule(text, lessor.specs))
+  machines = read_file(options.machines, text => handback.read_machines(text, lessor.specs))
   Fleet.new(lessor, lines, machines, options.date, options.keep)
 }
 
@@ -63,16 +57,16 @@ fn run(options: Options) -> Text {
   fleet = read_fleet(options)
   match options.command {
     :settle(how) => {
-      papers = settlement.settle_cheapest(fleet)
+      papers = handback.settle_cheapest(fleet)
       if how.json { json.encode(papers) + "\n" } else { report.settlement_text(papers) }
     }
     :compare => {
-      outcomes = planner.cheapest(fleet)
-      report.comparison_text(fleet, outcomes, quotes.for_lines(fleet, outcomes))
+      outcomes = handback.cheapest_plan(fleet)
+      report.comparison_text(fleet, outcomes, handback.quote_lines(fleet, outcomes))
     }
     :stand_ins(serial) => {
       line = find_lost_line(fleet, serial)
-      report.stand_ins_text(fleet, quotes.for_machines(fleet, line))
+      report.stand_ins_text(fleet, handback.quote_machines(fleet, line))
     }
   }
 }

@@ -1,0 +1,117 @@
+// Settles early returns of leased computers. Put the terms, the lease lines and the machines on
+// hand in a Fleet, and then call `settle_cheapest`.
+
+pub module
+
+import json
+import ./src/leases/eligibility
+import ./src/leases/fleet as fleets
+import ./src/leases/money
+import ./src/leases/plan
+import ./src/leases/planner
+import ./src/leases/pricing
+import ./src/leases/quotes
+import ./src/leases/settlement
+import ./src/leases/sheets
+import ./src/leases/specs
+import ./src/leases/spelling
+import ./src/leases/terms
+
+pub type Money = money.Money
+pub type Amount = money.Amount
+pub type Percent = money.Percent
+pub type Serial = spelling.Serial
+
+pub type Specs = specs.Specs
+pub type Value = specs.Value
+pub type Measure = specs.Measure
+pub type Scales = specs.Scales
+pub type Scale = specs.Scale
+pub type Ranking = specs.Ranking
+
+pub type Terms = terms.Terms
+pub type Closing = terms.Closing
+pub type Substitutes = terms.Substitutes
+pub type Accepted = terms.Accepted
+pub type Damage = terms.Damage
+
+pub type Fleet = fleets.Fleet
+pub type Line = fleets.Line
+pub type Machine = fleets.Machine
+pub type Ownership = fleets.Ownership
+pub type Status = fleets.Status
+
+pub type Outcome = plan.Outcome
+pub type Settlement = settlement.Settlement
+pub type Parcel = settlement.Parcel
+pub type Entry = settlement.Entry
+pub type State = settlement.State
+pub type Charges = pricing.Charges
+
+pub type Quote = quotes.Quote
+pub type ReturnQuote = quotes.ReturnQuote
+pub type Answer = quotes.Answer
+pub type Refusal = eligibility.Refusal
+
+pub type BadSheet = sheets.BadSheet
+pub type Problem = fleets.Problem
+pub type Breach = plan.Breach
+pub type TooLarge = money.TooLarge
+
+// Reads the lessor's terms from JSON.
+pub fn read_terms(text: Str) -> Terms fails json.Error { terms.read_json(text) }
+
+// Reads the lease lines from CSV. The scales are the terms' `specs`.
+pub fn read_schedule(text: Str, scales: Scales) -> List<Line> fails BadSheet {
+  sheets.read_schedule(text, scales)
+}
+
+// Reads the machines on hand from CSV. The scales are the terms' `specs`.
+pub fn read_machines(text: Str, scales: Scales) -> List<Machine> fails BadSheet {
+  sheets.read_machines(text, scales)
+}
+
+// Returns an outcome for each line, in the schedule's order.
+pub fn cheapest_plan(fleet: Fleet) -> List<Outcome> {
+  claim keeps_rules(fleet, result)
+
+  planner.cheapest(fleet)
+}
+
+// Whether a plan keeps the lessor's terms and the customer's needs.
+pub spec fn keeps_rules(fleet: Fleet, outcomes: [Outcome]) -> Bool {
+  plan.keeps_rules(fleet, outcomes)
+}
+
+// Writes the cheapest plan's packing list, charges and new rent.
+pub fn settle_cheapest(fleet: Fleet) -> Settlement fails TooLarge {
+  claim if succeeds { settlement.is_sound(fleet, result) }
+
+  settlement.settle_cheapest(fleet)
+}
+
+// Settles a plan of the caller's choice, unless it breaks a rule.
+pub fn settle(fleet: Fleet, outcomes: [Outcome]) -> Settlement fails Breach | TooLarge {
+  claim (fails Breach) == not keeps_rules(fleet, outcomes)
+  claim if succeeds { settlement.is_sound(fleet, result) }
+  claim if succeeds { settlement.follows(fleet, outcomes, result) }
+
+  settlement.settle(fleet, outcomes)
+}
+
+// The state in which this outcome leaves its line.
+pub fn state_of(outcome: Outcome) -> State { settlement.state_of(outcome) }
+
+// Prices each line's choices beside a plan that keeps the rules, with the cheapest to close first.
+pub fn quote_lines(fleet: Fleet, outcomes: [Outcome]) -> List<Quote> {
+  require outcomes.size == fleet.lines.size
+
+  quotes.for_lines(fleet, outcomes)
+}
+
+// Tries every machine on the line at this position. Those that may close it come first.
+pub fn quote_machines(fleet: Fleet, line: Size) -> List<ReturnQuote> {
+  require line < fleet.lines.size
+
+  quotes.for_machines(fleet, line)
+}
