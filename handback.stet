@@ -85,7 +85,9 @@ pub spec fn keeps_rules(fleet: Fleet, outcomes: [Outcome]) -> Bool {
 
 // Writes the cheapest plan's packing list, charges and new rent.
 pub fn settle_cheapest(fleet: Fleet) -> Settlement fails TooLarge {
+  claim if fails { settlement.is_too_large(fleet, planner.cheapest(fleet)) }
   claim if succeeds { settlement.is_sound(fleet, result) }
+  claim if succeeds { settlement.follows(fleet, planner.cheapest(fleet), result) }
 
   settlement.settle_cheapest(fleet)
 }
@@ -93,6 +95,7 @@ pub fn settle_cheapest(fleet: Fleet) -> Settlement fails TooLarge {
 // Settles a plan of the caller's choice, unless it breaks a rule.
 pub fn settle(fleet: Fleet, outcomes: [Outcome]) -> Settlement fails Breach | TooLarge {
   claim (fails Breach) == not keeps_rules(fleet, outcomes)
+  claim if fails TooLarge(_) { settlement.is_too_large(fleet, outcomes) }
   claim if succeeds { settlement.is_sound(fleet, result) }
   claim if succeeds { settlement.follows(fleet, outcomes, result) }
 
@@ -105,6 +108,8 @@ pub fn state_of(outcome: Outcome) -> State { settlement.state_of(outcome) }
 // Prices each line's choices beside a plan that keeps the rules, with the cheapest to close first.
 pub fn quote_lines(fleet: Fleet, outcomes: [Outcome]) -> List<Quote> {
   require outcomes.size == fleet.lines.size
+  claim result.size == fleet.lines.size and result.all_distinct(quote => quote.line)
+  claim every quote in result { quotes.has_its_choices(fleet, quote) }
 
   quotes.for_lines(fleet, outcomes)
 }
@@ -112,6 +117,8 @@ pub fn quote_lines(fleet: Fleet, outcomes: [Outcome]) -> List<Quote> {
 // Tries every machine on the line at this position. Those that may close it come first.
 pub fn quote_machines(fleet: Fleet, line: Size) -> List<ReturnQuote> {
   require line < fleet.lines.size
+  claim result.size == fleet.machines.size and result.all_distinct(quote => quote.machine)
+  claim every quote in result { quotes.is_truthful(fleet, line, quote) }
 
   quotes.for_machines(fleet, line)
 }

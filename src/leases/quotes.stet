@@ -30,6 +30,16 @@ pub spec fn is_truthful(fleet: Fleet, line: Int, quote: ReturnQuote) -> Bool {
     and (quote.answer is :costs(_)) == eligibility.may_close(fleet, line, quote.machine)
 }
 
+// Renting has a price just when it's allowed, and only a lost line can have no machine to quote.
+pub spec fn has_its_choices(fleet: Fleet, quote: Quote) -> Bool {
+  line = fleet.lines.get(quote.line) else return false
+
+  (quote.renting is not none) == eligibility.may_stay_open(fleet, line) and match quote.returning {
+    some(offer) => is_truthful(fleet, quote.line, offer)
+    none => eligibility.is_lost(fleet, line)
+  }
+}
+
 // The cheaper of returning and buying.
 pub fn Quote.closing(self) -> Money {
   if @returning?.cost() is some(cost) { min(cost, @buying) } else { @buying }
@@ -39,9 +49,8 @@ pub fn Quote.closing(self) -> Money {
 // quoted with the cheapest substitute that the plan leaves, so several may name the same machine.
 pub fn for_lines(fleet: Fleet, outcomes: [Outcome]) -> List<Quote> {
   require outcomes.size == fleet.lines.size
-  claim every quote in result {
-    if quote.returning is some(offer) { is_truthful(fleet, quote.line, offer) }
-  }
+  claim result.size == fleet.lines.size and result.all_distinct(quote => quote.line)
+  claim every quote in result { has_its_choices(fleet, quote) }
 
   spares = unshipped_substitutes(fleet, outcomes)
   var quotes = List<Quote>(), kinds = Kinds.new(), spare_for_kind = Map<Size, Size?>()

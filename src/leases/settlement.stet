@@ -38,6 +38,7 @@ pub data Entry {
 pub type State = returned | bought_out | rented
 
 pub fn settle_cheapest(fleet: Fleet) -> Settlement fails TooLarge {
+  claim if fails { is_too_large(fleet, planner.cheapest(fleet)) }
   claim if succeeds { is_sound(fleet, result) }
   claim if succeeds { follows(fleet, planner.cheapest(fleet), result) }
 
@@ -47,11 +48,7 @@ pub fn settle_cheapest(fleet: Fleet) -> Settlement fails TooLarge {
 // Settles a plan of the caller's choice, unless it breaks a rule.
 pub fn settle(fleet: Fleet, outcomes: [Outcome]) -> Settlement fails Breach | TooLarge {
   claim (fails Breach) == not plan.keeps_rules(fleet, outcomes)
-  claim if fails TooLarge(_) {
-    fleet.lines.sum(line => line.rent.units) > Int.max_value()
-      or entries(fleet, outcomes).sum(entry => entry.due_now.units) > Int.max_value()
-  }
-
+  claim if fails TooLarge(_) { is_too_large(fleet, outcomes) }
   claim if succeeds { is_sound(fleet, result) }
   claim if succeeds { follows(fleet, outcomes, result) }
 
@@ -66,6 +63,12 @@ pub fn settle(fleet: Fleet, outcomes: [Outcome]) -> Settlement fails Breach | To
     lines,
     working_machines_left,
   }
+}
+
+pub spec fn is_too_large(fleet: Fleet, outcomes: [Outcome]) -> Bool {
+  plan.keeps_rules(fleet, outcomes)
+    and (fleet.lines.sum(line => line.rent.units) > Int.max_value()
+      or entries(fleet, outcomes).sum(entry => entry.due_now.units) > Int.max_value())
 }
 
 // Each line has the state that the plan chose, and is closed by the machine that it chose.
