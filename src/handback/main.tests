@@ -93,6 +93,14 @@ test "a mark that can't be seen doesn't make a leased machine ours to give away"
   })
 }
 
+test "refused damage isn't shipped because it's priced under another spelling" with scenarios {
+  with_demo(() => {
+    priced = demo_terms.replace(`"dent"`, `"liquid": 1, "dent"`)
+    write_file("terms", priced.replace(`["liquid"]`, each(`["Liquid"]`, `["liquid "]`)))
+    expect handback("settle") == refused(`terms: "damage": can't spell one kind in two ways`)
+  })
+}
+
 test "a wrong command line exits with 2" with scenarios {
   with_demo(() => {
     expect run_command("settle").exit_code == 2
