@@ -25,7 +25,7 @@ SPEC.md is a brief, so these were decided here. The owner may want them otherwis
 - The machines that are needed are counted on the day of the settlement, however soon their leases end.
 - A line's own machine has to meet its specifications too. One that's unknown doesn't meet it.
 - A line that stays rented is expected to cost its residual at the end if its machine is lost, or the lessor would refuse it.
-- Damage is charged each time that it's listed. A kind that's both priced and refused is refused.
+- Damage is charged each time that it's listed. A kind that's both priced and refused is refused. Terms that spell one kind in two ways, such as `liquid` and `Liquid`, aren't accepted.
 - Renting wins a tie with buying, and no machine is shipped for no saving: of the cheapest plans, one that ships the fewest is chosen.
 - `compare` quotes a lost line that isn't returned with the cheapest substitute that the plan leaves, even if that machine is needed, or is quoted for another line.
 - Serials, and `same` specifications in the CSV files, match whatever their case, the encoding or width of their letters, the kind or number of spaces in a gap, and any invisible characters. A cell with nothing visible is blank. Other words have to be as the terms spell them.

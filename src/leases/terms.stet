@@ -2,6 +2,7 @@
 import json { Json }
 import ./money { Amount, Percent }
 import ./specs { Scales }
+import ./spelling
 
 pub data Terms {
   specs: Scales,
@@ -28,4 +29,9 @@ pub type Accepted = nothing | owned | owned_or_leased
 pub data Damage {
   charges: Map<Text, Amount> = Map(),
   refused: List<Text> = [],  // The lessor won't take a machine that has any of these.
+} where has_one_spelling_each(charges.keys() + refused), "can't spell one kind in two ways"
+
+// Damage that's refused under one spelling would otherwise be shipped under the other.
+fn has_one_spelling_each(kinds: [Text]) -> Bool {
+  Set.of(kinds.map(kind => spelling.key(kind))).size == Set.of(kinds).size
 }

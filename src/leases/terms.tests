@@ -27,3 +27,11 @@ test "a ranked list that repeats a word is refused" {
   repeating = each(`["i7", "i3", "i5", "i7"]`, `["i5", "i5"]`, `["i3", "i5", "i7", "i5", "i9"]`)
   expect read_json(sample.replace(`["i5", "i7"]`, repeating)) fails json.Error { .. }
 }
+
+test "a kind of damage may be both priced and refused, but only in one spelling" {
+  expect read_json(sample.replace("liquid", "dent")).damage.refused == ["dent"]
+
+  again = each("Dent", " dent", "de\u{200b}nt")
+  expect read_json(sample.replace("liquid", again)) fails json.Error { .. }
+  expect read_json(sample.replace("39.99", "39.99, \"{again}\": 0")) fails json.Error { .. }
+}
