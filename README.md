@@ -73,7 +73,7 @@ pub fn downsize(terms_json: Str, schedule_csv: Str, machines_csv: Str, day: Date
 
 To overrule a choice, change the outcomes that `handback.cheapest_plan` returns and pass them to `handback.settle`, which refuses a plan that breaks a rule. `quote_lines` and `quote_machines` give the prices behind `compare` and `stand-ins`.
 
-100,000 lines in 100 batches take about a second. The time also grows with the number of different specifications among the lost lines.
+100,000 lines in 100 batches of like machines take about a second, with a tenth of them lost. Variety costs far more than size. With four specifications, the same fleet takes about 8 seconds in 1,000 batches, and 20 if each machine differs from its batch. If no two lines are alike, 10,000 take about 4 seconds and 20,000 take 30.
 
 ## What's proved, and what's tested
 
@@ -91,14 +91,16 @@ These are proved of every settlement that the library returns:
 
 These are proved too:
 - `Fleet.new` keeps the records that it's given unchanged. It refuses them just when a serial is repeated, a machine's ownership disagrees with the schedule, the terms can't compare a specification or price a machine's damage, or too few machines work.
-- `settle` refuses a plan only if it breaks a rule, or if the rent or the amount due is too large to hold.
-- In the quotes behind `compare` and `stand-ins`, a machine has a price just when it may close that line. `stand-ins` quotes each machine once.
+- `settle` refuses a plan only if it breaks a rule, or if the rent or the amount due is too large to hold. `settle_cheapest` fails only for the latter.
+- In the quotes behind `compare` and `stand-ins`, a machine has a price just when it may close that line. `stand-ins` quotes each machine once. `compare` quotes each line once, and prices renting it just when it may stay rented.
 
 These are checked at run time:
 - The search for the cheapest plan isn't proved. `handback.cheapest_plan` checks its plan against the rules on every call, for `settle` and `compare` alike, and would panic sooner than return a bad one. That check is proved to refuse just the plans that break a rule.
 - A ranked list is checked for a repeated word whenever one is made. Terms that have one are refused. Building one in code panics, unless you use `Ranking.of`.
+- So are the terms for damage, for a kind that's spelled in two ways, and each `Serial`, for having the spelling that `Serial.read` gives.
 
 The proofs begin at the records that are given to `Fleet.new`, and stop at the values that the library returns. They're about calls that return, so they don't rule out a panic. These are only tested:
-- That the plan is the cheapest, and how ties are broken. Its cost is compared with a separate model's search of every plan, for fleets of up to 12 lines with all four kinds of specification, blanks, and leases that end on any day. The matching is also compared with a plain min-cost flow, for up to 39 machines.
+- That the plan is the cheapest, and how ties are broken. Its cost is compared with a separate model's search of every plan, for fleets of up to 12 lines with all four kinds of specification, blanks, and leases that end on any day. The matching is also compared with a plain min-cost flow, for up to 39 machines, on what it saves and how few it ships.
 - The costs that are only counted when choosing, the amounts and order of the quotes, and which machine `compare` names for a line. They're compared with worked examples and the same model.
+- That two spellings of one serial are read as one machine. The proofs take different serials to be different machines.
 - Reading the files, and printing the results. The model's fleets are run from the files to the JSON, and the text is compared with the demo's.
