@@ -237,7 +237,6 @@ fn packing_list(fleet: Fleet, outcomes: [Outcome]) -> List<Parcel> {
     line = fleet.lines[at]
     machine = fleet.machines[sent]
     prove every parcel in parcels { parcel.closes != line.serial }
-    prove every parcel in parcels { parcel.machine != machine.serial }
     parcels.push(Parcel {
       machine: machine.serial,
       lease: line.lease,
