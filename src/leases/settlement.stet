@@ -54,9 +54,22 @@ pub fn settle(fleet: Fleet, outcomes: [Outcome]) -> Settlement fails Breach | To
 
   working_machines_left = plan.verify(fleet, outcomes)
   lines = entries(fleet, outcomes)
+  parcels = packing_list(fleet, outcomes)
+  prove fleet.lines.all_distinct(line => line.serial)
+  prove every at, outcome in outcomes {
+    (outcome is :returned(_)) == any parcel in parcels { parcel.closes == fleet.lines[at].serial }
+  }
+
+  prove every at, outcome in outcomes {
+    if outcome is :rented { not is_packed(parcels, fleet.lines[at].serial) }
+  }
+
+  prove every entry in lines { agrees(entry, parcels) }
+  prove every at, entry in lines { is_billed_right(fleet, fleet.lines[at], entry, parcels) }
+
   Settlement {
     date: fleet.date,
-    packing_list: packing_list(fleet, outcomes),
+    packing_list: parcels,
     due_now: money.total(lines, entry => entry.due_now),
     rent_before: money.total(fleet.lines, line => line.rent),
     rent_after: money.total(lines, entry => entry.rent_after),
