@@ -3,12 +3,7 @@
 ## Open questions
 SPEC.md is a brief, so these were decided here. The owner may want them otherwise.
 
-- **May a machine stand in for one that isn't lost?** Not here. A line whose own machine is on hand is returned with that machine or not at all. So the demo's wet D3 is bought for 1,529.60, even if a spare worth 100 could close its line for 786.40.
-- **May a leased machine stand in?** If the terms say so, and then its own line is bought out, since nobody can give away what they only rent.
-- **Is a lease closed whole?** No, each line is closed by itself, and one set of terms covers every lease. A lessor's minimum or fee for a whole lease isn't modelled.
-- **Must every unneeded machine go back?** No. One that's cheaper to rent to the end, or to buy, stays.
 - **Must a line's own machine meet the line's specifications?** Here it must, and a blank doesn't, though SPEC.md only asks that of a substitute. Leaving out D1's weight has it bought, which adds 878.20 to the demo's bill, and only `compare` says why. The alternative is to take a blank to be what the lease says.
-- **May a lost line be rented to its end, and closed by a substitute then?** The plan doesn't count on it, and expects the residual. If a lessor allows it, waiting can be cheaper than the early return that's chosen here.
 - **Are `i7` and `I7` two ranks?** Here they are, since Apple's M3 isn't Intel's m3. So terms that rank `I7` below `i3` by mistake let an i3 close a line that says `I7`. The alternative is to refuse a list that has both.
 - **Is 0 or -1 a real specification?** Here any number is, so an inventory that writes one for "unknown" passes an `at_most` limit, such as weight. The alternative is to refuse them on that scale.
 
@@ -23,6 +18,11 @@ SPEC.md is a brief, so these were decided here. The owner may want them otherwis
 8. We keep the lessor's terms: we ship no damage or substitute that they refuse, and rent no line that has to close.
 
 ## Other rules
+- A substitute closes only a lost line. A line whose own machine is on hand, even ruined, is returned with that machine or not at all.
+- A leased substitute has its own line bought out, since nobody can give away what they only rent.
+- Lines close one by one, under one set of terms. There's no minimum or fee for a whole lease.
+- An unneeded machine stays if it's cheaper to rent to the end, or to buy.
+- The plan doesn't count on sending a substitute when a lease ends.
 - Rent is due each month on the day that the lease ends, or on the last day of a shorter month. What's due on the day of the settlement counts as paid, and nothing is prorated.
 - A share of the rent is rounded to the cent for each line, with a half going up. There's no tax, and later payments aren't discounted.
 - A line whose lease has ended is returned or bought out, with no closing fee.
