@@ -28,6 +28,19 @@ fn refused(message: Str) -> CommandResult {
   CommandResult { exit_code: 1, stderr: "handback: {message}\n" }
 }
 
+// Expects a line with these words, however its columns are spaced.
+fn expect_line(printed: CommandResult, words: Str) {
+  expect printed.exit_code == 0
+  expect printed.stdout.lines().map(line => line.words().list().join(" ")).has(words)
+}
+
+// The demo's machines, with another row in place of D1's.
+fn machines_with_d1(row: Str) -> Text {
+  usual = "D1,leased,spare,,,i7,32,1.8,us"
+  expect demo_machines.contains(usual)
+  demo_machines.replace(usual, row)
+}
+
 test "the demo is settled" with scenarios {
   with_demo(() => {
     expect handback("settle --keep 4") == CommandResult { stdout: demo_settlement }
@@ -98,6 +111,44 @@ test "refused damage isn't shipped because it's priced under another spelling" w
     priced = demo_terms.replace(`"dent"`, `"liquid": 1, "dent"`)
     write_file("terms", priced.replace(`["liquid"]`, each(`["Liquid"]`, `["liquid "]`)))
     expect handback("settle") == refused(`terms: "damage": can't spell one kind in two ways`)
+  })
+}
+
+test "machines whose specifications are all blank go back on their own lines" with scenarios {
+  patchy = """
+    serial,ownership,status,damage,value,cpu,ram_gb,weight_kg,keyboard
+    S1,leased,in_use,,,,,,
+    S2,leased,spare,scratches,,,,,
+    S3,leased,spare,dent,,,,,
+    D1,leased,spare,,,,,,
+    D2,leased,spare,dent;screen,,,,,
+    D3,leased,broken,liquid,,,,,
+    OLD1,owned,spare,scratches,90,i7,8,2.1,us
+    OLD2,owned,spare,,60,i5,8,1.9,uk
+    """
+  with_demo(() => {
+    write_file("machines", patchy)
+    expect handback("settle --keep 4") == CommandResult { stdout: demo_settlement }
+    expect handback("compare --keep 4") == CommandResult { stdout: demo_comparison }
+  })
+}
+
+test "a blank is as leased on a machine's own line, and unknown on another" with scenarios {
+  with_demo(() => {
+    write_file("machines", machines_with_d1("D1,leased,spare,,,i7,32,,us"))
+    expect handback("settle --keep 4") == CommandResult { stdout: demo_settlement }
+    expect_line(handback("stand-ins D4"), "D1 no, its weight_kg doesn't meet the lease -")
+    expect_line(handback("stand-ins S4"), "D1 yes, if its own line is bought out 721.10")
+  })
+}
+
+test "a value that falls short stops a return, whatever else is blank" with scenarios {
+  with_demo(() => {
+    write_file("machines", machines_with_d1("D1,leased,spare,,,{each("i7", "")},16,,us"))
+    expect_line(
+      handback("compare --keep 4"),
+      "Design D1 bought out D1 (its ram_gb doesn't meet the lease) - 1,529.60 1,584.00",
+    )
   })
 }
 
