@@ -39,8 +39,17 @@ pub spec fn may_close(fleet: Fleet, line: Int, machine: Int) -> Bool {
   sent = fleet.machines.get(machine) else return false
 
   sent.status is not :in_use
-    and specs.meets(fleet.terms.specs, sent.specs, leased.specs)
+    and is_good_enough(fleet, leased, sent)
     and terms_allow(fleet, leased, sent)
+}
+
+// A blank means "as leased" on a machine's own line, and meets nothing on another.
+pub spec fn is_good_enough(fleet: Fleet, leased: Line, sent: Machine) -> Bool {
+  if sent.serial == leased.serial {
+    specs.meets_where_known(fleet.terms.specs, sent.specs, leased.specs)
+  } else {
+    specs.meets(fleet.terms.specs, sent.specs, leased.specs)
+  }
 }
 
 // The lessor's terms for damage and for substitutes.

@@ -121,6 +121,15 @@ fn Build.meets(self, wanted: Build) -> Bool {
   wanted.keyboard is none or @keyboard == wanted.keyboard
 }
 
+fn Build.with_blanks_from(self, leased: Build) -> Build {
+  Build {
+    ram: @ram else leased.ram,
+    grams: @grams else leased.grams,
+    keyboard: @keyboard else leased.keyboard,
+    cpu: @cpu else leased.cpu,
+  }
+}
+
 pub fn World.fleet(self) -> Fleet {
   var terms = Terms {
     specs: Map.of_pairs([
@@ -201,7 +210,7 @@ pub fn World.line_cost(self, at: Int, outcome: Outcome) -> Int? {
     :bought_out => (rent * @buyout_share + 5000) / 10_000 + is_early * @buyout_fee + lease.residual
     :rented => {
       if months == 0 or (original is none and not @lost_may_stay_rented) { return none }
-      if original is some(laptop) and @handover_cost(laptop, lease) is some(cost) {
+      if original is some(laptop) and @handover_cost(laptop, at) is some(cost) {
         return rent + min(cost, lease.residual)
       }
 
@@ -212,7 +221,7 @@ pub fn World.line_cost(self, at: Int, outcome: Outcome) -> Int? {
       if laptop.status is :in_use { return none }
       cost = (rent * @return_share + 5000) / 10_000
         + is_early * @return_fee
-        + try @handover_cost(laptop, lease)
+        + try @handover_cost(laptop, at)
       if laptop.lease == at { return cost }
       if original is not none or @accepted is :nothing { return none }
       if @accepted is :owned and laptop.lease is not none { return none }
@@ -242,8 +251,10 @@ fn World.payments_left(self, lease: Lease) -> Int {
   count
 }
 
-fn World.handover_cost(self, laptop: Laptop, lease: Lease) -> Int? {
-  if laptop.is_wet or not laptop.build.meets(lease.build) { return none }
+fn World.handover_cost(self, laptop: Laptop, at: Int) -> Int? {
+  wanted = @leases[at].build
+  build = if laptop.lease == at { laptop.build.with_blanks_from(wanted) } else { laptop.build }
+  if laptop.is_wet or not build.meets(wanted) { return none }
   laptop.dents * @dent_charge + laptop.value
 }
 

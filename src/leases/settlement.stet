@@ -7,7 +7,6 @@ import ./money { Money, TooLarge }
 import ./plan { Breach, Outcome }
 import ./planner
 import ./pricing { Charges }
-import ./specs
 import ./spelling { Serial }
 
 pub data Settlement {
@@ -149,7 +148,7 @@ pub spec fn is_fit_to_ship(fleet: Fleet, parcel: Parcel) -> Bool {
       and any line in fleet.lines {
         line.serial == parcel.closes
           and line.lease == parcel.lease
-          and specs.meets(fleet.terms.specs, machine.specs, line.specs)
+          and eligibility.is_good_enough(fleet, line, machine)
           and eligibility.terms_allow(fleet, line, machine)
       }
   }

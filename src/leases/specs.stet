@@ -89,6 +89,15 @@ pub fn shortfall(scales: Scales, offered: Specs, wanted: Specs) -> Text? {
   none
 }
 
+// No specification that's known of the machine is worse than the one that's wanted.
+pub spec fn meets_where_known(scales: Scales, offered: Specs, wanted: Specs) -> Bool {
+  every name, want in wanted {
+    if offered.get(name) is some(have) {
+      scales.get(name) is some(scale) and scale.is_as_good(have, want)
+    }
+  }
+}
+
 // Numbers the different sets of specifications that it's shown, so that a batch of like lines is
 // compared with a machine only once.
 pub type Kinds { numbers: Map<List<(Text, Value)>, Size>, wanted: List<Specs> }
