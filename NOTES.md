@@ -3,13 +3,12 @@
 ## Open questions
 SPEC.md is a brief, so these were decided here. The owner may want them otherwise.
 
-- **Must a line's own machine meet the line's specifications?** Here it must, and a blank doesn't, though SPEC.md only asks that of a substitute. Leaving out D1's weight has it bought, which adds 878.20 to the demo's bill, and only `compare` says why. The alternative is to take a blank to be what the lease says.
 - **Are `i7` and `I7` two ranks?** Here they are, since Apple's M3 isn't Intel's m3. So terms that rank `I7` below `i3` by mistake let an i3 close a line that says `I7`. The alternative is to refuse a list that has both.
 - **Is 0 or -1 a real specification?** Here any number is, so an inventory that writes one for "unknown" passes an `at_most` limit, such as weight. The alternative is to refuse them on that scale.
 
 ## Rules that must always hold
 1. No machine closes more than one lease line. So a serial has just one spelling.
-2. A substitute meets or exceeds the original in every specification that the lease names. So a ranked list has no word twice.
+2. A substitute is known to meet or exceed every specification that its line names, and no machine goes back on a line that it's known to fall short of. So a ranked list has no word twice.
 3. Each line ends up returned, bought out or still rented, and in only one of those states.
 4. We never go on paying rent for a machine that we've shipped.
 5. We never ship a machine that someone is using, or end up with fewer working machines than we need.
@@ -27,7 +26,6 @@ SPEC.md is a brief, so these were decided here. The owner may want them otherwis
 - A share of the rent is rounded to the cent for each line, with a half going up. There's no tax, and later payments aren't discounted.
 - A line whose lease has ended is returned or bought out, with no closing fee.
 - The machines that are needed are counted on the day of the settlement, however soon their leases end.
-- A specification that's unknown doesn't meet a line's.
 - A line that stays rented is expected to cost its residual at the end if its machine is lost, or the lessor would refuse it.
 - Damage is charged each time that it's listed. A kind that's both priced and refused is refused. Terms that spell one kind in two ways, such as `liquid` and `Liquid`, aren't accepted.
 - Renting wins a tie with buying, and no machine is shipped for no saving: of the cheapest plans, one that ships the fewest is chosen.

@@ -35,6 +35,8 @@ tmp/handback stand-ins S4 $files --on 2027-01-15
 | `value` | What owning it is worth to you. An owned machine needs one unless it's in use, and otherwise a blank is 0 |
 | each specification in the terms | The machine's own, or a blank if it isn't known |
 
+On a machine's own line, a blank specification means "as leased", both for returning it now and for handing it back at the end. A value that's given and falls short stops either. For standing in on another line, a blank meets nothing.
+
 **[The terms](demo/terms.json)** have these members. A `fee` that's left out is 0, and the two flags are true unless you say.
 
 | Member | Says |
@@ -79,7 +81,7 @@ To overrule a choice, change the outcomes that `handback.cheapest_plan` returns 
 
 These are proved of every settlement that the library returns:
 - No machine closes more than one line.
-- Every shipped machine meets or exceeds each specification that its line names.
+- A substitute is known to meet or exceed each specification that its line names. No machine goes back on a line that it's known to fall short of.
 - Each line appears once, as returned, bought out or still rented. It's returned just when a machine on the packing list closes it.
 - No line stays rented if its own machine is shipped. A leased machine that stands in has its own line bought out.
 - No machine in use is shipped, and at least as many working machines stay as you need.

@@ -116,5 +116,12 @@ fn damage_refusal(fleet: Fleet, machine: Size) -> Refusal? {
 
 fn shortfall(fleet: Fleet, line: Size, machine: Size) -> Refusal? {
   offered = fleet.machines[machine].specs
-  :falls_short(try specs.shortfall(fleet.terms.specs, offered, fleet.lines[line].specs))
+  wanted = fleet.lines[line].specs
+  name = if fleet.machines[machine].serial == fleet.lines[line].serial {
+    specs.known_shortfall(fleet.terms.specs, offered, wanted)
+  } else {
+    specs.shortfall(fleet.terms.specs, offered, wanted)
+  }
+
+  :falls_short(try name)
 }

@@ -98,6 +98,19 @@ pub spec fn meets_where_known(scales: Scales, offered: Specs, wanted: Specs) -> 
   }
 }
 
+// Names a specification in which the offer is known to fall short.
+pub fn known_shortfall(scales: Scales, offered: Specs, wanted: Specs) -> Text? {
+  claim (result is none) == meets_where_known(scales, offered, wanted)
+
+  for name, want in wanted {
+    have = offered.get(name) else continue
+    scale = scales.get(name) else return name
+    if not scale.is_as_good(have, want) { return name }
+  }
+
+  none
+}
+
 // Numbers the different sets of specifications that it's shown, so that a batch of like lines is
 // compared with a machine only once.
 pub type Kinds { numbers: Map<List<(Text, Value)>, Size>, wanted: List<Specs> }
