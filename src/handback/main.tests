@@ -152,6 +152,33 @@ test "a value that falls short stops a return, whatever else is blank" with scen
   })
 }
 
+test "a broken machine with no damage listed closes only its own line" with scenarios {
+  may_be_damaged = `"may_be_damaged": ` + each("true", "false")
+  with_demo(() => {
+    write_file("terms", demo_terms.replace(`"may_be_damaged": true`, may_be_damaged))
+    machines = machines_with_d1("D1,leased,broken,,,i7,32,1.8,us")
+    write_file("machines", machines + "DEAD1,owned,broken,,0,i7,32,1.8,us\n")
+    expect handback("settle --keep 4") == CommandResult { stdout: demo_settlement }
+
+    stand_ins = handback("stand-ins D4")
+    expect_line(stand_ins, "D1 no, it's broken and has no damage listed -")
+    expect_line(stand_ins, "DEAD1 no, it's broken and has no damage listed -")
+    expect_line(
+      handback("compare --keep 4"),
+      "Design D4 (lost) bought out no substitute is left - 1,529.60 1,584.00",
+    )
+  })
+}
+
+test "a broken machine stands in if its damage is shown and charged" with scenarios {
+  with_demo(() => {
+    write_file("machines", demo_machines + "DEAD1,owned,broken,dead_board,0,i7,32,1.8,us\n")
+    papers = handback("settle --keep 4")
+    expect_line(papers, "DEAD1 Design D4 substitute dead_board")
+    expect_line(papers, "Due now: 4,499.30")
+  })
+}
+
 test "a wrong command line exits with 2" with scenarios {
   with_demo(() => {
     expect run_command("settle").exit_code == 2
