@@ -40,6 +40,7 @@ pub spec fn may_close(fleet: Fleet, line: Int, machine: Int) -> Bool {
 
   sent.status is not :in_use
     and is_good_enough(fleet, leased, sent)
+    and (sent.serial == leased.serial or sent.status is not :broken or sent.damage.size > 0)
     and terms_allow(fleet, leased, sent)
 }
 

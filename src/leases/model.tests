@@ -226,6 +226,7 @@ pub fn World.line_cost(self, at: Int, outcome: Outcome) -> Int? {
       if original is not none or @accepted is :nothing { return none }
       if @accepted is :owned and laptop.lease is not none { return none }
       if laptop.dents > 0 and not @may_be_damaged { return none }
+      if laptop.dents == 0 and laptop.status is :broken { return none }
       cost + @substitute_fee
     }
   }

@@ -145,6 +145,7 @@ pub spec fn is_fit_to_ship(fleet: Fleet, parcel: Parcel) -> Bool {
     machine.serial == parcel.machine
       and machine.damage == parcel.damage
       and machine.status is not :in_use
+      and not (machine.status is :broken and is_undamaged_substitute(parcel))
       and any line in fleet.lines {
         line.serial == parcel.closes
           and line.lease == parcel.lease
@@ -152,6 +153,10 @@ pub spec fn is_fit_to_ship(fleet: Fleet, parcel: Parcel) -> Bool {
           and eligibility.terms_allow(fleet, line, machine)
       }
   }
+}
+
+spec fn is_undamaged_substitute(parcel: Parcel) -> Bool {
+  parcel.machine != parcel.closes and parcel.damage.size == 0
 }
 
 // A line is returned just if a parcel closes it, and isn't rented if its own machine is shipped.
