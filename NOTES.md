@@ -15,6 +15,7 @@ SPEC.md is a brief, so these were decided here. The owner may want them otherwis
 6. The papers agree: the packing list has just the machines of the returned lines, with their damage, each line is billed as the terms say, the amount due is the sum of the lines' charges, and the new rent is that of the lines still rented.
 7. No other plan that keeps the other rules costs us less.
 8. We keep the lessor's terms: we ship no damage or substitute that they refuse, and rent no line that has to close.
+9. A broken machine is never passed off as an undamaged substitute.
 
 ## Other rules
 - A substitute closes only a lost line. A line whose own machine is on hand, even ruined, is returned with that machine or not at all.

@@ -37,6 +37,8 @@ tmp/handback stand-ins S4 $files --on 2027-01-15
 
 On a machine's own line, a blank specification means "as leased", both for returning it now and for handing it back at the end. A value that's given and falls short stops either. For standing in on another line, a blank meets nothing.
 
+Only listed damage is charged or shown to the lessor. So a broken machine with no damage listed never stands in, under any terms, though it may close its own line.
+
 **[The terms](demo/terms.json)** have these members. A `fee` that's left out is 0, and the two flags are true unless you say.
 
 | Member | Says |
@@ -86,6 +88,7 @@ These are proved of every settlement that the library returns:
 - No line stays rented if its own machine is shipped. A leased machine that stands in has its own line bought out.
 - No machine in use is shipped, and at least as many working machines stay as you need.
 - No shipped machine has damage that the lessor refuses. A substitute closes only a lost line, and only if the terms accept it.
+- A broken machine stands in only with damage on the packing list.
 - No line stays rented after its lease has ended, or if it's lost and the terms forbid that.
 - Each line has the state and the machine that the plan chose, and each parcel lists its machine's damage.
 - Each line is billed what the table above says is due now, to the cent. That covers the count of payments left, and the rounding.

@@ -153,9 +153,7 @@ test "a value that falls short stops a return, whatever else is blank" with scen
 }
 
 test "a broken machine with no damage listed closes only its own line" with scenarios {
-  may_be_damaged = `"may_be_damaged": ` + each("true", "false")
   with_demo(() => {
-    write_file("terms", demo_terms.replace(`"may_be_damaged": true`, may_be_damaged))
     machines = machines_with_d1("D1,leased,broken,,,i7,32,1.8,us")
     write_file("machines", machines + "DEAD1,owned,broken,,0,i7,32,1.8,us\n")
     expect handback("settle --keep 4") == CommandResult { stdout: demo_settlement }
@@ -167,6 +165,15 @@ test "a broken machine with no damage listed closes only its own line" with scen
       handback("compare --keep 4"),
       "Design D4 (lost) bought out no substitute is left - 1,529.60 1,584.00",
     )
+  })
+}
+
+test "a dead machine changes nothing where the lessor takes no damaged substitutes" with scenarios {
+  with_demo(() => {
+    write_file("terms", demo_terms.replace(`"may_be_damaged": true`, `"may_be_damaged": false`))
+    without_it = handback("settle --keep 4").stdout
+    write_file("machines", demo_machines + "DEAD1,owned,broken,,0,i7,32,1.8,us\n")
+    expect handback("settle --keep 4") == CommandResult { stdout: without_it }
   })
 }
 

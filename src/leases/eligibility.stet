@@ -10,6 +10,7 @@ pub type Refusal =
   | no_substitutes
   | leased_substitute
   | damaged_substitute
+  | unlisted_damage
 
 Refusal is Shown {
   fn text(self) -> Text {
@@ -21,6 +22,7 @@ Refusal is Shown {
       :no_substitutes => "the lessor takes no substitutes"
       :leased_substitute => "the lessor takes no leased machine as a substitute"
       :damaged_substitute => "the lessor takes no damaged machine as a substitute"
+      :unlisted_damage => "it's broken and has no damage listed"
     }
   }
 }
@@ -80,7 +82,13 @@ pub fn lessor_refusal(fleet: Fleet, line: Size, machine: Size) -> Refusal? {
     none => if substitute_refusal(fleet, machine) is some(reason) { return reason }
   }
 
-  damage_refusal(fleet, machine) else shortfall(fleet, line, machine)
+  if damage_refusal(fleet, machine) is some(reason) { return reason }
+  if shortfall(fleet, line, machine) is some(reason) { return reason }
+
+  // This reason is given only where nothing else rules the machine out.
+  is_substitute = fleet.machines[machine].serial != fleet.lines[line].serial
+  if is_substitute and has_unlisted_damage(fleet.machines[machine]) { return :unlisted_damage }
+  none
 }
 
 // Whether this machine may close any lost line whose specifications it meets.
@@ -88,6 +96,7 @@ pub fn may_stand_in(fleet: Fleet, machine: Size) -> Bool {
   fleet.machines[machine].status is not :in_use
     and substitute_refusal(fleet, machine) is none
     and damage_refusal(fleet, machine) is none
+    and not has_unlisted_damage(fleet.machines[machine])
 }
 
 pub fn may_stay_rented(fleet: Fleet, line: Size) -> Bool {
@@ -108,6 +117,11 @@ fn substitute_refusal(fleet: Fleet, machine: Size) -> Refusal? {
   }
 
   if substitutes.may_be_damaged or offered.damage.is_empty() { none } else { :damaged_substitute }
+}
+
+// The lessor is only shown listed damage, so this machine would pass for a sound one.
+fn has_unlisted_damage(machine: Machine) -> Bool {
+  machine.status is :broken and machine.damage.is_empty()
 }
 
 fn damage_refusal(fleet: Fleet, machine: Size) -> Refusal? {

@@ -35,6 +35,15 @@ test "the terms say which machines may stand in" {
   expect refusal_of_substitute(Machine { ..dented, specs: ram(8) }, anything) == :falls_short("ram")
 }
 
+test "a broken machine's unlisted damage is the last reason that it can't stand in" {
+  dead = Machine { ..leased("B"), status: :broken }
+  anything = Substitutes { accepted: :owned_or_leased, may_be_damaged: each(true, false) }
+  expect refusal_of_substitute(dead, anything) == :unlisted_damage
+  expect refusal_of_substitute(Machine { ..dead, specs: ram(8) }, anything) == :falls_short("ram")
+  expect refusal_of_substitute(dead, Substitutes { accepted: :owned }) == :leased_substitute
+  expect refusal_of_substitute(dead, Substitutes { accepted: :nothing }) == :no_substitutes
+}
+
 test "nothing stands in for a machine that's on hand" {
   expect refusal(fleet_of([line("A")], [leased("A"), owned("B")]), 0, 1) == :original_on_hand
 }

@@ -80,10 +80,10 @@ test "a broken machine isn't given away for no saving" {
   lines: List<Line> = [Line { ..line("X"), residual: 900 }, Line { ..line("Y"), specs: ram(32) }]
   machines: List<Machine> = [
     Machine { ..owned("GOOD"), specs: ram(32) },
-    Machine { ..owned("BROKEN"), status: :broken, value: 295 },
+    Machine { ..owned("BROKEN"), status: :broken, damage: ["dent"], value: 255 },
   ]
 
-  // Sending BROKEN for X would free GOOD for Y, which saves just what BROKEN is worth.
+  // Sending BROKEN for X would free GOOD for Y, which saves just BROKEN's value and its dent.
   expect cheapest(fleet_of(lines, machines)) == [:returned(0), :bought_out]
 }
 
