@@ -186,6 +186,23 @@ test "a broken machine stands in if its damage is shown and charged" with scenar
   })
 }
 
+test "a negative specification is bad input, and zero is a real one" with scenarios {
+  with_demo(() => {
+    write_file("machines", demo_machines + "OLD3,owned,spare,,100,i7,32,0,us\n")
+    papers = handback("settle --keep 4")
+    expect_line(papers, "OLD3 Design D4 substitute")
+    expect_line(papers, "Due now: 4,019.30")
+
+    write_file("machines", demo_machines + "OLD3,owned,spare,,100,i7,32,-1,us\n")
+    expect handback("settle --keep 4") == refused("OLD3: its weight_kg can't be negative")
+
+    d4 = "D4,58.00,2028-07-01,540,i7"
+    write_file("machines", demo_machines)
+    write_file("schedule", demo_schedule.replace("{d4},32", "{d4},-0.0001"))
+    expect handback("settle --keep 4") == refused("D4: its ram_gb can't be negative")
+  })
+}
+
 test "a wrong command line exits with 2" with scenarios {
   with_demo(() => {
     expect run_command("settle").exit_code == 2
