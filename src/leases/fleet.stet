@@ -77,6 +77,10 @@ pub type Fleet {
   // A machine that passes as ours to give away is on no lease.
   claim every machine in @machines { has_right_owner(@lines, machine) }
 
+  // No negative number is ever compared as a specification.
+  claim every line in @lines { has_no_negatives(line.specs) }
+  claim every machine in @machines { has_no_negatives(machine.specs) }
+
   // Shipping nothing always leaves enough machines, so there's always a plan.
   claim @needed <= @machines.count(machine => machine.status is not :broken)
 
@@ -91,6 +95,12 @@ spec fn has_right_owner(lines: [Line], machine: Machine) -> Bool {
 
 spec fn are_comparable(scales: Scales, values: Specs) -> Bool {
   every name, value in values { scales.get(name) is some(scale) and scale.has(value) }
+}
+
+spec fn has_no_negatives(values: Specs) -> Bool {
+  every _, value in values {
+    if value is :number(number) { number >= 0 }
+  }
 }
 
 // The terms list each kind, and its price fits in an Amount.
@@ -114,10 +124,13 @@ pub fn Fleet.new(
   claim succeeds
     == (lines.all_distinct(line => line.serial)
       and machines.all_distinct(machine => machine.serial)
-      and (every line in lines { are_comparable(terms.specs, line.specs) })
+      and (every line in lines {
+        are_comparable(terms.specs, line.specs) and has_no_negatives(line.specs)
+      })
       and (every machine in machines {
         has_right_owner(lines, machine)
           and are_comparable(terms.specs, machine.specs)
+          and has_no_negatives(machine.specs)
           and can_price(terms.damage, machine.damage)
       })
       and needed <= machines.count(machine => machine.status is not :broken))
