@@ -4,7 +4,6 @@
 SPEC.md is a brief, so these were decided here. The owner may want them otherwise.
 
 - **Are `i7` and `I7` two ranks?** Here they are, since Apple's M3 isn't Intel's m3. So terms that rank `I7` below `i3` by mistake let an i3 close a line that says `I7`. The alternative is to refuse a list that has both.
-- **Is 0 or -1 a real specification?** Here any number is, so an inventory that writes one for "unknown" passes an `at_most` limit, such as weight. The alternative is to refuse them on that scale.
 
 ## Rules that must always hold
 1. No machine closes more than one lease line. So a serial has just one spelling.

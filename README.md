@@ -35,6 +35,8 @@ tmp/handback stand-ins S4 $files --on 2027-01-15
 | `value` | What owning it is worth to you. An owned machine needs one unless it's in use, and otherwise a blank is 0 |
 | each specification in the terms | The machine's own, or a blank if it isn't known |
 
+Only a blank means unknown. Zero is a real number, and a negative specification is refused, on a line or a machine.
+
 On a machine's own line, a blank specification means "as leased", both for returning it now and for handing it back at the end. A value that's given and falls short stops either. For standing in on another line, a blank meets nothing.
 
 Only listed damage is charged or shown to the lessor. So a broken machine with no damage listed never stands in, under any terms, though it may close its own line.
@@ -95,7 +97,7 @@ These are proved of every settlement that the library returns:
 - The amount due is the sum of the lines' charges, and the new rent is that of the lines still rented.
 
 These are proved too:
-- `Fleet.new` keeps the records that it's given unchanged. It refuses them just when a serial is repeated, a machine's ownership disagrees with the schedule, the terms can't compare a specification or price a machine's damage, or too few machines work.
+- `Fleet.new` keeps the records that it's given unchanged. It refuses them just when a serial is repeated, a machine's ownership disagrees with the schedule, a specification is negative, the terms can't compare a specification or price a machine's damage, or too few machines work.
 - `settle` refuses a plan only if it breaks a rule, or if the rent or the amount due is too large to hold. `settle_cheapest` fails only for the latter.
 - In the quotes behind `compare` and `stand-ins`, a machine has a price just when it may close that line. `stand-ins` quotes each machine once. `compare` quotes each line once, and prices renting it just when it may stay rented.
 

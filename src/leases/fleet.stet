@@ -39,6 +39,7 @@ pub type Problem =
   | owned_but_on_schedule(serial: Serial)
   | unknown_spec(serial: Serial, name: Text)
   | off_scale(serial: Serial, name: Text)
+  | negative_spec(serial: Serial, name: Text)
   | unknown_damage(serial: Serial, name: Text)
   | damage_too_costly(serial: Serial)
   | too_few_working(working: Size, needed: Size)
@@ -52,6 +53,7 @@ Problem is Shown {
       :owned_but_on_schedule(serial) => "{serial} is marked as owned, but is on a lease line"
       :unknown_spec(serial, name) => "{serial}: the terms don't say how to compare {name}"
       :off_scale(serial, name) => "{serial}: its {name} isn't a value that the terms can compare"
+      :negative_spec(serial, name) => "{serial}: its {name} can't be negative"
       :unknown_damage(serial, name) => "{serial}: the terms don't list the damage {name}"
       :damage_too_costly(serial) => "{serial}: its damage costs more than an amount can be"
       :too_few_working(working, needed) =>
@@ -233,11 +235,12 @@ fn check_ownership(machine: Machine, is_on_schedule: Bool) {
 }
 
 fn check_specs(scales: Scales, serial: Serial, values: Specs) {
-  claim succeeds == are_comparable(scales, values)
+  claim succeeds == (are_comparable(scales, values) and has_no_negatives(values))
 
   for name, value in values {
     scale = scales.get(name) else fail Problem.unknown_spec(serial, name)
     if not scale.has(value) { fail Problem.off_scale(serial, name) }
+    if value is :number(number) and number < 0 { fail Problem.negative_spec(serial, name) }
   }
 }
 

@@ -23,6 +23,15 @@ test "a specification that the terms can't compare is refused" {
   expect fleet_of([], [Machine { ..owned("A"), specs: vague }]) fails :off_scale("A", "ram")
 }
 
+test "a negative specification is refused on either scale, on a line or a machine" {
+  name = each("ram", "weight")
+  var values = Specs()
+  values[name] = :number(-0.0001)
+  refusal = Problem.negative_spec("A", name)
+  expect fleet_of([Line { ..line("A"), specs: values }], []) fails e and e == refusal
+  expect fleet_of([], [Machine { ..owned("A"), specs: values }]) fails e and e == refusal
+}
+
 test "damage is charged each time that it's listed, and has to be in the terms" {
   battered = Machine { ..owned("A"), damage: ["dent", "screen", "dent"] }
   expect fleet_of([], [battered]).damage_charge(0) == 330
