@@ -106,10 +106,15 @@ pub fn settle(fleet: Fleet, outcomes: [Outcome]) -> Settlement fails Breach | To
 pub fn state_of(outcome: Outcome) -> State { settlement.state_of(outcome) }
 
 // Prices each line's choices beside a plan that keeps the rules, with the cheapest to close first.
-pub fn quote_lines(fleet: Fleet, outcomes: [Outcome]) -> List<Quote> {
+pub fn quote_lines(fleet: Fleet, outcomes: [Outcome]) -> List<Quote> fails Breach {
   require outcomes.size == fleet.lines.size
-  claim result.size == fleet.lines.size and result.all_distinct(quote => quote.line)
-  claim every quote in result { quotes.has_its_choices(fleet, quote) }
+  claim if succeeds {
+    result.size == fleet.lines.size and result.all_distinct(quote => quote.line)
+  }
+
+  claim if succeeds {
+    every quote in result { quotes.has_its_choices(fleet, quote) }
+  }
 
   quotes.for_lines(fleet, outcomes)
 }

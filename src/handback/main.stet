@@ -62,7 +62,8 @@ fn run(options: Options) -> Text {
     }
     :compare => {
       outcomes = handback.cheapest_plan(fleet)
-      report.comparison_text(fleet, outcomes, handback.quote_lines(fleet, outcomes))
+      quotes = handback.quote_lines(fleet, outcomes) catch _ { panic("the plan was verified") }
+      report.comparison_text(fleet, outcomes, quotes)
     }
     :stand_ins(serial) => {
       line = find_lost_line(fleet, serial)

@@ -1,5 +1,5 @@
 // These tests run the real main on a simulated machine that starts with the files in demo/.
-import handback { Entry, Outcome, Settlement, Specs }
+import handback { Breach, Entry, Outcome, Settlement, Specs }
 import json
 import server/scenarios { CommandResult, run_command, write_file }
 import ../leases/model
@@ -201,6 +201,33 @@ test "a negative specification is bad input, and zero is a real one" with scenar
     write_file("schedule", demo_schedule.replace("{d4},32", "{d4},-0.0001"))
     expect handback("settle --keep 4") == refused("D4: its ram_gb can't be negative")
   })
+}
+
+fn demo_fleet() -> Fleet {
+  lessor = handback.read_terms(demo_terms)
+  lines = handback.read_schedule(demo_schedule, lessor.specs)
+  machines = handback.read_machines(demo_machines, lessor.specs)
+  Fleet.new(lessor, lines, machines, Date.of(2027, 1, 15) else panic("that's a date"), needed: 4)
+}
+
+fn expect_breach(batch: Fleet, outcomes: [Outcome], breach: Breach) {
+  expect handback.settle(batch, outcomes) fails Breach(reason) and reason == breach
+  expect handback.quote_lines(batch, outcomes) fails reason and reason == breach
+}
+
+test "a caller's plan that breaks a rule is refused alike, quoted or settled" {
+  batch = demo_fleet()
+  cheapest = handback.cheapest_plan(batch)
+
+  var with_no_machine = copy cheapest
+  with_no_machine[3] = :returned(8)
+  expect_breach(batch, with_no_machine, :no_such_machine(3))
+
+  var with_one_in_use = copy cheapest
+  with_one_in_use[0] = :returned(0)
+  expect_breach(batch, with_one_in_use, :refused(0, :in_use))
+
+  expect_breach(batch, cheapest[..7], :wrong_size)
 }
 
 test "a wrong command line exits with 2" with scenarios {
