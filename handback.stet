@@ -107,7 +107,11 @@ pub fn state_of(outcome: Outcome) -> State { settlement.state_of(outcome) }
 
 // Prices each line's choices beside a plan that keeps the rules, with the cheapest to close first.
 pub fn quote_lines(fleet: Fleet, outcomes: [Outcome]) -> List<Quote> fails Breach {
-  require outcomes.size == fleet.lines.size
+  claim fails == not keeps_rules(fleet, outcomes)
+  claim if fails breach {
+    settle(fleet, outcomes) fails Breach(reason) and reason == breach
+  }
+
   claim if succeeds {
     result.size == fleet.lines.size and result.all_distinct(quote => quote.line)
   }

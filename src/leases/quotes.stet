@@ -2,7 +2,7 @@
 import ./eligibility { Refusal }
 import ./fleet { Fleet }
 import ./money { Money }
-import ./plan { Outcome }
+import ./plan { Breach, Outcome }
 import ./planner
 import ./pricing
 import ./specs { Kinds }
@@ -47,10 +47,15 @@ pub fn Quote.closing(self) -> Money {
 
 // Quotes every line, with the cheapest to close first. A lost line that the plan doesn't return is
 // quoted with the cheapest substitute that the plan leaves, so several may name the same machine.
-pub fn for_lines(fleet: Fleet, outcomes: [Outcome]) -> List<Quote> {
-  require outcomes.size == fleet.lines.size
-  claim result.size == fleet.lines.size and result.all_distinct(quote => quote.line)
-  claim every quote in result { has_its_choices(fleet, quote) }
+pub fn for_lines(fleet: Fleet, outcomes: [Outcome]) -> List<Quote> fails Breach {
+  claim fails == not plan.keeps_rules(fleet, outcomes)
+  claim if succeeds {
+    result.size == fleet.lines.size and result.all_distinct(quote => quote.line)
+  }
+
+  claim if succeeds {
+    every quote in result { has_its_choices(fleet, quote) }
+  }
 
   spares = unshipped_substitutes(fleet, outcomes)
   var quotes = List<Quote>(), kinds = Kinds.new(), spare_for_kind = Map<Size, Size?>()

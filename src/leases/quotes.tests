@@ -1,6 +1,7 @@
 import ./fleet { Line, Machine }
 import ./model
 import ./samples { fleet_of, leased, line, owned, ram }
+import ./settlement
 
 test "machines are ranked for a lost line, and a leased one carries its buyout" {
   machines: List<Machine> = [
@@ -73,6 +74,27 @@ test "every line's quote agrees with the model" (seed: u64) {
   }
 
   expect closings.is_sorted()
+}
+
+test "a plan with any one change is quoted, or refused with the reason that settle gives" (
+  seed: u64,
+) {
+  world = model.random_world(seed)
+  batch = world.fleet()
+  cheapest = planner.cheapest(batch)
+  var plans: List<List<Outcome>> = [cheapest[1..]]
+  for choice in world.choices() + [Outcome.returned(batch.machines.size)] {
+    plans.push(cheapest + [choice])
+    for at in 0..cheapest.size { plans.push(cheapest[..at] + [choice] + cheapest[at + 1..]) }
+  }
+
+  for outcomes in plans {
+    if settlement.settle(batch, outcomes) fails Breach(breach) {
+      expect for_lines(batch, outcomes) fails reason and reason == breach
+    } else {
+      expect for_lines(batch, outcomes).size == batch.lines.size
+    }
+  }
 }
 
 fn every_machine(batch: Fleet) -> List<Size> { List.filled_by(batch.machines.size, at => Size(at)) }
