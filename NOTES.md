@@ -15,6 +15,7 @@ SPEC.md is a brief, so these were decided here. The owner may want them otherwis
 7. No other plan that keeps the other rules costs us less.
 8. We keep the lessor's terms: we ship no damage or substitute that they refuse, and rent no line that has to close.
 9. A broken machine is never passed off as an undamaged substitute.
+10. A plan that breaks a rule is refused, whether it's being quoted or settled.
 
 ## Other rules
 - A substitute closes only a lost line. A line whose own machine is on hand, even ruined, is returned with that machine or not at all.

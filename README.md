@@ -77,7 +77,7 @@ pub fn downsize(terms_json: Str, schedule_csv: Str, machines_csv: Str, day: Date
 }
 ```
 
-To overrule a choice, change the outcomes that `handback.cheapest_plan` returns and pass them to `handback.settle`, which refuses a plan that breaks a rule. `quote_lines` and `quote_machines` give the prices behind `compare` and `stand-ins`.
+To overrule a choice, change the outcomes that `handback.cheapest_plan` returns and pass them to `handback.settle`, which refuses a plan that breaks a rule. `quote_lines` and `quote_machines` give the prices behind `compare` and `stand-ins`. `quote_lines` refuses such a plan too, and fails with the same `Breach` as `settle`.
 
 100,000 lines in 100 batches of like machines take about a second, with a tenth of them lost. Variety costs far more than size. With four specifications, the same fleet takes about 8 seconds in 1,000 batches, and 20 if each machine differs from its batch. If no two lines are alike, 10,000 take about 4 seconds and 20,000 take 30.
 
@@ -99,6 +99,7 @@ These are proved of every settlement that the library returns:
 These are proved too:
 - `Fleet.new` keeps the records that it's given unchanged. It refuses them just when a serial is repeated, a machine's ownership disagrees with the schedule, a specification is negative, the terms can't compare a specification or price a machine's damage, or too few machines work.
 - `settle` refuses a plan only if it breaks a rule, or if the rent or the amount due is too large to hold. `settle_cheapest` fails only for the latter.
+- `quote_lines` refuses just the plans that break a rule, with the reason that `settle` gives.
 - In the quotes behind `compare` and `stand-ins`, a machine has a price just when it may close that line. `stand-ins` quotes each machine once. `compare` quotes each line once, and prices renting it just when it may stay rented.
 
 These are checked at run time:

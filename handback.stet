@@ -105,7 +105,8 @@ pub fn settle(fleet: Fleet, outcomes: [Outcome]) -> Settlement fails Breach | To
 // The state in which this outcome leaves its line.
 pub fn state_of(outcome: Outcome) -> State { settlement.state_of(outcome) }
 
-// Prices each line's choices beside a plan that keeps the rules, with the cheapest to close first.
+// Prices each line's choices beside a plan, with the cheapest to close first. A plan that breaks a
+// rule is refused, as it is by `settle`.
 pub fn quote_lines(fleet: Fleet, outcomes: [Outcome]) -> List<Quote> fails Breach {
   claim fails == not keeps_rules(fleet, outcomes)
   claim if fails breach {

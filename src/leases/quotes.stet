@@ -57,6 +57,7 @@ pub fn for_lines(fleet: Fleet, outcomes: [Outcome]) -> List<Quote> fails Breach 
     every quote in result { has_its_choices(fleet, quote) }
   }
 
+  _ = plan.verify(fleet, outcomes)
   spares = unshipped_substitutes(fleet, outcomes)
   var quotes = List<Quote>(), kinds = Kinds.new(), spare_for_kind = Map<Size, Size?>()
   for line, outcome in outcomes {
