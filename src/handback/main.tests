@@ -90,6 +90,28 @@ test "an i3 isn't shipped for an i7 because the terms rank the i7 twice" with sc
   })
 }
 
+test "an i3 isn't shipped for an I7 because the terms spell the i7 in two ways" with scenarios {
+  with_demo(() => {
+    write_file("terms", demo_terms.replace(`["i3",`, `["I7", "i3",`))
+    write_file("schedule", demo_schedule.replace(",i7,", ",I7,"))
+    write_file("machines", demo_machines + "SLOW,owned,spare,,1,i3,32,1.8,us\n")
+    expect handback(each("settle --keep 4", "compare --keep 4", "stand-ins D4"))
+      == refused(`terms: "specs.*.ranked, line 3": can't rank a word twice`)
+  })
+}
+
+test "chips with different names are ranked, and spelled as the terms spell them" with scenarios {
+  cpus = `["Core m3", "i3", "i5", "i7", "Apple M3"]`
+  with_demo(() => {
+    write_file("terms", demo_terms.replace(`["i3", "i5", "i7"]`, cpus))
+    expect handback("settle --keep 4") == CommandResult { stdout: demo_settlement }
+    write_file("machines", machines_with_d1("D1,leased,spare,,,Apple M3,32,1.8,us"))
+    expect handback("settle --keep 4") == CommandResult { stdout: demo_settlement }
+    write_file("machines", machines_with_d1("D1,leased,spare,,,I7,32,1.8,us"))
+    expect handback("settle") == refused("D1: its cpu isn't a value that the terms can compare")
+  })
+}
+
 test "a machine that's listed in two spellings doesn't close two lines" with scenarios {
   (serial, again) = each(("X1", "X1\u{200b}"), ("X 1", "X\u{a0}1"), ("BÜRO1", "büro1"))
   row = "owned,spare,,1,i7,32,1.8,us"
