@@ -1,5 +1,7 @@
+import json
 import random { Rng }
 import ./samples { leased, line, owned }
+import ./terms
 
 const scales: Scales = Map.of_pairs([("ram", Scale.at_least), ("keys", Scale.same)])
 
@@ -131,6 +133,26 @@ test "serials and words match just when a person would read them as the same" (s
   machines = machines_with("{second},leased,spare,,,,{second},")
   expect (lines[0].serial == machines[0].serial) == (name == other)
   expect (lines[0].specs == machines[0].specs) == (name == other)
+}
+
+fn accepts_terms(ranked: List<Text>, refused: List<Text>) -> Bool {
+  var usual = samples.usual_terms()
+  usual.specs["cpu"] = :ranked(["RANKED"])
+  source = json.encode(usual)
+    .replace(`["RANKED"]`, json.encode(ranked))
+    .replace(`["liquid"]`, json.encode(refused))
+  _ = terms.read_json(source) catch _ { return false }
+  true
+}
+
+test "two ranked words clash, as two kinds of damage do, just when they read the same" (seed: u64) {
+  var rng = random.new(seed)
+  name = random_name(edit rng)
+  other = if rng.below(2) == 0 { name } else { random_name(edit rng) }
+  words: List<Text> = [type_out(edit rng, name), "between", type_out(edit rng, other)]
+
+  expect accepts_terms(ranked: words, refused: []) == (name != other)
+  expect accepts_terms(ranked: [], refused: words) == (name != other or words[0] == words[2])
 }
 
 test "a cell with nothing to see is no serial, and no specification" {
