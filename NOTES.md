@@ -1,13 +1,11 @@
 # Notes
 
 ## Open questions
-SPEC.md is a brief, so these were decided here. The owner may want them otherwise.
-
-- **Are `i7` and `I7` two ranks?** Here they are, since Apple's M3 isn't Intel's m3. So terms that rank `I7` below `i3` by mistake let an i3 close a line that says `I7`. The alternative is to refuse a list that has both.
+None.
 
 ## Rules that must always hold
 1. No machine closes more than one lease line. So a serial has just one spelling.
-2. A substitute is known to meet or exceed every specification that its line names, and no machine goes back on a line that it's known to fall short of. So a ranked list has no word twice.
+2. A substitute is known to meet or exceed every specification that its line names, and no machine goes back on a line that it's known to fall short of. So a ranked list has no word twice, in any spelling.
 3. Each line ends up returned, bought out or still rented, and in only one of those states.
 4. We never go on paying rent for a machine that we've shipped.
 5. We never ship a machine that someone is using, or end up with fewer working machines than we need.

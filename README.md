@@ -45,7 +45,7 @@ Only listed damage is charged or shown to the lessor. So a broken machine with n
 
 | Member | Says |
 |-|-|
-| `specs` | How each specification compares: `"at_least"`, `"at_most"`, `"same"`, or `{"ranked": […]}` from worst to best, with no word twice |
+| `specs` | How each specification compares: `"at_least"`, `"at_most"`, `"same"`, or `{"ranked": […]}` from worst to best, with no word twice, even in two spellings such as `i7` and `I7`. Give different chips different names, such as `Apple M3` and `Core m3` |
 | `early_return`, `buyout` | The `rent_percent` of the remaining rent that's billed, and a `fee` for each line |
 | `substitutes` | Which are `accepted` (`"nothing"`, `"owned"` or `"owned_or_leased"`), their `fee`, and whether one `may_be_damaged` |
 | `damage` | The `charges` for each kind, and the kinds that are `refused` |
@@ -104,11 +104,11 @@ These are proved too:
 
 These are checked at run time:
 - The search for the cheapest plan isn't proved. `handback.cheapest_plan` checks its plan against the rules on every call, for `settle` and `compare` alike, and would panic sooner than return a bad one. That check is proved to refuse just the plans that break a rule.
-- A ranked list is checked for a repeated word whenever one is made. Terms that have one are refused. Building one in code panics, unless you use `Ranking.of`.
+- A ranked list is checked for a repeated word, in any spelling, whenever one is made. Terms that have one are refused. Building one in code panics, unless you use `Ranking.of`.
 - So are the terms for damage, for a kind that's spelled in two ways, and each `Serial`, for having the spelling that `Serial.read` gives.
 
 The proofs begin at the records that are given to `Fleet.new`, and stop at the values that the library returns. They're about calls that return, so they don't rule out a panic. These are only tested:
 - That the plan is the cheapest, and how ties are broken. Its cost is compared with a separate model's search of every plan, for fleets of up to 12 lines with all four kinds of specification, blanks, and leases that end on any day. The matching is also compared with a plain min-cost flow, for up to 39 machines, on what it saves and how few it ships.
 - The costs that are only counted when choosing, the amounts and order of the quotes, and which machine `compare` names for a line. They're compared with worked examples and the same model.
-- That two spellings of one serial are read as one machine. The proofs take different serials to be different machines.
+- That two spellings of one serial are read as one machine, and which ranked words count as two spellings of one. The proofs take different serials to be different machines.
 - Reading the files, and printing the results. The model's fleets are run from the files to the JSON, and the text is compared with the demo's.

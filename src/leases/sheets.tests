@@ -78,7 +78,7 @@ test "a specification can't have two columns" {
 }
 
 test "ranked words and kinds of damage keep their case" {
-  ranked: Scales = Map.of_pairs([("cpu", Scale.ranked(["M1", "m1"]))])
+  ranked: Scales = Map.of_pairs([("cpu", Scale.ranked(["M1", "m2"]))])
   sheet = "serial,ownership,status,damage,value,cpu\nA,leased,spare,LCD,,M1"
   machines = read_machines(sheet, ranked)
   expect machines[0].damage == ["LCD"] and machines[0].specs.get("cpu") == :word("M1")

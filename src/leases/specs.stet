@@ -1,4 +1,5 @@
 // Says whether a machine equals or exceeds the specifications on a lease line.
+import ./spelling
 
 pub type Measure = Decimal(4)
 pub type Value = number(Measure) | word(Text)
@@ -10,15 +11,16 @@ pub type Scale =
   | same             // a word with no better or worse, such as a keyboard layout
   | ranked(Ranking)  // a word from this list, such as a processor
 
-// Words from worst to best. One that came twice would be both worse and better than those between.
+// Words from worst to best. One that came twice, in any spelling, would be both worse and better
+// than those between.
 pub type Ranking = List<Text> where is_order(it), "can't rank a word twice"
 
 fn is_order(words: [Text]) -> Bool {
-  claim result == words.all_distinct(word => word)
+  claim result == words.all_distinct(word => spelling.key(word))
 
   var seen = Set<Text>()
   for word in words {
-    if not seen.add(word) { return false }
+    if not seen.add(spelling.key(word)) { return false }
   }
 
   true

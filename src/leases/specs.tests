@@ -47,5 +47,6 @@ test "what the lease doesn't name doesn't matter" {
 
 test "a ranking has each word once" {
   expect Ranking.of(["i7", "i3", "i5", "i7"]) is none
+  expect Ranking.of(["I7", "i3", "i5", "i7"]) is none
   expect Ranking.of(["i3", "i5", "i7"]) is not none and Ranking.of([]) is not none
 }
