@@ -19,7 +19,11 @@ fn is_order(words: [Text]) -> Bool {
   claim result == words.all_distinct(word => spelling.key(word))
 
   var seen = Set<Text>()
-  for word in words {
+  for at, word in words {
+    invariant every key in seen {
+      any earlier in 0..at { spelling.key(words[earlier]) == key }
+    }
+
     if not seen.add(spelling.key(word)) { return false }
   }
 
