@@ -110,5 +110,7 @@ These are checked at run time:
 The proofs begin at the records that are given to `Fleet.new`, and stop at the values that the library returns. They're about calls that return, so they don't rule out a panic. These are only tested:
 - That the plan is the cheapest, and how ties are broken. Its cost is compared with a separate model's search of every plan, for fleets of up to 12 lines with all four kinds of specification, blanks, and leases that end on any day. The matching is also compared with a plain min-cost flow, for up to 39 machines, on what it saves and how few it ships.
 - The costs that are only counted when choosing, the amounts and order of the quotes, and which machine `compare` names for a line. They're compared with worked examples and the same model.
+- That `quote_lines` doesn't panic on a bad plan. It's tried on each single change to the model's cheapest plans, including a wrong length and a machine that doesn't exist.
+- Which reason is given for a machine that may not close a line.
 - That two spellings of one serial are read as one machine, and which ranked words count as two spellings of one. The proofs take different serials to be different machines.
 - Reading the files, and printing the results. The model's fleets are run from the files to the JSON, and the text is compared with the demo's.
