@@ -10,10 +10,12 @@ None.
 4. We never go on paying rent for a machine that we've shipped.
 5. We never ship a machine that someone is using, or end up with fewer working machines than we need.
 6. The papers agree: the packing list has just the machines of the returned lines, with their damage, each line is billed as the terms say, the amount due is the sum of the lines' charges, and the new rent is that of the lines still rented.
-7. No other plan that keeps the other rules costs us less.
+7. No other plan that meets the needs and keeps the other rules costs us less.
 8. We keep the lessor's terms: we ship no damage or substitute that they refuse, and rent no line that has to close.
 9. A broken machine is never passed off as an undamaged substitute.
 10. A plan that breaks a rule is refused, whether it's being quoted or settled.
+11. Every need has its full count of suitable, working machines, none shipped and none counted twice.
+12. A machine that's needed beyond its lease is bought out, or the papers say to buy it.
 
 ## Other rules
 - A substitute closes only a lost line. A line whose own machine is on hand, even ruined, is returned with that machine or not at all.
@@ -24,7 +26,10 @@ None.
 - Rent is due each month on the day that the lease ends, or on the last day of a shorter month. What's due on the day of the settlement counts as paid, and nothing is prorated.
 - A share of the rent is rounded to the cent for each line, with a half going up. There's no tax, and later payments aren't discounted.
 - A line whose lease has ended is returned or bought out, with no closing fee.
-- The machines that are needed are counted on the day of the settlement, however soon their leases end.
+- `--keep` counts machines on the day of the settlement, however soon their leases end. Only a need looks further.
+- Needs that can't be met are bad input for every command, even `stand-ins`. If several separate groups of them fall short, one group is named.
+- A column of the needs that the terms don't list is refused, even if all its cells are blank.
+- A file of needs with no rows still counts as given, so the papers have their parts for needs.
 - A line that stays rented is expected to cost its residual at the end if its machine is lost, or the lessor would refuse it.
 - Damage is charged each time that it's listed. A kind that's both priced and refused is refused. Terms that spell one kind in two ways, such as `liquid` and `Liquid`, aren't accepted.
 - Renting wins a tie with buying, and no machine is shipped for no saving: of the cheapest plans, one that ships the fewest is chosen.
