@@ -40,6 +40,7 @@ pub type Line = fleets.Line
 pub type Machine = fleets.Machine
 pub type Ownership = fleets.Ownership
 pub type Status = fleets.Status
+pub type Need = fleets.Need
 
 pub type Outcome = plan.Outcome
 pub type Settlement = settlement.Settlement
@@ -55,6 +56,7 @@ pub type Refusal = eligibility.Refusal
 
 pub type BadSheet = sheets.BadSheet
 pub type Problem = fleets.Problem
+pub type SpecFault = fleets.SpecFault
 pub type Breach = plan.Breach
 pub type TooLarge = money.TooLarge
 

@@ -1,5 +1,6 @@
 // The lease lines and the machines on hand, checked against each other and the lessor's terms.
 import time { Date }
+import ./assignment { Bid, Supply }
 import ./money { Amount }
 import ./specs { Scales, Specs }
 import ./spelling { Serial }
@@ -32,6 +33,14 @@ pub type Status = in_use | spare | broken
 
 pub fn Machine.works(self) -> Bool { @status is not :broken }
 
+// Working machines that have to stay, for one purpose.
+pub data Need {
+  name: Text,
+  count: Size,
+  until: Date? = none,  // the last day that they're needed, or none for the day of the settlement
+  specs: Specs = Map(),
+}
+
 pub type Problem =
   | repeated_line(serial: Serial)
   | repeated_machine(serial: Serial)
@@ -43,6 +52,11 @@ pub type Problem =
   | unknown_damage(serial: Serial, name: Text)
   | damage_too_costly(serial: Serial)
   | too_few_working(working: Size, needed: Size)
+  | blank_need
+  | repeated_need(need: Text)
+  | past_need(need: Text)
+  | bad_need_spec(need: Text, fault: SpecFault)
+  | too_few_suit(needs: List<Text>, wanted: Int, suitable: Int)
 
 Problem is Shown {
   fn text(self) -> Text {
@@ -51,13 +65,40 @@ Problem is Shown {
       :repeated_machine(serial) => "{serial} is listed more than once among the machines"
       :not_on_schedule(serial) => "{serial} is marked as leased, but is on no lease line"
       :owned_but_on_schedule(serial) => "{serial} is marked as owned, but is on a lease line"
-      :unknown_spec(serial, name) => "{serial}: the terms don't say how to compare {name}"
-      :off_scale(serial, name) => "{serial}: its {name} isn't a value that the terms can compare"
-      :negative_spec(serial, name) => "{serial}: its {name} can't be negative"
+      :unknown_spec(serial, name) => "{serial}: {SpecFault.unknown(name)}"
+      :off_scale(serial, name) => "{serial}: {SpecFault.off_scale(name)}"
+      :negative_spec(serial, name) => "{serial}: {SpecFault.negative(name)}"
       :unknown_damage(serial, name) => "{serial}: the terms don't list the damage {name}"
       :damage_too_costly(serial) => "{serial}: its damage costs more than an amount can be"
       :too_few_working(working, needed) =>
         "can't keep {needed} working machines, with only {working} on hand"
+      :blank_need => "a need's name can't be blank"
+      :repeated_need(need) => "{need} is listed more than once among the needs"
+      :past_need(need) => "{need}: its until can't be before the day of the settlement"
+      :bad_need_spec(need, fault) => "{need}: {fault}"
+      :too_few_suit(needs, wanted, suitable) => shortage_text(needs, wanted, suitable)
+    }
+  }
+}
+
+fn shortage_text(needs: [Text], wanted: Int, suitable: Int) -> Text {
+  last = needs.last() else panic("a shortage names a need")
+  others = needs[..needs.size - 1].join(", ")
+  who_takes = if needs.size == 1 { "{last} takes" } else { "{others} and {last} take" }
+  machines = if wanted == 1 { "machine" } else { "machines" }
+  suit = if suitable == 1 { "suits" } else { "suit" }
+  "{who_takes} {wanted} {machines} and only {suitable} {suit}"
+}
+
+// What's wrong with the specification of this name.
+pub type SpecFault = unknown(name: Text) | off_scale(name: Text) | negative(name: Text)
+
+SpecFault is Shown {
+  fn text(self) -> Text {
+    match self {
+      :unknown(name) => "the terms don't say how to compare {name}"
+      :off_scale(name) => "its {name} isn't a value that the terms can compare"
+      :negative(name) => "its {name} can't be negative"
     }
   }
 }
@@ -67,8 +108,11 @@ pub type Fleet {
   pub readonly terms: Terms,
   pub readonly lines: List<Line>,
   pub readonly machines: List<Machine>,
-  pub readonly date: Date,    // the day of the settlement
-  pub readonly needed: Size,  // how many working machines have to stay
+  pub readonly date: Date,  // the day of the settlement
+  // how many working machines have to stay, counting those for the needs
+  pub readonly needed: Size,
+  pub readonly needs: List<Need> = [],
+  pub readonly are_needs_given: Bool = false,  // even as an empty list
   line_positions: Map<Serial, Size>,
   machine_positions: Map<Serial, Size>,
 }
@@ -167,6 +211,98 @@ pub fn Fleet.new(
   Fleet { terms, lines, machines, date, needed, line_positions, machine_positions }
 }
 
+// The same fleet with these needs, in place of any that it had.
+pub fn Fleet.with_needs(take self, take needs: List<Need>) -> Fleet fails Problem {
+  claim if succeeds { are_valid(self, needs) }
+  claim if fails problem {
+    (problem is :too_few_suit(_, _, _)) == are_valid(self, needs)
+  }
+
+  claim if succeeds {
+    identical(result, Fleet { ..self, needs, are_needs_given: true })
+  }
+
+  check_needs(self, needs)
+  if shortage(self, needs) is some(short) {
+    fail :too_few_suit(short.demands.map(at => needs[at].name), short.wanted, short.candidates)
+  }
+
+  Fleet { ..self, needs, are_needs_given: true }
+}
+
+spec fn are_valid(fleet: Fleet, needs: [Need]) -> Bool {
+  needs.all_distinct(need => Serial.read(need.name)) and every need in needs {
+    Serial.read(need.name) is not none
+      and (need.until else fleet.date) >= fleet.date
+      and are_comparable(fleet.terms.specs, need.specs)
+      and has_no_negatives(need.specs)
+  }
+}
+
+fn check_needs(fleet: Fleet, needs: [Need]) fails Problem {
+  claim succeeds == are_valid(fleet, needs)
+  claim if fails problem { problem is not :too_few_suit(_, _, _) }
+
+  var names = Set<Serial>()
+  for need in needs {
+    name = Serial.read(need.name) else fail :blank_need
+    if not names.add(name) { fail :repeated_need(need.name) }
+    if need.until is some(until) and until < fleet.date { fail :past_need(need.name) }
+    if spec_fault(fleet.terms.specs, need.specs) is some(fault) {
+      fail :bad_need_spec(need.name, fault)
+    }
+  }
+}
+
+fn shortage(fleet: Fleet, needs: [Need]) -> assignment.Shortage? {
+  var supply = Supply.new()
+  for machine in 0..fleet.machines.size {
+    supply.add([Bid { demands: fleet.suited(machine, needs) }])
+  }
+
+  _ = assignment.cheapest(supply, needs.map(need => need.count)) catch short { return short }
+  none
+}
+
+// A leased machine's blank counts as what its own line names. Any other blank meets nothing.
+pub spec fn is_suitable(fleet: Fleet, machine: Machine, need: Need) -> Bool {
+  machine.status is :in_use | :spare and every name, want in need.specs {
+    fleet.terms.specs.get(name) is some(scale) and match machine.specs.get(name) {
+      some(have) => scale.is_as_good(have, want)
+      none => any line in fleet.lines {
+        line.serial == machine.serial
+          and line.specs.get(name) is some(leased)
+          and scale.is_as_good(leased, want)
+      }
+    }
+  }
+}
+
+pub fn Fleet.suits(self, machine: Size, need: Need) -> Bool {
+  require machine < @machines.size
+  claim result == is_suitable(self, @machines[machine], need)
+
+  if not @machines[machine].works() { return false }
+  for name, want in need.specs {
+    scale = @terms.specs.get(name) else return false
+    have = @machines[machine].specs.get(name)
+      else (@lines[@line_of(machine) else return false].specs.get(name) else return false)
+    if not scale.is_as_good(have, want) { return false }
+  }
+
+  true
+}
+
+// The positions of the needs that this machine suits.
+pub fn Fleet.suited(self, machine: Size, needs: [Need]) -> List<Size> {
+  var suited = List<Size>()
+  for at, need in needs {
+    if @suits(machine, need) { suited.push(at) }
+  }
+
+  suited
+}
+
 // The machine that was leased on this line, or none if it's lost.
 pub fn Fleet.original_of(self, line: Size) -> Size? {
   require line < @lines.size
@@ -237,11 +373,24 @@ fn check_ownership(machine: Machine, is_on_schedule: Bool) {
 fn check_specs(scales: Scales, serial: Serial, values: Specs) {
   claim succeeds == (are_comparable(scales, values) and has_no_negatives(values))
 
-  for name, value in values {
-    scale = scales.get(name) else fail Problem.unknown_spec(serial, name)
-    if not scale.has(value) { fail Problem.off_scale(serial, name) }
-    if value is :number(number) and number < 0 { fail Problem.negative_spec(serial, name) }
+  fault = spec_fault(scales, values) else return
+  match fault {
+    :unknown(name) => fail Problem.unknown_spec(serial, name)
+    :off_scale(name) => fail Problem.off_scale(serial, name)
+    :negative(name) => fail Problem.negative_spec(serial, name)
   }
+}
+
+fn spec_fault(scales: Scales, values: Specs) -> SpecFault? {
+  claim (result is none) == (are_comparable(scales, values) and has_no_negatives(values))
+
+  for name, value in values {
+    scale = scales.get(name) else return :unknown(name)
+    if not scale.has(value) { return :off_scale(name) }
+    if value is :number(number) and number < 0 { return :negative(name) }
+  }
+
+  none
 }
 
 fn total_damage(damage: Damage, machine: Machine) -> Amount {
