@@ -73,6 +73,11 @@ pub fn read_machines(text: Str, scales: Scales) -> List<Machine> fails BadSheet 
   sheets.read_machines(text, scales)
 }
 
+// Reads the needs from CSV, for `Fleet.with_needs`. The scales are the terms' `specs`.
+pub fn read_needs(text: Str, scales: Scales) -> List<Need> fails BadSheet {
+  sheets.read_needs(text, scales)
+}
+
 // Returns an outcome for each line, in the schedule's order.
 pub fn cheapest_plan(fleet: Fleet) -> List<Outcome> {
   claim keeps_rules(fleet, result)

@@ -1,8 +1,8 @@
-// Reads the lease schedule and the list of machines from CSV.
+// Reads the lease schedule, the list of machines and the needs from CSV.
 import csv
 import format { Flat }
 import time { Date }
-import ./fleet { Line, Machine, Ownership, Status }
+import ./fleet { Line, Machine, Need, Ownership, SpecFault, Status }
 import ./money { Amount }
 import ./specs { Measure, Scale, Scales, Specs, Value }
 import ./spelling { Serial }
@@ -33,6 +33,8 @@ data MachineRow is csv.Csv {
   value: Amount?,
   others: Flat<Cells>,
 }
+
+data NeedRow is csv.Csv { need: Name, count: Size, until: Text, others: Flat<Cells> }
 
 // Every column beyond a Line's own is a specification. None is ignored, since a lease's condition
 // would then go unchecked.
@@ -74,6 +76,32 @@ fn read_machine(row: MachineRow, scales: Scales) -> Machine fails BadSheet {
     value: row.value else 0,
     specs: read_specs(cells, scales),
   }
+}
+
+// Every column beyond a Need's own has to be a specification, even if it's left blank.
+pub fn read_needs(text: Str, scales: Scales) -> List<Need> fails BadSheet {
+  needs = rows<NeedRow>(text).map(row => Need {
+    name: row.need,
+    count: row.count,
+    until: read_until(row),
+    specs: read_specs(row.others.value, scales),
+  })
+
+  header = csv.named_reader(text, ',') catch e { fail BadSheet { message: "{e}" } }
+  for column in header.names {
+    name = column.trim()
+    if name is "need" | "count" | "until" | "" or scales.has(name) { continue }
+    fail BadSheet { message: "{SpecFault.unknown(name)}" }
+  }
+
+  needs
+}
+
+fn read_until(row: NeedRow) -> Date? fails BadSheet {
+  if spelling.looks_blank(row.until) { return none }
+  until = Date.read(row.until)
+    else fail BadSheet { message: "{row.need}: its until must be a date, as YYYY-MM-DD" }
+  until
 }
 
 fn rows<Row: csv.Csv + Owned>(text: Str) -> List<Row> fails BadSheet {

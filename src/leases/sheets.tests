@@ -162,3 +162,43 @@ test "a cell with nothing to see is no serial, and no specification" {
   expect schedule_with("L,A,30,2027-11-15,200,{blank},{blank}")[0].specs.is_empty()
   expect machines_with("A,leased,spare,,,{blank},{blank},")[0].specs.is_empty()
 }
+
+fn needs_with(row: Str) -> List<Need> { read_needs("need,count,until,ram\n{row}\n", scales) }
+
+test "needs are read, and a blank or a missing column asks nothing" {
+  expect needs_with(" Design ,2,2027-10-02,16")
+    == [Need { name: "Design", count: 2, until: samples.day("2027-10-02"), specs: samples.ram(16) }]
+  blank = each("", "\u{a0}")
+  expect needs_with("any,0,{blank},{blank}") == [Need { name: "any", count: 0 }]
+  expect needs_with("") == []
+}
+
+test "a bad need is refused" {
+  row = each(
+    ",1,,",
+    "n,-1,,",
+    "n,1.5,,",
+    "n,,,",
+    "n,99999999999999999999,,",
+    "n,1,2027-02-30,",
+    "n,1,soon,",
+    "n,1",
+  )
+  expect needs_with(row) fails BadSheet { .. }
+}
+
+test "a need's unknown column is refused, even if it's blank" {
+  row = each("", "n,1,,", "n,1,,red")
+  expect read_needs("need,count,until,colour\n{row}", scales) fails BadSheet {
+    message: "the terms don't say how to compare colour",
+  }
+}
+
+test "the needs' header is read as the schedule's is" {
+  (before, after) = each(("\u{feff}", ",ram,"), (" ", ", ram ,"))
+  lines = read_schedule(
+    "{before}lease,serial,rent,ends,residual{after}\nL,A,30,2027-11-15,200,16,",
+    scales,
+  )
+  expect read_needs("{before}need,count,until{after}\nn,1,,16,", scales)[0].specs == lines[0].specs
+}
