@@ -77,7 +77,7 @@ pub fn downsize(terms_json: Str, schedule_csv: Str, machines_csv: Str, day: Date
 }
 ```
 
-To overrule a choice, change the outcomes that `handback.cheapest_plan` returns and pass them to `handback.settle`, which refuses a plan that breaks a rule. `quote_lines` and `quote_machines` give the prices behind `compare` and `stand-ins`. `quote_lines` refuses such a plan too, and fails with the same `Breach` as `settle`.
+To overrule a choice, change the `Plan` that `handback.cheapest_plan` returns and pass it to `handback.settle`, which refuses a plan that breaks a rule. `quote_lines` and `quote_machines` give the prices behind `compare` and `stand-ins`. `quote_lines` refuses such a plan too, and fails with the same `Breach` as `settle`.
 
 100,000 lines in 100 batches of like machines take about a second, with a tenth of them lost. Variety costs far more than size. With four specifications, the same fleet takes about 8 seconds in 1,000 batches, and 20 if each machine differs from its batch. If no two lines are alike, 10,000 take about 4 seconds and 20,000 take 30.
 

@@ -42,6 +42,7 @@ pub type Ownership = fleets.Ownership
 pub type Status = fleets.Status
 pub type Need = fleets.Need
 
+pub type Plan = plan.Plan
 pub type Outcome = plan.Outcome
 pub type Settlement = settlement.Settlement
 pub type Parcel = settlement.Parcel
@@ -78,17 +79,15 @@ pub fn read_needs(text: Str, scales: Scales) -> List<Need> fails BadSheet {
   sheets.read_needs(text, scales)
 }
 
-// Returns an outcome for each line, in the schedule's order.
-pub fn cheapest_plan(fleet: Fleet) -> List<Outcome> {
+// No other plan that keeps the rules costs less.
+pub fn cheapest_plan(fleet: Fleet) -> Plan {
   claim keeps_rules(fleet, result)
 
   planner.cheapest(fleet)
 }
 
 // Whether a plan keeps the lessor's terms and the customer's needs.
-pub spec fn keeps_rules(fleet: Fleet, outcomes: [Outcome]) -> Bool {
-  plan.keeps_rules(fleet, outcomes)
-}
+pub spec fn keeps_rules(fleet: Fleet, chosen: Plan) -> Bool { plan.keeps_rules(fleet, chosen) }
 
 // Writes the cheapest plan's packing list, charges and new rent.
 pub fn settle_cheapest(fleet: Fleet) -> Settlement fails TooLarge {
@@ -100,13 +99,13 @@ pub fn settle_cheapest(fleet: Fleet) -> Settlement fails TooLarge {
 }
 
 // Settles a plan of the caller's choice, unless it breaks a rule.
-pub fn settle(fleet: Fleet, outcomes: [Outcome]) -> Settlement fails Breach | TooLarge {
-  claim (fails Breach) == not keeps_rules(fleet, outcomes)
-  claim if fails TooLarge(_) { settlement.is_too_large(fleet, outcomes) }
+pub fn settle(fleet: Fleet, chosen: Plan) -> Settlement fails Breach | TooLarge {
+  claim (fails Breach) == not keeps_rules(fleet, chosen)
+  claim if fails TooLarge(_) { settlement.is_too_large(fleet, chosen) }
   claim if succeeds { settlement.is_sound(fleet, result) }
-  claim if succeeds { settlement.follows(fleet, outcomes, result) }
+  claim if succeeds { settlement.follows(fleet, chosen, result) }
 
-  settlement.settle(fleet, outcomes)
+  settlement.settle(fleet, chosen)
 }
 
 // The state in which this outcome leaves its line.
@@ -114,10 +113,10 @@ pub fn state_of(outcome: Outcome) -> State { settlement.state_of(outcome) }
 
 // Prices each line's choices beside a plan, with the cheapest to close first. A plan that breaks a
 // rule is refused, as it is by `settle`.
-pub fn quote_lines(fleet: Fleet, outcomes: [Outcome]) -> List<Quote> fails Breach {
-  claim fails == not keeps_rules(fleet, outcomes)
+pub fn quote_lines(fleet: Fleet, chosen: Plan) -> List<Quote> fails Breach {
+  claim fails == not keeps_rules(fleet, chosen)
   claim if fails breach {
-    settle(fleet, outcomes) fails Breach(reason) and reason == breach
+    settle(fleet, chosen) fails Breach(reason) and reason == breach
   }
 
   claim if succeeds {
@@ -128,7 +127,7 @@ pub fn quote_lines(fleet: Fleet, outcomes: [Outcome]) -> List<Quote> fails Breac
     every quote in result { quotes.has_its_choices(fleet, quote) }
   }
 
-  quotes.for_lines(fleet, outcomes)
+  quotes.for_lines(fleet, chosen)
 }
 
 // Tries every machine on the line at this position. Those that may close it come first.

@@ -61,9 +61,9 @@ fn run(options: Options) -> Text {
       if how.json { json.encode(papers) + "\n" } else { report.settlement_text(papers) }
     }
     :compare => {
-      outcomes = handback.cheapest_plan(fleet)
-      quotes = handback.quote_lines(fleet, outcomes) catch _ { panic("the plan was verified") }
-      report.comparison_text(fleet, outcomes, quotes)
+      chosen = handback.cheapest_plan(fleet)
+      quotes = handback.quote_lines(fleet, chosen) catch _ { panic("the plan was verified") }
+      report.comparison_text(fleet, chosen, quotes)
     }
     :stand_ins(serial) => {
       line = find_lost_line(fleet, serial)

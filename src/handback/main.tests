@@ -1,5 +1,5 @@
 // These tests run the real main on a simulated machine that starts with the files in demo/.
-import handback { Breach, Entry, Outcome, Settlement, Specs }
+import handback { Breach, Entry, Outcome, Plan, Settlement, Specs }
 import json
 import server/scenarios { CommandResult, run_command, write_file }
 import ../leases/model
@@ -232,9 +232,9 @@ fn demo_fleet() -> Fleet {
   Fleet.new(lessor, lines, machines, Date.of(2027, 1, 15) else panic("that's a date"), needed: 4)
 }
 
-fn expect_breach(batch: Fleet, outcomes: [Outcome], breach: Breach) {
-  expect handback.settle(batch, outcomes) fails Breach(reason) and reason == breach
-  expect handback.quote_lines(batch, outcomes) fails reason and reason == breach
+fn expect_breach(batch: Fleet, chosen: Plan, breach: Breach) {
+  expect handback.settle(batch, chosen) fails Breach(reason) and reason == breach
+  expect handback.quote_lines(batch, chosen) fails reason and reason == breach
 }
 
 test "a caller's plan that breaks a rule is refused alike, quoted or settled" {
@@ -242,14 +242,14 @@ test "a caller's plan that breaks a rule is refused alike, quoted or settled" {
   cheapest = handback.cheapest_plan(batch)
 
   var with_no_machine = copy cheapest
-  with_no_machine[3] = :returned(8)
+  with_no_machine.outcomes[3] = :returned(8)
   expect_breach(batch, with_no_machine, :no_such_machine(3))
 
   var with_one_in_use = copy cheapest
-  with_one_in_use[0] = :returned(0)
+  with_one_in_use.outcomes[0] = :returned(0)
   expect_breach(batch, with_one_in_use, :refused(0, :in_use))
 
-  expect_breach(batch, cheapest[..7], :wrong_size)
+  expect_breach(batch, Plan { outcomes: cheapest.outcomes[..7] }, :wrong_size)
 }
 
 test "a wrong command line exits with 2" with scenarios {

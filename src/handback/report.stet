@@ -1,7 +1,5 @@
 // Lays out the library's answers as plain text.
-import handback {
-  Entry, Fleet, Money, Outcome, Parcel, Quote, ReturnQuote, Serial, Settlement, State,
-}
+import handback { Entry, Fleet, Money, Parcel, Plan, Quote, ReturnQuote, Serial, Settlement, State }
 import unicode { Align }
 
 type Row = List<Text>
@@ -71,8 +69,8 @@ fn leases(entries: [Entry]) -> Text {
   tabulate(["Lease"], ["Returned", "Bought out", "Still rented", "Due now", "Monthly rent"], rows)
 }
 
-pub fn comparison_text(fleet: Fleet, outcomes: [Outcome], line_quotes: [Quote]) -> Text {
-  proved require handback.keeps_rules(fleet, outcomes)
+pub fn comparison_text(fleet: Fleet, chosen: Plan, line_quotes: [Quote]) -> Text {
+  proved require handback.keeps_rules(fleet, chosen)
 
   var rows = List<Row>()
   for quote in line_quotes {
@@ -80,7 +78,7 @@ pub fn comparison_text(fleet: Fleet, outcomes: [Outcome], line_quotes: [Quote]) 
     rows.push([
       line.lease,
       line_name(line.serial, fleet.original_of(quote.line) is none),
-      state_name(handback.state_of(outcomes[quote.line])),
+      state_name(handback.state_of(chosen.outcomes[quote.line])),
       returned_with(fleet, quote.returning),
       amount_or_dash(quote.returning?.cost()),
       amount(quote.buying),

@@ -1,7 +1,10 @@
-// A plan has one outcome for each lease line, in the schedule's order. This module holds the rules
-// that every plan has to keep, whoever made it.
+// The rules that every plan has to keep, whoever made it.
 import ./eligibility { Refusal }
 import ./fleet { Fleet }
+
+pub data Plan {
+  outcomes: List<Outcome>,  // one for each lease line, in the schedule's order
+}
 
 pub type Outcome = returned(machine: Size) | bought_out | rented
 
@@ -46,7 +49,9 @@ pub spec fn working_left(fleet: Fleet, outcomes: [Outcome]) -> Int {
     .count(at => fleet.machines[at].status is not :broken and not is_shipped(outcomes, at))
 }
 
-pub spec fn keeps_rules(fleet: Fleet, outcomes: [Outcome]) -> Bool {
+pub spec fn keeps_rules(fleet: Fleet, chosen: Plan) -> Bool {
+  outcomes = chosen.outcomes
+
   outcomes.size == fleet.lines.size
     and returns_are_allowed(fleet, outcomes)
     and no_machine_closes_two_lines(outcomes)
@@ -55,10 +60,11 @@ pub spec fn keeps_rules(fleet: Fleet, outcomes: [Outcome]) -> Bool {
 }
 
 // Fails with the first rule that the plan breaks, or returns how many working machines stay.
-pub fn verify(fleet: Fleet, outcomes: [Outcome]) -> Size fails Breach {
-  claim succeeds == keeps_rules(fleet, outcomes)
-  claim if succeeds { result == working_left(fleet, outcomes) }
+pub fn verify(fleet: Fleet, chosen: Plan) -> Size fails Breach {
+  claim succeeds == keeps_rules(fleet, chosen)
+  claim if succeeds { result == working_left(fleet, chosen.outcomes) }
 
+  outcomes = chosen.outcomes
   if outcomes.size != fleet.lines.size { fail :wrong_size }
   shipped = verify_returns(fleet, outcomes)
   for line, outcome in outcomes {

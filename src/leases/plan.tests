@@ -8,35 +8,50 @@ fn two_lost(needed: Size = 0) -> Fleet {
   fleet_of([line("X"), line("Y"), line("A")], [leased("A"), small], needed)
 }
 
+fn verify_outcomes(batch: Fleet, outcomes: [Outcome]) -> Size { verify(batch, Plan { outcomes }) }
+
 test "a plan that keeps the rules passes" {
-  expect verify(two_lost(needed: 1), [:rented, :bought_out, :rented]) == 1
-  expect verify(two_lost(), [:rented, :rented, :returned(0)]) == 0
-  expect verify(two_lost(), [:returned(0), :rented, :bought_out]) == 0
-  expect verify(fleet_of([], []), []) == 0
+  expect verify_outcomes(two_lost(needed: 1), [:rented, :bought_out, :rented]) == 1
+  expect verify_outcomes(two_lost(), [:rented, :rented, :returned(0)]) == 0
+  expect verify_outcomes(two_lost(), [:returned(0), :rented, :bought_out]) == 0
+  expect verify_outcomes(fleet_of([], []), []) == 0
 }
 
 test "each line needs just one outcome" {
-  expect verify(two_lost(), [:rented, :rented]) fails :wrong_size
-  expect verify(two_lost(), [:rented, :rented, :rented, :rented]) fails :wrong_size
+  expect verify_outcomes(two_lost(), [:rented, :rented]) fails :wrong_size
+  expect verify_outcomes(two_lost(), [:rented, :rented, :rented, :rented]) fails :wrong_size
 }
 
 test "no machine closes two lines" {
-  expect verify(two_lost(), [:returned(0), :returned(0), :bought_out]) fails :shipped_twice(0)
-  expect verify(two_lost(), [:returned(0), :rented, :returned(0)]) fails :shipped_twice(0)
+  expect verify_outcomes(two_lost(), [
+    :returned(0),
+    :returned(0),
+    :bought_out,
+  ]) fails :shipped_twice(0)
+  expect verify_outcomes(two_lost(), [:returned(0), :rented, :returned(0)]) fails :shipped_twice(0)
 }
 
 test "a substitute has to exist, and to be good enough" {
-  expect verify(two_lost(), [:returned(2), :rented, :rented]) fails :no_such_machine(0)
-  expect verify(two_lost(), [:rented, :returned(1), :rented]) fails :refused(1, :falls_short("ram"))
+  expect verify_outcomes(two_lost(), [:returned(2), :rented, :rented]) fails :no_such_machine(0)
+  expect verify_outcomes(two_lost(), [:rented, :returned(1), :rented]) fails :refused(
+    1,
+    :falls_short("ram"),
+  )
 }
 
 test "no rent is paid for a machine that was shipped, or a lease that has ended" {
-  expect verify(two_lost(), [:returned(0), :rented, :rented]) fails :rents_shipped_machine(2)
-  expect verify(fleet_of([Line { ..line("X"), ends: today() }], []), [:rented]) fails :must_close(0)
+  expect verify_outcomes(two_lost(), [:returned(0), :rented, :rented]) fails :rents_shipped_machine(
+    2
+  )
+  expect verify_outcomes(fleet_of([Line { ..line("X"), ends: today() }], []), [
+    :rented,
+  ]) fails :must_close(0)
 }
 
 test "a broken machine doesn't make up the number that's needed" {
-  expect verify(two_lost(needed: 1), [:rented, :rented, :returned(0)]) fails :too_few_left(0)
+  expect verify_outcomes(two_lost(needed: 1), [:rented, :rented, :returned(0)]) fails :too_few_left(
+    0
+  )
 }
 
 // `verify` is proved to follow `keeps_rules`, so this would catch a rule that's missing from both.
@@ -51,9 +66,9 @@ test "the model refuses the same plans" {
 
     for outcomes in plans {
       if world.cost(outcomes) is none {
-        expect verify(batch, outcomes) fails _
+        expect verify_outcomes(batch, outcomes) fails _
       } else {
-        expect verify(batch, outcomes) >= batch.needed
+        expect verify_outcomes(batch, outcomes) >= batch.needed
       }
     }
   }

@@ -4,20 +4,20 @@ import ./eligibility
 import ./fleet { Fleet }
 import ./matching { Gap, Market, Offer }
 import ./money { Money }
-import ./plan { Outcome }
+import ./plan { Outcome, Plan }
 import ./pricing
 import ./specs { Kinds }
 
 // The search isn't trusted to keep the rules, so its plan is verified before any caller sees it.
-pub fn cheapest(fleet: Fleet) -> List<Outcome> {
+pub fn cheapest(fleet: Fleet) -> Plan {
   claim plan.keeps_rules(fleet, result)
 
-  outcomes = search(fleet)
-  _ = plan.verify(fleet, outcomes) catch _ { panic("the planner broke a rule") }
-  outcomes
+  chosen = search(fleet)
+  _ = plan.verify(fleet, chosen) catch _ { panic("the planner broke a rule") }
+  chosen
 }
 
-fn search(fleet: Fleet) -> List<Outcome> {
+fn search(fleet: Fleet) -> Plan {
   lost = fleet.lost_lines()
   var outcomes = List.filled_by(fleet.lines.size, line => holding(fleet, line).outcome)
   for machine, use in matching.best_uses(market(fleet, lost)) {
@@ -32,7 +32,7 @@ fn search(fleet: Fleet) -> List<Outcome> {
     }
   }
 
-  outcomes
+  Plan { outcomes }
 }
 
 // What this machine adds to the cost of a lost line's return. A leased one has to be bought first.

@@ -3,30 +3,33 @@ import ./model
 import ./samples { fleet_of, leased, line, owned, ram, today }
 import ./specs { Measure, Specs }
 
+fn cheapest_outcomes(batch: Fleet) -> List<Outcome> { cheapest(batch).outcomes }
+
 test "the dearest leases are closed, down to the number that's needed" {
   lines: List<Line> = [line("A"), Line { ..line("B"), rent: 50 }, Line { ..line("C"), rent: 40 }]
   batch = fleet_of(lines, [leased("A"), leased("B"), leased("C")], needed: 1)
-  expect cheapest(batch) == [:rented, :returned(1), :returned(2)]
+  expect cheapest_outcomes(batch) == [:rented, :returned(1), :returned(2)]
 }
 
 test "a spare stays if returning it costs as much as its rent" {
-  expect cheapest(fleet_of([Line { ..line("A"), rent: 4 }], [leased("A")])) == [:rented]
+  expect cheapest_outcomes(fleet_of([Line { ..line("A"), rent: 4 }], [leased("A")])) == [:rented]
 }
 
 test "renting wins a tie with buying" {
   tied = fleet_of([Line { ..line("LOST"), rent: 10 }], [])
   expect pricing.renting_cost(tied, 0) == 300 and pricing.buyout_cost(tied, 0) == 300
-  expect cheapest(tied) == [:rented]
+  expect cheapest_outcomes(tied) == [:rented]
 }
 
 test "a machine is bought if that's cheaper than its damage" {
   cracked = Machine { ..leased("A"), damage: ["screen", "screen"] }
-  expect cheapest(fleet_of([line("A")], [cracked])) == [:bought_out]
+  expect cheapest_outcomes(fleet_of([line("A")], [cracked])) == [:bought_out]
 }
 
 test "a broken machine goes back even when every working one is needed" {
   machines: List<Machine> = [leased("A"), Machine { ..leased("B"), status: :broken }]
-  expect cheapest(fleet_of([line("A"), line("B")], machines, needed: 1)) == [:rented, :returned(1)]
+  expect cheapest_outcomes(fleet_of([line("A"), line("B")], machines, needed: 1))
+    == [:rented, :returned(1)]
 }
 
 test "a lost line takes the cheapest machine that's good enough" {
@@ -35,7 +38,7 @@ test "a lost line takes the cheapest machine that's good enough" {
     Machine { ..owned("DEAR"), value: 200 },
     Machine { ..owned("CHEAP"), value: 100, specs: ram(32) },
   ]
-  expect cheapest(fleet_of([line("LOST")], machines)) == [:returned(2)]
+  expect cheapest_outcomes(fleet_of([line("LOST")], machines)) == [:returned(2)]
 }
 
 fn ram_and_weight(gigabytes: u8, kilograms: u8) -> Specs {
@@ -56,24 +59,24 @@ test "machines that are better in different ways each take the line that they me
     Machine { ..owned("SMALL"), specs: ram_and_weight(8, 1) },
     Machine { ..owned("UNKNOWN"), specs: Map(), value: 100 },
   ]
-  expect cheapest(fleet_of(lines, machines))
+  expect cheapest_outcomes(fleet_of(lines, machines))
     == [:returned(2), :returned(1), :returned(0), :bought_out]
 }
 
 test "lines aren't alike because different specifications have the same number" {
   weight: Specs = Map.of_pairs([("weight", specs.Value.number(16))])
   lines: List<Line> = [Line { ..line("X"), specs: weight }, line("Y")]
-  expect cheapest(fleet_of(lines, [owned("OURS")])) == [:bought_out, :returned(0)]
+  expect cheapest_outcomes(fleet_of(lines, [owned("OURS")])) == [:bought_out, :returned(0)]
 }
 
 test "a leased machine that stands in is bought out of its own line" {
   lines: List<Line> = [Line { ..line("LOST"), residual: 900 }, line("A")]
-  expect cheapest(fleet_of(lines, [leased("A")])) == [:returned(0), :bought_out]
+  expect cheapest_outcomes(fleet_of(lines, [leased("A")])) == [:returned(0), :bought_out]
 }
 
 test "a machine that's needed after its lease has ended is bought" {
   batch = fleet_of([Line { ..line("A"), ends: today() }], [leased("A")], needed: 1)
-  expect cheapest(batch) == [:bought_out]
+  expect cheapest_outcomes(batch) == [:bought_out]
 }
 
 test "a broken machine isn't given away for no saving" {
@@ -84,15 +87,17 @@ test "a broken machine isn't given away for no saving" {
   ]
 
   // Sending BROKEN for X would free GOOD for Y, which saves just BROKEN's value and its dent.
-  expect cheapest(fleet_of(lines, machines)) == [:returned(0), :bought_out]
+  expect cheapest_outcomes(fleet_of(lines, machines)) == [:returned(0), :bought_out]
 }
 
-test "an empty schedule has an empty plan" { expect cheapest(fleet_of([], [owned("A")])) == [] }
+test "an empty schedule has an empty plan" {
+  expect cheapest_outcomes(fleet_of([], [owned("A")])) == []
+}
 
 test "no plan is cheaper, by a search of them all" {
   for seed in 0..2000 {
     world = model.random_world(u64(seed))
-    expect world.cost(cheapest(world.fleet())) == world.least_cost()
+    expect world.cost(cheapest_outcomes(world.fleet())) == world.least_cost()
   }
 }
 
@@ -108,7 +113,7 @@ test "no plan is cheaper for up to 12 lines" {
   for seed in 0..2000 {
     world = model.random_world(u64(seed), most_lines: 12)
     batch = world.fleet()
-    outcomes = cheapest(batch)
+    outcomes = cheapest_outcomes(batch)
     expect world.cost(outcomes) is some(cost) and world.least_cost_by_merging() == cost
 
     substitutes = batch.lost_lines().count(lost => outcomes[lost] is :returned(_))

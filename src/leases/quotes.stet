@@ -2,7 +2,7 @@
 import ./eligibility { Refusal }
 import ./fleet { Fleet }
 import ./money { Money }
-import ./plan { Breach, Outcome }
+import ./plan { Breach, Outcome, Plan }
 import ./planner
 import ./pricing
 import ./specs { Kinds }
@@ -47,8 +47,8 @@ pub fn Quote.closing(self) -> Money {
 
 // Quotes every line, with the cheapest to close first. A lost line that the plan doesn't return is
 // quoted with the cheapest substitute that the plan leaves, so several may name the same machine.
-pub fn for_lines(fleet: Fleet, outcomes: [Outcome]) -> List<Quote> fails Breach {
-  claim fails == not plan.keeps_rules(fleet, outcomes)
+pub fn for_lines(fleet: Fleet, chosen: Plan) -> List<Quote> fails Breach {
+  claim fails == not plan.keeps_rules(fleet, chosen)
   claim if succeeds {
     result.size == fleet.lines.size and result.all_distinct(quote => quote.line)
   }
@@ -57,10 +57,10 @@ pub fn for_lines(fleet: Fleet, outcomes: [Outcome]) -> List<Quote> fails Breach 
     every quote in result { has_its_choices(fleet, quote) }
   }
 
-  _ = plan.verify(fleet, outcomes)
-  spares = unshipped_substitutes(fleet, outcomes)
+  _ = plan.verify(fleet, chosen)
+  spares = unshipped_substitutes(fleet, chosen.outcomes)
   var quotes = List<Quote>(), kinds = Kinds.new(), spare_for_kind = Map<Size, Size?>()
-  for line, outcome in outcomes {
+  for line, outcome in chosen.outcomes {
     var machine: Size? = if outcome is :returned(sent) { sent } else { fleet.original_of(line) }
     if machine is none {
       machine = spare_for_kind.get_or_insert_by(kinds.kind_of(fleet.lines[line].specs), () => {

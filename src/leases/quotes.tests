@@ -19,9 +19,10 @@ test "machines are ranked for a lost line, and a leased one carries its buyout" 
 test "a lost line is quoted with the cheapest machine that the plan leaves" {
   machines: List<Machine> = [Machine { ..owned("DEAR"), value: 900 }, owned("CHEAP")]
   batch = fleet_of([line("X"), line("Y"), line("Z")], machines)
-  expect for_lines(batch, [:rented, :rented, :rented]).all(quote => quote.returning?.machine == 1)
+  expect for_lines(batch, Plan { outcomes: [:rented, :rented, :rented] })
+    .all(quote => quote.returning?.machine == 1)
 
-  quotes = for_lines(batch, [:rented, :returned(1), :returned(0)])
+  quotes = for_lines(batch, Plan { outcomes: [:rented, :returned(1), :returned(0)] })
   expect quotes.map(quote => quote.line) == [1, 0, 2]
   expect quotes.map(quote => quote.closing()) == [185, 480, 480]
   expect quotes[1] == Quote { line: 0, renting: 500, buying: 480, returning: none }
@@ -45,10 +46,10 @@ test "every machine's quote for every line agrees with the model" (seed: u64) {
 test "every line's quote agrees with the model" (seed: u64) {
   world = model.random_world(seed, most_lines: 12)
   batch = world.fleet()
-  outcomes = planner.cheapest(batch)
+  outcomes = planner.cheapest(batch).outcomes
   unshipped = every_machine(batch).filter(machine => not outcomes.has(:returned(machine)))
 
-  quotes = for_lines(batch, outcomes)
+  quotes = for_lines(batch, Plan { outcomes })
   expect quotes.map(quote => quote.line).sorted() == List.filled_by(outcomes.size, at => Size(at))
 
   var closings = List<Int>()
@@ -81,7 +82,7 @@ test "a plan with any one change is quoted, or refused with the reason that sett
 ) {
   world = model.random_world(seed)
   batch = world.fleet()
-  cheapest = planner.cheapest(batch)
+  cheapest = planner.cheapest(batch).outcomes
   var plans: List<List<Outcome>> = [cheapest[1..]]
   for choice in world.choices() + [Outcome.returned(batch.machines.size)] {
     plans.push(cheapest + [choice])
@@ -89,10 +90,10 @@ test "a plan with any one change is quoted, or refused with the reason that sett
   }
 
   for outcomes in plans {
-    if settlement.settle(batch, outcomes) fails Breach(breach) {
-      expect for_lines(batch, outcomes) fails reason and reason == breach
+    if settlement.settle(batch, Plan { outcomes }) fails Breach(breach) {
+      expect for_lines(batch, Plan { outcomes }) fails reason and reason == breach
     } else {
-      expect for_lines(batch, outcomes).size == batch.lines.size
+      expect for_lines(batch, Plan { outcomes }).size == batch.lines.size
     }
   }
 }

@@ -4,7 +4,7 @@ import time { Date }
 import ./eligibility
 import ./fleet { Fleet, Line }
 import ./money { Money, TooLarge }
-import ./plan { Breach, Outcome }
+import ./plan { Breach, Outcome, Plan }
 import ./planner
 import ./pricing { Charges }
 import ./spelling { Serial }
@@ -45,21 +45,21 @@ pub fn settle_cheapest(fleet: Fleet) -> Settlement fails TooLarge {
 }
 
 // Settles a plan of the caller's choice, unless it breaks a rule.
-pub fn settle(fleet: Fleet, outcomes: [Outcome]) -> Settlement fails Breach | TooLarge {
-  claim (fails Breach) == not plan.keeps_rules(fleet, outcomes)
-  claim if fails TooLarge(_) { is_too_large(fleet, outcomes) }
+pub fn settle(fleet: Fleet, chosen: Plan) -> Settlement fails Breach | TooLarge {
+  claim (fails Breach) == not plan.keeps_rules(fleet, chosen)
+  claim if fails TooLarge(_) { is_too_large(fleet, chosen) }
   claim if succeeds { is_sound(fleet, result) }
-  claim if succeeds { follows(fleet, outcomes, result) }
+  claim if succeeds { follows(fleet, chosen, result) }
 
-  working_machines_left = plan.verify(fleet, outcomes)
-  lines = entries(fleet, outcomes)
-  parcels = packing_list(fleet, outcomes)
+  working_machines_left = plan.verify(fleet, chosen)
+  lines = entries(fleet, chosen)
+  parcels = packing_list(fleet, chosen)
   prove fleet.lines.all_distinct(line => line.serial)
-  prove every at, outcome in outcomes {
+  prove every at, outcome in chosen.outcomes {
     (outcome is :returned(_)) == any parcel in parcels { parcel.closes == fleet.lines[at].serial }
   }
 
-  prove every at, outcome in outcomes {
+  prove every at, outcome in chosen.outcomes {
     if outcome is :rented { not is_packed(parcels, fleet.lines[at].serial) }
   }
 
@@ -77,17 +77,17 @@ pub fn settle(fleet: Fleet, outcomes: [Outcome]) -> Settlement fails Breach | To
   }
 }
 
-pub spec fn is_too_large(fleet: Fleet, outcomes: [Outcome]) -> Bool {
-  plan.keeps_rules(fleet, outcomes)
+pub spec fn is_too_large(fleet: Fleet, chosen: Plan) -> Bool {
+  plan.keeps_rules(fleet, chosen)
     and (fleet.lines.sum(line => line.rent.units) > Int.max_value()
-      or entries(fleet, outcomes).sum(entry => entry.due_now.units) > Int.max_value())
+      or entries(fleet, chosen).sum(entry => entry.due_now.units) > Int.max_value())
 }
 
 // Each line has the state that the plan chose, and is closed by the machine that it chose.
-pub spec fn follows(fleet: Fleet, outcomes: [Outcome], papers: Settlement) -> Bool {
-  papers.lines.size == outcomes.size
-    and (every at, outcome in outcomes { papers.lines[at].state == state_of(outcome) })
-    and lists_returns(fleet, outcomes, papers.packing_list, outcomes.size)
+pub spec fn follows(fleet: Fleet, chosen: Plan, papers: Settlement) -> Bool {
+  papers.lines.size == chosen.outcomes.size
+    and (every at, outcome in chosen.outcomes { papers.lines[at].state == state_of(outcome) })
+    and lists_returns(fleet, chosen.outcomes, papers.packing_list, chosen.outcomes.size)
 }
 
 // The rules as a reader of the papers would check them, by serial.
@@ -199,15 +199,17 @@ pub table state_of(outcome: Outcome) -> State {
   :rented      => :rented
 }
 
-fn entries(fleet: Fleet, outcomes: [Outcome]) -> List<Entry> {
-  proved require plan.keeps_rules(fleet, outcomes)
+fn entries(fleet: Fleet, chosen: Plan) -> List<Entry> {
+  proved require plan.keeps_rules(fleet, chosen)
   claim has_each_line_once(fleet, result)
   claim result.sum(entry => entry.rent_after.units) <= fleet.lines.sum(line => line.rent.units)
   claim every entry in result { entry.due_now >= 0 and entry.rent_after >= 0 }
-  claim every at, outcome in outcomes { result[at].state == state_of(outcome) }
-  claim every at, outcome in outcomes { bills(fleet, fleet.lines[at], outcome, result[at].charges) }
+  claim every at, outcome in chosen.outcomes { result[at].state == state_of(outcome) }
+  claim every at, outcome in chosen.outcomes {
+    bills(fleet, fleet.lines[at], outcome, result[at].charges)
+  }
 
-  List.filled_by(outcomes.size, line => entry_for(fleet, line, outcomes[line]))
+  List.filled_by(chosen.outcomes.size, line => entry_for(fleet, line, chosen.outcomes[line]))
 }
 
 spec fn bills(fleet: Fleet, line: Line, outcome: Outcome, charges: Charges) -> Bool {
@@ -237,18 +239,18 @@ fn entry_for(fleet: Fleet, line: Size, outcome: Outcome) -> Entry {
   }
 }
 
-fn packing_list(fleet: Fleet, outcomes: [Outcome]) -> List<Parcel> {
-  proved require plan.keeps_rules(fleet, outcomes)
+fn packing_list(fleet: Fleet, chosen: Plan) -> List<Parcel> {
+  proved require plan.keeps_rules(fleet, chosen)
   claim has_no_repeats(result)
   claim every parcel in result { is_fit_to_ship(fleet, parcel) }
-  claim lists_returns(fleet, outcomes, result, outcomes.size)
-  claim working_unpacked(fleet, result) == plan.working_left(fleet, outcomes)
+  claim lists_returns(fleet, chosen.outcomes, result, chosen.outcomes.size)
+  claim working_unpacked(fleet, result) == plan.working_left(fleet, chosen.outcomes)
 
   var parcels = List<Parcel>()
-  for at, outcome in outcomes {
+  for at, outcome in chosen.outcomes {
     invariant every parcel in parcels { is_fit_to_ship(fleet, parcel) }
     invariant has_no_repeats(parcels)
-    invariant lists_returns(fleet, outcomes, parcels, at)
+    invariant lists_returns(fleet, chosen.outcomes, parcels, at)
 
     :returned(sent) = outcome else continue
     line = fleet.lines[at]
@@ -263,7 +265,7 @@ fn packing_list(fleet: Fleet, outcomes: [Outcome]) -> List<Parcel> {
   }
 
   prove every at, machine in fleet.machines {
-    is_packed(parcels, machine.serial) == plan.is_shipped(outcomes, at)
+    is_packed(parcels, machine.serial) == plan.is_shipped(chosen.outcomes, at)
   }
 
   parcels

@@ -5,7 +5,7 @@ import ./samples { day, fleet_of, leased, line, owned, today, usual_terms }
 test "the papers for a leased machine that stands in for a lost one" {
   lines: List<Line> = [Line { ..line("LOST"), residual: 900 }, line("A"), line("B")]
   batch = fleet_of(lines, [Machine { ..leased("A"), damage: ["dent"] }, leased("B")], needed: 1)
-  papers = settle(batch, [:returned(0), :bought_out, :rented])
+  papers = settle(batch, Plan { outcomes: [:returned(0), :bought_out, :rented] })
 
   expect papers.packing_list
     == [Parcel { machine: "A", lease: "L", closes: "LOST", damage: ["dent"] }]
@@ -22,7 +22,8 @@ test "the papers for a leased machine that stands in for a lost one" {
 
 test "a caller's choice of substitute is shipped and billed, though another is cheaper" {
   dented = Machine { ..owned("DENTED"), damage: ["screen", "dent"] }
-  papers = settle(fleet_of([line("LOST")], [owned("CLEAN"), dented]), [:returned(1)])
+  papers =
+    settle(fleet_of([line("LOST")], [owned("CLEAN"), dented]), Plan { outcomes: [:returned(1)] })
   expect papers.packing_list
     == [Parcel { machine: "DENTED", lease: "L", closes: "LOST", damage: ["screen", "dent"] }]
   expect papers.lines[0].charges == Charges { rent: 150, damage: 290, fees: 35 }
@@ -30,7 +31,9 @@ test "a caller's choice of substitute is shipped and billed, though another is c
 
 test "a plan that breaks a rule gets no papers" {
   batch = fleet_of([line("LOST"), line("A")], [leased("A")])
-  expect settle(batch, [:returned(0), :returned(0)]) fails Breach(:shipped_twice(0))
+  expect settle(batch, Plan { outcomes: [:returned(0), :returned(0)] }) fails Breach(
+    :shipped_twice(0)
+  )
 }
 
 test "a total that's too large is a failure" {
@@ -40,7 +43,9 @@ test "a total that's too large is a failure" {
     ends: day("9999-12-31"),
   })
 
-  expect settle(fleet_of(lines, []), List.filled(200, Outcome.bought_out)) fails TooLarge {}
+  expect settle(fleet_of(lines, []), Plan {
+    outcomes: List.filled(200, Outcome.bought_out),
+  }) fails TooLarge {}
 }
 
 test "what's due, what's handed over and what's still to pay add up to the model's least cost" (
