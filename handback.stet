@@ -44,6 +44,7 @@ pub type Need = fleets.Need
 
 pub type Plan = plan.Plan
 pub type Outcome = plan.Outcome
+pub type Keeping = plan.Keeping
 pub type Settlement = settlement.Settlement
 pub type Parcel = settlement.Parcel
 pub type Entry = settlement.Entry

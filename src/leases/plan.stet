@@ -1,10 +1,14 @@
 // The rules that every plan has to keep, whoever made it.
 import ./eligibility { Refusal }
-import ./fleet { Fleet }
+import ./fleet { Fleet, is_suitable }
 
 pub data Plan {
-  outcomes: List<Outcome>,  // one for each lease line, in the schedule's order
+  outcomes: List<Outcome>,   // one for each lease line, in the schedule's order
+  kept: List<Keeping> = [],  // in any order
 }
+
+// A machine that's kept for a need.
+pub data Keeping { need: Size, machine: Size }
 
 pub type Outcome = returned(machine: Size) | bought_out | rented
 
@@ -16,6 +20,12 @@ pub type Breach =
   | must_close(line: Size)
   | rents_shipped_machine(line: Size)
   | too_few_left(working: Size)
+  | no_such_need(need: Size)
+  | no_such_kept_machine(need: Size)
+  | unsuitable(need: Size, machine: Size)
+  | ships_kept_machine(machine: Size)
+  | kept_twice(machine: Size)
+  | wrong_count(need: Size, kept: Size)
 
 pub spec fn is_shipped(outcomes: [Outcome], machine: Int) -> Bool {
   any outcome in outcomes { outcome is :returned(sent) and sent == machine }
@@ -49,6 +59,22 @@ pub spec fn working_left(fleet: Fleet, outcomes: [Outcome]) -> Int {
     .count(at => fleet.machines[at].status is not :broken and not is_shipped(outcomes, at))
 }
 
+// Every need has its full count of suitable machines, none shipped and none counted twice.
+pub spec fn meets_needs(fleet: Fleet, chosen: Plan) -> Bool {
+  (every keeping in chosen.kept { may_keep(fleet, chosen.outcomes, keeping) })
+    and chosen.kept.all_distinct(keeping => keeping.machine)
+    and every at, need in fleet.needs {
+      chosen.kept.count(keeping => keeping.need == at) == need.count
+    }
+}
+
+pub spec fn may_keep(fleet: Fleet, outcomes: [Outcome], keeping: Keeping) -> Bool {
+  keeping.need < fleet.needs.size
+    and keeping.machine < fleet.machines.size
+    and is_suitable(fleet, fleet.machines[keeping.machine], fleet.needs[keeping.need])
+    and not is_shipped(outcomes, keeping.machine)
+}
+
 pub spec fn keeps_rules(fleet: Fleet, chosen: Plan) -> Bool {
   outcomes = chosen.outcomes
 
@@ -57,6 +83,7 @@ pub spec fn keeps_rules(fleet: Fleet, chosen: Plan) -> Bool {
     and no_machine_closes_two_lines(outcomes)
     and rentals_are_allowed(fleet, outcomes)
     and working_left(fleet, outcomes) >= fleet.needed
+    and meets_needs(fleet, chosen)
 }
 
 // Fails with the first rule that the plan breaks, or returns how many working machines stay.
@@ -81,6 +108,7 @@ pub fn verify(fleet: Fleet, chosen: Plan) -> Size fails Breach {
   }
 
   if working < fleet.needed { fail :too_few_left(working) }
+  verify_kept(fleet, chosen, shipped)
   working
 }
 
@@ -105,4 +133,25 @@ fn verify_returns(fleet: Fleet, outcomes: [Outcome]) -> List<Bool> fails Breach 
   }
 
   shipped
+}
+
+fn verify_kept(fleet: Fleet, chosen: Plan, shipped: [Bool]) fails Breach {
+  proved require shipped.size == fleet.machines.size
+  proved require every machine, flag in shipped { flag == is_shipped(chosen.outcomes, machine) }
+  claim succeeds == meets_needs(fleet, chosen)
+
+  var seen = Set<Size>(), counts = List.filled(fleet.needs.size, Size(0))
+  for keeping in chosen.kept {
+    Keeping { need, machine } = keeping
+    if need >= fleet.needs.size { fail :no_such_need(need) }
+    if machine >= fleet.machines.size { fail :no_such_kept_machine(need) }
+    if not fleet.suits(machine, fleet.needs[need]) { fail :unsuitable(need, machine) }
+    if shipped[machine] { fail :ships_kept_machine(machine) }
+    if not seen.add(machine) { fail :kept_twice(machine) }
+    counts[need] += 1
+  }
+
+  for at, need in fleet.needs {
+    if counts[at] != need.count { fail :wrong_count(at, counts[at]) }
+  }
 }

@@ -1,4 +1,4 @@
-import ./fleet { Line, Machine }
+import ./fleet { Line, Machine, Need }
 import ./model
 import ./samples { fleet_of, leased, line, owned, ram, today }
 
@@ -72,4 +72,27 @@ test "the model refuses the same plans" {
       }
     }
   }
+}
+
+// Two machines are needed. Machine 0 is shipped, 1 to 3 suit, and 4 is too small.
+fn verify_keeping(machines: [Size], need: Size = 0) -> Size {
+  small = Machine { ..owned("SMALL"), specs: ram(8) }
+  batch = fleet_of([line("A")], [leased("A"), owned("B"), owned("C"), owned("D"), small])
+    .with_needs([Need { name: "pair", count: 2, specs: ram(16) }])
+  kept = machines.map(machine => Keeping { need, machine })
+  verify(batch, Plan { outcomes: [:returned(0)], kept })
+}
+
+test "a need has exactly its count of machines" {
+  expect verify_keeping([3, 1]) == 4
+  expect verify_keeping([1]) fails :wrong_count(0, 1)
+  expect verify_keeping([1, 2, 3]) fails :wrong_count(0, 3)
+  expect verify_keeping([1, 1]) fails :kept_twice(1)
+}
+
+test "a kept machine exists, suits a need that exists, and stays" {
+  expect verify_keeping([1, 5]) fails :no_such_kept_machine(0)
+  expect verify_keeping([1, 4]) fails :unsuitable(0, 4)
+  expect verify_keeping([1, 2], need: 1) fails :no_such_need(1)
+  expect verify_keeping([1, 0]) fails :ships_kept_machine(0)
 }
