@@ -41,6 +41,9 @@ pub data Need {
   specs: Specs = Map(),
 }
 
+// Whether this line's machine has to become ours, if it's kept for this need.
+pub fn Need.outlasts(self, line: Line, date: Date) -> Bool { (@until else date) > line.ends }
+
 pub type Problem =
   | repeated_line(serial: Serial)
   | repeated_machine(serial: Serial)

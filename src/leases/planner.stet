@@ -1,11 +1,13 @@
 // Finds the cheapest plan. Every line starts with the cheaper way to hold on to it, and the
-// matching then picks the returns that save most against that.
+// matching then picks the returns that save most against that. If machines have to be kept for
+// needs, they're picked together with the returns.
 import ./eligibility
 import ./fleet { Fleet }
 import ./matching { Gap, Market, Offer }
 import ./money { Money }
-import ./plan { Outcome, Plan }
+import ./plan { Keeping, Outcome, Plan }
 import ./pricing
+import ./reserving { Suits }
 import ./specs { Kinds }
 
 // The search isn't trusted to keep the rules, so its plan is verified before any caller sees it.
@@ -19,8 +21,27 @@ pub fn cheapest(fleet: Fleet) -> Plan {
 
 fn search(fleet: Fleet) -> Plan {
   lost = fleet.lost_lines()
+  if fleet.needs.all(need => need.count == 0) {
+    return Plan { outcomes: outcomes_of(fleet, lost, matching.best_uses(market(fleet, lost))) }
+  }
+
+  suits = List.filled_by(fleet.machines.size, machine => suits_of(fleet, machine))
+  best = reserving.best_choice(market(fleet, lost), fleet.needs.map(need => need.count), suits)
+  var chosen = Plan { outcomes: outcomes_of(fleet, lost, best.uses) }
+  for machine, kept_for in best.kept_for {
+    need = kept_for else continue
+    chosen.kept.push(Keeping { need, machine })
+    if fleet.line_of(machine) is some(line) {
+      chosen.outcomes[line] = holding(fleet, line, need).outcome
+    }
+  }
+
+  chosen
+}
+
+fn outcomes_of(fleet: Fleet, lost: [Size], uses: [matching.Use]) -> List<Outcome> {
   var outcomes = List.filled_by(fleet.lines.size, line => holding(fleet, line).outcome)
-  for machine, use in matching.best_uses(market(fleet, lost)) {
+  for machine, use in uses {
     own_line = fleet.line_of(machine)
     match use {
       :stays => {}
@@ -32,7 +53,27 @@ fn search(fleet: Fleet) -> Plan {
     }
   }
 
-  Plan { outcomes }
+  outcomes
+}
+
+fn suits_of(fleet: Fleet, machine: Size) -> Suits {
+  needs = fleet.suited(machine, fleet.needs)
+  line = fleet.line_of(machine) else return Suits { free: needs }
+  var suits = Suits {}
+  for need in needs {
+    if fleet.needs[need].outlasts(fleet.lines[line], fleet.date) {
+      suits.costly.push(need)
+    } else {
+      suits.free.push(need)
+    }
+  }
+
+  // Making the machine ours costs the same, however long the need outlasts its lease.
+  if suits.costly.first() is some(need) {
+    suits.cost = holding(fleet, line, need).cost - holding(fleet, line).cost
+  }
+
+  suits
 }
 
 // What this machine adds to the cost of a lost line's return. A leased one has to be bought first.
@@ -49,10 +90,10 @@ pub fn stand_in_cost(fleet: Fleet, machine: Size) -> Money {
 type Holding { outcome: Outcome, cost: Money }
 
 // The cheaper of renting on and buying out. Renting wins a tie, since its money is paid later.
-fn holding(fleet: Fleet, line: Size) -> Holding {
+fn holding(fleet: Fleet, line: Size, kept_for: Size? = none) -> Holding {
   buying = Holding { outcome: :bought_out, cost: pricing.buyout_cost(fleet, line) }
   if not eligibility.may_stay_rented(fleet, line) { return buying }
-  cost = pricing.renting_cost(fleet, line)
+  cost = pricing.renting_cost(fleet, line, kept_for)
   if cost <= buying.cost { Holding { outcome: :rented, cost } } else { buying }
 }
 

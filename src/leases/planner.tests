@@ -1,6 +1,6 @@
-import ./fleet { Line, Machine }
+import ./fleet { Line, Machine, Need }
 import ./model
-import ./samples { fleet_of, leased, line, owned, ram, today }
+import ./samples { day, fleet_of, leased, line, owned, ram, today }
 import ./specs { Measure, Specs }
 
 fn cheapest_outcomes(batch: Fleet) -> List<Outcome> { cheapest(batch).outcomes }
@@ -88,6 +88,29 @@ test "a broken machine isn't given away for no saving" {
 
   // Sending BROKEN for X would free GOOD for Y, which saves just BROKEN's value and its dent.
   expect cheapest_outcomes(fleet_of(lines, machines)) == [:returned(0), :bought_out]
+}
+
+fn one_until(last_day: Str) -> Need {
+  Need { name: "until {last_day}", count: 1, until: day(last_day) }
+}
+
+test "a machine is bought only for a need that goes past its lease's last day" {
+  batch = fleet_of([line("A")], [leased("A")])
+  expect cheapest_outcomes(batch.with_needs([one_until("2027-11-15")])) == [:rented]
+  expect cheapest_outcomes(batch.with_needs([one_until("2027-11-16")])) == [:bought_out]
+}
+
+test "renting and then buying wins a tie with buying now" {
+  batch = fleet_of([Line { ..line("A"), rent: 10 }], [leased("A")])
+  expect cheapest_outcomes(batch.with_needs([one_until("9999-12-31")])) == [:rented]
+}
+
+test "the longer need gets the longer lease, whichever comes first" {
+  lines: List<Line> = [Line { ..line("LONG"), ends: day("2029-01-01") }, line("SHORT")]
+  batch = fleet_of(lines, [leased("LONG"), leased("SHORT")])
+  (brief, long) = (one_until("2027-02-01"), one_until("2028-02-01"))
+  expect cheapest(batch.with_needs([brief, long])).kept.has(Keeping { need: 1, machine: 0 })
+  expect cheapest(batch.with_needs([long, brief])).kept.has(Keeping { need: 0, machine: 0 })
 }
 
 test "an empty schedule has an empty plan" {

@@ -119,10 +119,14 @@ pub fn return_cost(fleet: Fleet, line: Size, machine: Size) -> Money {
 }
 
 // The rest of the rent, and then the cheaper way to end the lease: paying the residual, or sending
-// back the line's own machine if the lessor would take it as it is today.
-pub fn renting_cost(fleet: Fleet, line: Size) -> Money {
+// back the line's own machine if the lessor would take it as it is today, and the need that it's
+// kept for is over by then.
+pub fn renting_cost(fleet: Fleet, line: Size, kept_for: Size? = none) -> Money {
+  must_buy = kept_for is some(need) and fleet.needs[need].outlasts(fleet.lines[line], fleet.date)
   var ending: Money = fleet.lines[line].residual
-  if fleet.original_of(line) is some(machine) and lessor_refusal(fleet, line, machine) is none {
+  if not must_buy
+      and fleet.original_of(line) is some(machine)
+      and lessor_refusal(fleet, line, machine) is none {
     ending = min(ending, fleet.damage_charge(machine) + fleet.machines[machine].value)
   }
 
