@@ -1,3 +1,4 @@
+import ./model
 import ./samples { day, fleet_of, leased, line, owned, ram, today, usual_terms }
 
 test "lines and machines are linked by serial" {
@@ -113,4 +114,21 @@ test "a shortage names just the needs that could go short" {
 test "counts that are too large to add up are a shortage" {
   huge = List.filled_by(200, at => need("n{at}", 1 << 56))
   expect refusal_of(huge) == "n0 takes 72057594037927936 machines and only 3 suit"
+}
+
+test "needs are refused just when the model can't meet them, naming some that could go short" {
+  var groups = 0
+  for seed in 0..2000 {
+    world = model.random_world_with_needs(u64(seed), most_lines: 6)
+    if world.fleet() fails :too_few_suit(names, wanted, suitable) {
+      group = names.filter_map(name => name.to_int())
+      expect wanted > suitable and (wanted, suitable) == world.wanted_and_suitable(group)
+      expect group.all(at => world.could_go_short(at))
+      groups += Int(group.size > 1)
+    } else {
+      expect world.fleet().are_needs_given and not world.full_keepings().is_empty()
+    }
+  }
+
+  expect groups >= 100
 }

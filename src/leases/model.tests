@@ -2,9 +2,9 @@
 // and has to stay apart from it, so that a slip there isn't repeated here.
 import random { Rng }
 import time { Date }
-import ./fleet { Fleet, Line, Machine, Status }
+import ./fleet { Fleet, Line, Machine, Need, Status }
 import ./money { Money, Percent }
-import ./plan { Outcome }
+import ./plan { Keeping, Outcome, Plan }
 import ./specs { Measure, Scale, Specs }
 import ./spelling { Serial }
 import ./terms { Accepted, Closing, Damage, Substitutes, Terms }
@@ -19,6 +19,9 @@ data Build { ram: Int?, grams: Int?, keyboard: Int?, cpu: Int? }
 data Lease { rent: Int, ends: Date, residual: Int, build: Build }
 
 data Laptop { lease: Int?, status: Status, dents: Size, is_wet: Bool, value: Int, build: Build }
+
+// A need.
+data Team { count: Size, until: Date?, build: Build }
 
 // A share is in hundredths of a percent.
 pub type World {
@@ -36,6 +39,9 @@ pub type World {
   substitute_fee: Int,
   may_be_damaged: Bool,
   lost_may_stay_rented: Bool,
+  teams: List<Team> = [],
+  kept: List<Keeping> = [],  // Prices and searches suppose that these are kept.
+  shipping_weight: Int = 0,  // It's added for each return to break ties, and isn't in the Fleet.
 }
 
 pub fn random_world(seed: u64, most_lines: Size = 4) -> World {
@@ -79,6 +85,45 @@ pub fn random_world(seed: u64, most_lines: Size = 4) -> World {
     may_be_damaged: rng.below(2) == 0,
     lost_may_stay_rented: rng.below(2) == 0,
   }
+}
+
+// A world with up to three needs, which it may be unable to meet.
+pub fn random_world_with_needs(seed: u64, most_lines: Size = 4) -> World {
+  var world = random_world(seed, most_lines), rng = random.new(~seed)
+  world.teams = List.filled_by(1 + rng.below(3), _ => Team {
+    count: [0, 1, 1, 1, 2][rng.below(5)],
+    until: match rng.below(4) {
+      0 => none
+      1 => max(world.date, world.leases[rng.below(world.leases.size)].ends)
+      else => max(world.date, random_date(edit rng, months: 12))
+    },
+    build: random_build(edit rng, grade: 0, known: 2),
+  })
+
+  world
+}
+
+// Makes the amounts so coarse that many plans tie. Every cost is then a multiple of 100, which
+// leaves room to count the machines that are shipped.
+pub fn World.with_ties(self) -> World {
+  var world = World {
+    ..self,
+    return_share: @return_share / 8000 * 10_000,
+    buyout_share: @buyout_share / 5001 * 10_000,
+    return_fee: @return_fee / 10 * 100,
+    buyout_fee: @buyout_fee / 10 * 100,
+    dent_charge: @dent_charge / 20 * 100,
+    substitute_fee: 0,
+    shipping_weight: 1,
+  }
+
+  for edit lease in world.leases {
+    lease.rent = lease.rent / 25 * 100
+    lease.residual = lease.residual / 50 * 100
+  }
+
+  for edit laptop in world.laptops { laptop.value = laptop.value / 30 * 100 }
+  world
 }
 
 // A day in the months from December 2027 on, so that a new year and a leap day come soon. Half are
@@ -182,7 +227,85 @@ pub fn World.fleet(self) -> Fleet {
     })
   }
 
-  Fleet.new(terms, lines, machines, @date, @needed)
+  var needs = List<Need>()
+  for at, team in @teams {
+    needs.push(Need {
+      name: "{at}",
+      count: team.count,
+      until: team.until,
+      specs: team.build.specs(),
+    })
+  }
+
+  batch = Fleet.new(terms, lines, machines, @date, @needed)
+  if needs.is_empty() { batch } else { batch.with_needs(needs) }
+}
+
+pub fn World.suits(self, machine: Int, need: Int) -> Bool {
+  laptop = @laptops[machine]
+  build = if laptop.lease is some(own) {
+    laptop.build.with_blanks_from(@leases[own].build)
+  } else {
+    laptop.build
+  }
+
+  laptop.status is :in_use | :spare and build.meets(@teams[need].build)
+}
+
+// Every way to keep suitable machines for the needs, in the machines' order, even if it leaves a
+// need short.
+pub fn World.partial_keepings(self) -> List<List<Keeping>> {
+  var ways: List<List<Keeping>> = [[]]
+  for machine in 0..@laptops.size {
+    for way in copy ways {
+      for need, team in @teams {
+        if @suits(machine, need) and way.count(keeping => keeping.need == need) < team.count {
+          ways.push(way + [Keeping { need, machine }])
+        }
+      }
+    }
+  }
+
+  ways
+}
+
+pub fn World.full_keepings(self) -> List<List<Keeping>> {
+  @partial_keepings().filter(way => way.size == @teams.sum(team => Int(team.count)))
+}
+
+// How many machines these needs take, and how many suit any of them.
+pub fn World.wanted_and_suitable(self, needs: [Int]) -> (Int, Int) {
+  machines = List.filled_by(@laptops.size, at => Int(at))
+  suitable = machines.count(machine => needs.any(need => @suits(machine, need)))
+  (needs.sum(need => Int(@teams[need].count)), suitable)
+}
+
+// Whether this need is left short by some way of keeping as many machines as can be kept.
+pub fn World.could_go_short(self, need: Int) -> Bool {
+  ways = @partial_keepings()
+  most = ways.map(way => way.size).max()
+  ways.any(
+    way => way.size == most and way.count(keeping => keeping.need == need) < @teams[need].count
+  )
+}
+
+pub fn World.keeping(self, kept: [Keeping]) -> World { World { ..self, kept } }
+
+// What a plan costs with the machines that it keeps, or none if it breaks a rule.
+pub fn World.plan_cost(self, chosen: Plan) -> Int? {
+  if not @full_keepings().has(chosen.kept.sorted_by(keeping => keeping.machine)) { return none }
+  @keeping(chosen.kept).cost(chosen.outcomes)
+}
+
+pub fn World.least_cost_for_needs(self) -> Int? {
+  @full_keepings().filter_map(kept => @keeping(kept).least_cost_by_merging()).min()
+}
+
+pub fn World.is_needed_beyond(self, at: Int) -> Bool {
+  @kept.any(
+    keeping => @laptops[keeping.machine].lease == at
+      and @leases[at].ends < (@teams[keeping.need].until else @date)
+  )
 }
 
 // What a plan costs to the end of every lease, or none if it breaks a rule.
@@ -210,6 +333,7 @@ pub fn World.line_cost(self, at: Int, outcome: Outcome) -> Int? {
     :bought_out => (rent * @buyout_share + 5000) / 10_000 + is_early * @buyout_fee + lease.residual
     :rented => {
       if months == 0 or (original is none and not @lost_may_stay_rented) { return none }
+      if @is_needed_beyond(at) { return rent + lease.residual }
       if original is some(laptop) and @handover_cost(laptop, at) is some(cost) {
         return rent + min(cost, lease.residual)
       }
@@ -218,9 +342,10 @@ pub fn World.line_cost(self, at: Int, outcome: Outcome) -> Int? {
     }
     :returned(sent) => {
       laptop = @laptops[sent]
-      if laptop.status is :in_use { return none }
+      if laptop.status is :in_use or @kept.any(keeping => keeping.machine == sent) { return none }
       cost = (rent * @return_share + 5000) / 10_000
         + is_early * @return_fee
+        + @shipping_weight
         + try @handover_cost(laptop, at)
       if laptop.lease == at { return cost }
       if original is not none or @accepted is :nothing { return none }

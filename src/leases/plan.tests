@@ -1,5 +1,6 @@
 import ./fleet { Line, Machine, Need }
 import ./model
+import ./planner
 import ./samples { fleet_of, leased, line, owned, ram, today }
 
 // Lines 0 and 1 are lost. Machine 0 is leased on line 2, and machine 1 is broken and too small.
@@ -95,4 +96,29 @@ test "a kept machine exists, suits a need that exists, and stays" {
   expect verify_keeping([1, 4]) fails :unsuitable(0, 4)
   expect verify_keeping([1, 2], need: 1) fails :no_such_need(1)
   expect verify_keeping([1, 0]) fails :ships_kept_machine(0)
+}
+
+test "the model refuses the same lists of up to three kept machines" {
+  for seed in 0..200 {
+    world = model.random_world_with_needs(u64(seed))
+    if world.full_keepings().is_empty() { continue }
+    batch = world.fleet()
+    outcomes = planner.cheapest(batch).outcomes
+
+    // These go one past the last need, and one past the last machine.
+    var choices = List<Keeping>()
+    for need in 0..=batch.needs.size {
+      for machine in 0..=batch.machines.size { choices.push(Keeping { need, machine }) }
+    }
+
+    var lists: List<List<Keeping>> = [[]]
+    for choice in choices + choices {
+      lists += lists.filter(begun => begun.size < 3).map(begun => begun + [choice])
+    }
+
+    for kept in lists {
+      chosen = Plan { outcomes, kept }
+      expect (verify(batch, chosen) fails _) == (world.plan_cost(chosen) is none)
+    }
+  }
 }

@@ -146,3 +146,33 @@ test "no plan is cheaper for up to 12 lines" {
   // The test would show little if machines seldom competed for the lost lines.
   expect with_three_substitutes >= 100
 }
+
+test "no plan that meets the needs is cheaper, or as cheap with fewer machines shipped" {
+  has_ties = each(false, true)
+  var contested = 0
+  for seed in 0..2000 {
+    drawn = model.random_world_with_needs(u64(seed), most_lines: 9)
+    world = if has_ties { drawn.with_ties() } else { drawn }
+    least = world.least_cost_for_needs() else continue
+    batch = world.fleet()
+    chosen = cheapest(batch)
+    expect world.plan_cost(chosen) == least
+
+    // Renting wins a tie with buying, unless the line's machine stands in for another.
+    priced = world.keeping(chosen.kept)
+    for at, outcome in chosen.outcomes {
+      stands_in = batch.original_of(at) is some(own) and chosen.outcomes.has(:returned(own))
+      if outcome is :bought_out
+          and not stands_in
+          and priced.line_cost(at, :rented) is some(renting) {
+        expect priced.line_cost(at, :bought_out) is some(buying) and buying < renting
+      }
+    }
+
+    has_substitute = batch.lost_lines().any(lost => chosen.outcomes[lost] is :returned(_))
+    contested += Int(has_substitute and chosen.kept.size >= 2)
+  }
+
+  // The test would show little if needs seldom competed with lost lines.
+  expect contested >= 100
+}
