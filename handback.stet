@@ -6,6 +6,7 @@ pub module
 import json
 import ./src/leases/eligibility
 import ./src/leases/fleet as fleets
+import ./src/leases/kept
 import ./src/leases/money
 import ./src/leases/plan
 import ./src/leases/planner
@@ -47,6 +48,7 @@ pub type Outcome = plan.Outcome
 pub type Keeping = plan.Keeping
 pub type Settlement = settlement.Settlement
 pub type Parcel = settlement.Parcel
+pub type Kept = kept.Kept
 pub type Entry = settlement.Entry
 pub type State = settlement.State
 pub type Charges = pricing.Charges

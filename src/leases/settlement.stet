@@ -3,6 +3,7 @@ import json { Json }
 import time { Date }
 import ./eligibility
 import ./fleet { Fleet, Line }
+import ./kept { Kept }
 import ./money { Money, TooLarge }
 import ./plan { Breach, Outcome, Plan }
 import ./planner
@@ -12,8 +13,10 @@ import ./spelling { Serial }
 pub data Settlement {
   date: Date,
   packing_list: List<Parcel>,
+  kept: List<Kept>? = none,  // none if no needs were given
   lines: List<Entry>,
   due_now: Money,
+  due_at_ends: Money? = none,  // the sum of the residuals in `kept`
   rent_before: Money,
   rent_after: Money,
   working_machines_left: Size,
@@ -66,10 +69,14 @@ pub fn settle(fleet: Fleet, chosen: Plan) -> Settlement fails Breach | TooLarge 
   prove every entry in lines { agrees(entry, parcels) }
   prove every at, entry in lines { is_billed_right(fleet, fleet.lines[at], entry, parcels) }
 
+  kept_rows = kept.rows(fleet, chosen)
+  due_at_ends = money.total(kept_rows, row => row.residual else 0)
   Settlement {
     date: fleet.date,
     packing_list: parcels,
+    kept: if fleet.are_needs_given { kept_rows } else { none },
     due_now: money.total(lines, entry => entry.due_now),
+    due_at_ends: if fleet.are_needs_given { due_at_ends } else { none },
     rent_before: money.total(fleet.lines, line => line.rent),
     rent_after: money.total(lines, entry => entry.rent_after),
     lines,
@@ -80,7 +87,8 @@ pub fn settle(fleet: Fleet, chosen: Plan) -> Settlement fails Breach | TooLarge 
 pub spec fn is_too_large(fleet: Fleet, chosen: Plan) -> Bool {
   plan.keeps_rules(fleet, chosen)
     and (fleet.lines.sum(line => line.rent.units) > Int.max_value()
-      or entries(fleet, chosen).sum(entry => entry.due_now.units) > Int.max_value())
+      or entries(fleet, chosen).sum(entry => entry.due_now.units) > Int.max_value()
+      or kept.rows(fleet, chosen).sum(row => (row.residual else 0).units) > Int.max_value())
 }
 
 // Each line has the state that the plan chose, and is closed by the machine that it chose.

@@ -1,5 +1,6 @@
-import ./fleet { Line, Machine }
+import ./fleet { Line, Machine, Need }
 import ./model
+import ./plan { Keeping }
 import ./samples { day, fleet_of, leased, line, owned, today, usual_terms }
 
 test "the papers for a leased machine that stands in for a lost one" {
@@ -80,4 +81,30 @@ test "the lessor's terms hold even where breaking them would be cheaper" {
 
   ended = fleet_of([Line { ..line("A"), ends: today() }], [leased("A")], needed: 1)
   expect settle_cheapest(ended).lines[0].state == :bought_out
+}
+
+test "kept machines are listed in order, and only one that's rented past its lease is to buy" {
+  machines: List<Machine> = [leased("BRIEF"), owned("OURS"), leased("LATER"), leased("NOW")]
+  batch = fleet_of([line("NOW"), line("LATER"), line("BRIEF")], machines).with_needs([
+    Need { name: "long", count: 3, until: day("2027-11-16") },
+    Need { name: "brief", count: 1, until: day("2027-11-15") },
+  ])
+  keepings = [(1, 0), (0, 3), (0, 1), (0, 2)].map(((need, machine)) => Keeping { need, machine })
+  papers = settle(batch, Plan { outcomes: [:bought_out, :rented, :rented], kept: keepings })
+
+  expect papers.kept is some(rows)
+    and rows == [
+      Kept { need: "long", machine: "OURS" },
+      Kept { need: "long", machine: "LATER", buy_on: day("2027-11-15"), residual: 200 },
+      Kept { need: "long", machine: "NOW" },
+      Kept { need: "brief", machine: "BRIEF" },
+    ]
+  expect papers.due_now == 480 and papers.due_at_ends == 200 and papers.rent_after == 60
+}
+
+test "the papers have their parts for needs just when needs are given" {
+  batch = fleet_of([], [])
+  expect settle_cheapest(batch) is Settlement { kept: none, due_at_ends: none, .. }
+  papers = settle_cheapest(batch.with_needs([]))
+  expect papers.kept?.size == 0 and papers.due_at_ends == 0
 }
