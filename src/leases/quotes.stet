@@ -13,6 +13,7 @@ pub data Quote {
   renting: Money?,  // none if the line has to be closed
   buying: Money,
   returning: ReturnQuote?,  // none if the line is lost, and no machine is left to stand in
+  kept_for: Size? = none,   // the need that the line's own machine is kept for
 }
 
 pub data ReturnQuote { machine: Size, answer: Answer }
@@ -59,6 +60,7 @@ pub fn for_lines(fleet: Fleet, chosen: Plan) -> List<Quote> fails Breach {
 
   _ = plan.verify(fleet, chosen)
   spares = unshipped_substitutes(fleet, chosen.outcomes)
+  needs_by_line = kept_for_by_line(fleet, chosen)
   var quotes = List<Quote>(), kinds = Kinds.new(), spare_for_kind = Map<Size, Size?>()
   for line, outcome in chosen.outcomes {
     var machine: Size? = if outcome is :returned(sent) { sent } else { fleet.original_of(line) }
@@ -69,11 +71,13 @@ pub fn for_lines(fleet: Fleet, chosen: Plan) -> List<Quote> fails Breach {
     }
 
     may_rent = eligibility.may_stay_rented(fleet, line)
+    kept_for = needs_by_line.get(line)
     quotes.push(Quote {
       line,
-      renting: if may_rent { pricing.renting_cost(fleet, line) } else { none },
+      renting: if may_rent { pricing.renting_cost(fleet, line, kept_for) } else { none },
       buying: pricing.buyout_cost(fleet, line),
       returning: machine.map(offered => for_return(fleet, line, offered)),
+      kept_for,
     })
   }
 
@@ -103,6 +107,15 @@ fn for_return(fleet: Fleet, line: Size, machine: Size) -> ReturnQuote {
   }
 
   ReturnQuote { machine, answer: :costs(cost) }
+}
+
+fn kept_for_by_line(fleet: Fleet, chosen: Plan) -> Map<Size, Size> {
+  var needs = Map<Size, Size>()
+  for keeping in chosen.kept {
+    if fleet.line_of(keeping.machine) is some(line) { needs[line] = keeping.need }
+  }
+
+  needs
 }
 
 // The cheapest comes first.

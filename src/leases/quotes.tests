@@ -77,6 +77,23 @@ test "every line's quote agrees with the model" (seed: u64) {
   expect closings.is_sorted()
 }
 
+test "needs change only the cost of renting a kept machine" {
+  for seed in 0..500 {
+    world = model.random_world_with_needs(u64(seed), most_lines: 8)
+    if world.full_keepings().is_empty() { continue }
+    batch = world.fleet()
+    chosen = planner.cheapest(batch)
+    without_needs = for_lines(batch.with_needs([]), Plan { outcomes: chosen.outcomes })
+    for at, quote in for_lines(batch, chosen) {
+      own = batch.original_of(quote.line)
+      expect quote.kept_for == chosen.kept.first_where(keeping => keeping.machine == own)?.need
+      expect quote.renting?.units == world.keeping(chosen.kept).line_cost(quote.line, :rented)
+      expect quote
+        == Quote { ..without_needs[at], renting: quote.renting, kept_for: quote.kept_for }
+    }
+  }
+}
+
 test "a plan with any one change is quoted, or refused with the reason that settle gives" (
   seed: u64,
 ) {
