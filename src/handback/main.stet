@@ -1,4 +1,4 @@
-// The handback command, which reads three files and drives the library.
+// The handback command, which reads its files and drives the library.
 import cli
 import handback { Fleet, Serial }
 import io
@@ -15,6 +15,7 @@ data Options {
   machines: cli.File,  // the machines on hand, in CSV
   date: Date,          // the day of the settlement, as YYYY-MM-DD
   keep: u32 = 0,       // how many working machines have to stay
+  needs: cli.File?,    // which machines have to stay, and until when, in CSV
 }
 
 type Command =
@@ -44,7 +45,9 @@ fn read_fleet(options: Options) -> Fleet {
   lessor = read_file(options.terms, text => handback.read_terms(text))
   lines = read_file(options.schedule, text => handback.read_schedule(text, lessor.specs))
   machines = read_file(options.machines, text => handback.read_machines(text, lessor.specs))
-  Fleet.new(lessor, lines, machines, options.date, options.keep)
+  fleet = Fleet.new(lessor, lines, machines, options.date, options.keep)
+  needs_file = options.needs else return fleet
+  fleet.with_needs(read_file(needs_file, text => handback.read_needs(text, lessor.specs)))
 }
 
 fn find_lost_line(fleet: Fleet, serial: Serial) -> Size {

@@ -10,12 +10,15 @@ const demo_machines: Str = embed "../../demo/machines.csv"
 const demo_settlement: Str = embed "../../demo/settle.txt"
 const demo_comparison: Str = embed "../../demo/compare.txt"
 const demo_stand_ins: Str = embed "../../demo/stand-ins.txt"
+const demo_needs: Str = embed "../../demo/needs.csv"
+const demo_needs_settlement: Str = embed "../../demo/settle-needs.txt"
 
 fn with_demo(scene: fn()) {
   files: List<(Str, [u8])> = [
     ("terms", demo_terms),
     ("schedule", demo_schedule),
     ("machines", demo_machines),
+    ("needs", demo_needs),
   ]
   scenarios.run(main, autostart: false, files: files, scene)
 }
@@ -315,5 +318,34 @@ test "from the files to the printed papers, the plan costs the model's least" wi
       expect outcomes.size == batch.lines.size
       expect world.cost(outcomes) is some(cost) and world.least_cost_by_merging() == cost
     }
+  })
+}
+
+// Returns the option that names the file.
+fn needs(rows: Str, header: Str = "need,count,until,cpu,ram_gb,weight_kg,keyboard") -> Text {
+  write_file("needs", "{header}\n{rows}\n")
+  "--needs needs"
+}
+
+test "the demo is settled with its needs" with scenarios {
+  with_demo(() => {
+    expect handback("settle --needs needs") == CommandResult { stdout: demo_needs_settlement }
+    expect handback("stand-ins S4 --needs needs") == CommandResult { stdout: demo_stand_ins }
+  })
+}
+
+test "the papers mention needs just when a file is given, even one with no rows" with scenarios {
+  with_demo(() => {
+    without = handback("settle --json").stdout
+    expect not without.contains("kept") and not without.contains("due_at_ends")
+
+    empty = needs("")
+    encoded = handback("settle --json {empty}").stdout
+    expect encoded.contains(`"kept":[]`) and encoded.contains(`"due_at_ends":0.00`)
+    expect handback("settle {empty}").stdout.contains("\n\nKept for needs\n(none)\n\n")
+    expect_line(
+      handback("compare {empty}"),
+      "Lease Line Outcome Machine Return Buy Keep renting Kept for",
+    )
   })
 }

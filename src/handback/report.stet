@@ -1,18 +1,22 @@
 // Lays out the library's answers as plain text.
-import handback { Entry, Fleet, Money, Parcel, Plan, Quote, ReturnQuote, Serial, Settlement, State }
+import handback {
+  Entry, Fleet, Kept, Money, Parcel, Plan, Quote, ReturnQuote, Serial, Settlement, State,
+}
 import unicode { Align }
 
 type Row = List<Text>
 
 pub fn settlement_text(papers: Settlement) -> Text {
+  kept = papers.kept.map(rows => "\nKept for needs\n{kept_machines(rows)}") else ""
+  to_buy = papers.due_at_ends.map(sum => "\nTo buy at lease ends: {amount(sum)}") else ""
   """
     Packing list
-    {packing_list(papers.packing_list)}
+    {packing_list(papers.packing_list)}{kept}
     Settlement on {papers.date}
     {charges(papers.lines)}
     Leases
     {leases(papers.lines)}
-    Due now: {amount(papers.due_now)}
+    Due now: {amount(papers.due_now)}{to_buy}
     Monthly rent: {amount(papers.rent_after)} (was {amount(papers.rent_before)})
     Working machines left: {papers.working_machines_left}
 
@@ -33,6 +37,20 @@ fn packing_list(parcels: [Parcel]) -> Text {
   }
 
   tabulate(["Machine", "Lease", "Closes", "As", "Damage"], [], rows)
+}
+
+fn kept_machines(machines: [Kept]) -> Text {
+  var rows = List<Row>()
+  for kept in machines {
+    rows.push([
+      kept.need,
+      "{kept.machine}",
+      kept.buy_on.map(day => "{day}") else "",
+      kept.residual.map(residual => amount(residual)) else "",
+    ])
+  }
+
+  tabulate(["Need", "Machine", "Buy on"], ["Residual"], rows)
 }
 
 fn charges(entries: [Entry]) -> Text {
@@ -75,7 +93,7 @@ pub fn comparison_text(fleet: Fleet, chosen: Plan, line_quotes: [Quote]) -> Text
   var rows = List<Row>()
   for quote in line_quotes {
     line = fleet.lines[quote.line]
-    rows.push([
+    var row: Row = [
       line.lease,
       line_name(line.serial, fleet.original_of(quote.line) is none),
       state_name(handback.state_of(chosen.outcomes[quote.line])),
@@ -83,10 +101,13 @@ pub fn comparison_text(fleet: Fleet, chosen: Plan, line_quotes: [Quote]) -> Text
       amount_or_dash(quote.returning?.cost()),
       amount(quote.buying),
       amount_or_dash(quote.renting),
-    ])
+    ]
+    if quote.kept_for is some(need) { row.push(fleet.needs[need].name) }
+    rows.push(row)
   }
 
-  tabulate(["Lease", "Line", "Outcome", "Machine"], ["Return", "Buy", "Keep renting"], rows)
+  last: Row = if fleet.are_needs_given { ["Kept for"] } else { [] }
+  tabulate(["Lease", "Line", "Outcome", "Machine"], ["Return", "Buy", "Keep renting"], rows, last)
 }
 
 fn returned_with(fleet: Fleet, returning: ReturnQuote?) -> Text {
@@ -124,9 +145,9 @@ fn amount(money: Money) -> Text { money.text().with_commas() }
 
 fn amount_or_dash(money: Money?) -> Text { amount(money else return "-") }
 
-// The columns of words come first, and those of numbers are aligned to the right.
-fn tabulate(words: Row, numbers: Row, take rows: List<Row>) -> Text {
+// The columns of numbers are aligned to the right, and come between those of words.
+fn tabulate(words: Row, numbers: Row, take rows: List<Row>, last_words: Row = []) -> Text {
   if rows.is_empty() { return "(none)\n" }
-  rows.insert(0, words + numbers)
+  rows.insert(0, words + numbers + last_words)
   unicode.format_table(rows, words.map(_ => Align.left) + numbers.map(_ => Align.right))
 }
