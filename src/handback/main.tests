@@ -1,5 +1,5 @@
 // These tests run the real main on a simulated machine that starts with the files in demo/.
-import handback { Breach, Entry, Outcome, Plan, Settlement, Specs }
+import handback { Breach, Entry, Keeping, Outcome, Plan, Settlement, Specs }
 import json
 import server/scenarios { CommandResult, run_command, write_file }
 import ../leases/model
@@ -228,11 +228,11 @@ test "a negative specification is bad input, and zero is a real one" with scenar
   })
 }
 
-fn demo_fleet() -> Fleet {
+fn demo_fleet(needed: Size = 4) -> Fleet {
   lessor = handback.read_terms(demo_terms)
   lines = handback.read_schedule(demo_schedule, lessor.specs)
   machines = handback.read_machines(demo_machines, lessor.specs)
-  Fleet.new(lessor, lines, machines, Date.of(2027, 1, 15) else panic("that's a date"), needed: 4)
+  Fleet.new(lessor, lines, machines, Date.of(2027, 1, 15) else panic("that's a date"), needed)
 }
 
 fn expect_breach(batch: Fleet, chosen: Plan, breach: Breach) {
@@ -348,4 +348,152 @@ test "the papers mention needs just when a file is given, even one with no rows"
       "Lease Line Outcome Machine Return Buy Keep renting Kept for",
     )
   })
+}
+
+// What's kept, what's shipped for which line, and what stays rented. Then come the amount due, the
+// rent, and what's to buy.
+fn settled(options: Str) -> Text {
+  papers = json.decode<Settlement>(handback("settle --json {options}").stdout)
+  rows = papers.kept else panic("needs were given")
+  to_buy = papers.due_at_ends else panic("needs were given")
+  kept = rows.map(row => "{row.need}:{row.machine}").join(" ")
+  shipped = papers.packing_list.map(parcel => "{parcel.machine}>{parcel.closes}").join(" ")
+  rented = papers.lines.filter(entry => entry.state is :rented).map(entry => "{entry.serial}")
+  "{kept} | {shipped} | {rented.join(" ")} | {papers.due_now} {papers.rent_after} {to_buy}"
+}
+
+test "the best machines are kept for a need, and count toward --keep" with scenarios {
+  with_demo(() => {
+    design = needs("design,2,,i7,32,,")
+    expected = "design:D1 design:D2 | S2>S2 S3>S3 OLD1>S4 | S1 D1 D2 | 3740.70 148.50 0.00"
+    expect settled(design) == expected
+    expect settled("{design} --keep 4") == expected
+    expect settled("{design} --keep 6")
+      == "design:D1 design:D2 | OLD1>S4 | S1 S2 S3 D1 D2 | 3294.70 213.50 0.00"
+
+    write_file("machines", machines_with_d1("D1,leased,spare,,,,,,"))
+    expect settled(design) == expected
+    expect_line(handback("stand-ins D4 {design}"), "D1 no, its cpu doesn't meet the lease -")
+  })
+}
+
+test "a machine that's needed past its lease is to be bought at the end" with scenarios {
+  with_demo(() => {
+    travel = needs("travel,2,2027-10-02,,,1.5,")
+    expect settled(travel)
+      == "travel:S1 travel:S3 | S2>S2 OLD1>S4 D1>D1 D2>D2 | S1 S3 | 5063.00 65.00 520.00"
+    papers = handback("settle {travel}")
+    expect_line(papers, "travel S1 2027-10-01 260.00")
+    expect_line(papers, "travel S3 2027-10-01 260.00")
+
+    compared = handback("compare {travel}")
+    expect_line(compared, "Sales S1 still rented S1 (it's in use) - 573.25 552.50 travel")
+    expect_line(compared, "Sales S3 still rented S3 245.50 573.25 552.50 travel")
+    expect_line(compared, "Sales S2 returned S2 200.50 573.25 292.50")
+
+    expect settled(needs("travel,3,2027-10-01,,,1.5,"))
+      == "travel:S1 travel:S2 travel:S3 | OLD1>S4 D1>D1 D2>D2 | S1 S2 S3 | 4862.50 97.50 0.00"
+  })
+}
+
+test "a machine that's needed past its lease is bought now if that's cheaper" with scenarios {
+  with_demo(() => {
+    design = needs("design,1,2028-07-02,i7,32,,")
+    expect settled(design) == "design:D2 | S2>S2 S3>S3 OLD1>S4 D1>D1 | S1 | 5921.70 32.50 0.00"
+    expect_line(
+      handback("compare {design}"),
+      "Design D2 bought out D2 916.40 1,529.60 1,584.00 design",
+    )
+  })
+}
+
+test "needs get the same machines in either order" with scenarios {
+  (analysts, design) = ("analysts,1,2027-12-31,,16,,", "design,2,,i7,32,,")
+  rest = "S3>S3 OLD1>S4 | S1 S2 D1 D2 | 3540.20 181.00 260.00"
+  with_demo(() => {
+    expect settled(needs("{analysts}\n{design}")) == "analysts:S2 design:D1 design:D2 | {rest}"
+    expect settled(needs("{design}\n{analysts}")) == "design:D1 design:D2 analysts:S2 | {rest}"
+  })
+}
+
+test "an owned machine is kept for a long need sooner than sent as a substitute" with scenarios {
+  with_demo(() => {
+    office = if each(true, false) {
+      needs("office,2,2029-01-01,,,,US")
+    } else {
+      needs("office,2,2029-01-01,us", header: "need,count,until,keyboard")
+    }
+
+    expect settled(office)
+      == "office:S1 office:OLD1 | S2>S2 S3>S3 D1>D1 D2>D2 | S1 S4 | 5073.00 65.00 260.00"
+
+    encoded = handback("settle --json {office}").stdout
+    s1 = `{"need":"office","machine":"S1","buy_on":"2027-10-01","residual":260.00}`
+    old1 = `{"need":"office","machine":"OLD1","buy_on":null,"residual":null}`
+    expect encoded.contains("\"kept\":[{s1},{old1}]") and encoded.contains(`"due_at_ends":260.00`)
+  })
+}
+
+test "needs that can't all be met are bad input" with scenarios {
+  rows: List<Text> = ["analysts,2,,,16,,", "design,2,,i7,32,,", "london,1,,,,,uk"]
+  command = each("settle", "compare", "stand-ins S4")
+  with_demo(() => {
+    for row in rows { expect handback("{command} {needs(row)}").exit_code == 0 }
+    expect handback("{command} {needs(rows.join("\n"))}")
+      == refused("analysts and design take 4 machines and only 3 suit")
+
+    write_file("machines", demo_machines.replace("in_use,,,i5,8,1.5", "in_use,,,i5,8,"))
+    expect handback("{command} {needs("travel,3,,,,1.5,")}")
+      == refused("travel takes 3 machines and only 2 suit")
+  })
+}
+
+test "a bad need is bad input" with scenarios {
+  (rows, reason) = each(
+    ("design,1,,,,,\nDesign,1,,,,,", "Design is listed more than once among the needs"),
+    ("design,-1,,,,,", "count"),
+    ("design,1.5,,,,,", "count"),
+    ("design,,,,,,", "count"),
+    ("design,1,2027-01-14,,,,", "design: its until can't be before the day of the settlement"),
+    ("design,1,,i9,,,", "design: its cpu isn't a value that the terms can compare"),
+    ("design,1,,,-1,,", "design: its ram_gb can't be negative"),
+  )
+  with_demo(() => {
+    printed = handback("settle {needs(rows)}")
+    expect printed.exit_code == 1 and printed.stdout == "" and printed.stderr.contains(reason)
+    expect handback("settle {needs("design,1,,red", header: "need,count,until,colour")}")
+      == refused("needs: the terms don't say how to compare colour")
+  })
+}
+
+test "a need for no machines changes nothing" with scenarios {
+  with_demo(() => {
+    expect settled("{needs("design,0,2027-01-15,i7,64,,")} --keep 4")
+      == " | OLD1>S4 D1>D1 D2>D2 | S1 S2 S3 | 4862.50 97.50 0.00"
+  })
+}
+
+fn keeping(chosen: Plan, machines: [Size]) -> Plan {
+  Plan { ..chosen, kept: machines.map(machine => Keeping { need: 0, machine }) }
+}
+
+test "a caller's choice of machines to keep is checked alike, quoted or settled" {
+  demo = demo_fleet(needed: 0)
+  travel = "need,count,until,weight_kg\ntravel,2,2027-10-02,1.5"
+  batch = demo.with_needs(handback.read_needs(travel, demo.terms.specs))
+  cheapest = handback.cheapest_plan(batch)
+  (s1, s2, s3, old2) = (0, 1, 2, 7)
+
+  expect_breach(batch, keeping(cheapest, [s1]), :wrong_count(0, 1))
+  expect_breach(batch, keeping(cheapest, [s1, s1]), :kept_twice(s1))
+  expect_breach(batch, keeping(cheapest, [s1, s2]), :ships_kept_machine(s2))
+  expect_breach(batch, keeping(cheapest, [s1, old2]), :unsuitable(0, old2))
+  expect_breach(batch, keeping(cheapest, [s1, 8]), :no_such_kept_machine(0))
+
+  var other = keeping(cheapest, [s1, s2])
+  other.outcomes[s2] = :rented
+  other.outcomes[s3] = :returned(s3)
+  papers = handback.settle(batch, other)
+  expect papers.due_now == 5108.00 and papers.due_at_ends == 520.00
+  expect handback.quote_lines(batch, other).count(quote => quote.kept_for == 0) == 2
 }
