@@ -133,6 +133,10 @@ pub type Fleet {
   // Shipping nothing always leaves enough machines, so there's always a plan.
   claim @needed <= @machines.count(machine => machine.status is not :broken)
 
+  // The papers tell needs apart by name.
+  claim @needs.all_distinct(need => need.name)
+  claim @are_needs_given or @needs.size == 0
+
 spec fn is_index(positions: Map<Serial, Size>, serials: [Serial]) -> Bool {
   (every at, serial in serials { positions.get(serial) == at })
     and (every serial, at in positions { at < serials.size and serials[at] == serial })
@@ -191,6 +195,7 @@ pub fn Fleet.new(
       and identical(result.machines, machines)
       and result.date == date
       and result.needed == needed
+      and not result.are_needs_given
   }
 
   line_positions = index(lines.map(line => line.serial)) catch e {
@@ -235,26 +240,34 @@ pub fn Fleet.with_needs(take self, take needs: List<Need>) -> Fleet fails Proble
 
 spec fn are_valid(fleet: Fleet, needs: [Need]) -> Bool {
   needs.all_distinct(need => Serial.read(need.name)) and every need in needs {
-    Serial.read(need.name) is not none
-      and (need.until else fleet.date) >= fleet.date
-      and are_comparable(fleet.terms.specs, need.specs)
-      and has_no_negatives(need.specs)
+    Serial.read(need.name) is not none and has_valid_demands(fleet, need)
   }
+}
+
+spec fn has_valid_demands(fleet: Fleet, need: Need) -> Bool {
+  (need.until else fleet.date) >= fleet.date
+    and are_comparable(fleet.terms.specs, need.specs)
+    and has_no_negatives(need.specs)
 }
 
 fn check_needs(fleet: Fleet, needs: [Need]) fails Problem {
   claim succeeds == are_valid(fleet, needs)
   claim if fails problem { problem is not :too_few_suit(_, _, _) }
 
-  var names = Set<Serial>()
-  for need in needs {
-    name = Serial.read(need.name) else fail :blank_need
-    if not names.add(name) { fail :repeated_need(need.name) }
+  var names = List<Serial>()
+  for at, need in needs {
+    invariant names.size == at and every earlier, name in names {
+      Serial.read(needs[earlier].name) == name and has_valid_demands(fleet, needs[earlier])
+    }
+
+    names.push(Serial.read(need.name) else fail :blank_need)
     if need.until is some(until) and until < fleet.date { fail :past_need(need.name) }
     if spec_fault(fleet.terms.specs, need.specs) is some(fault) {
       fail :bad_need_spec(need.name, fault)
     }
   }
+
+  _ = index(names) catch e { fail :repeated_need(needs[e.at].name) }
 }
 
 fn shortage(fleet: Fleet, needs: [Need]) -> assignment.Shortage? {
@@ -350,7 +363,7 @@ pub fn Fleet.damage_charge(self, machine: Size) -> Amount {
   total_damage(@terms.damage, @machines[machine]) catch _ { panic("new has added up the damage") }
 }
 
-data Repeated { serial: Serial }
+data Repeated { serial: Serial, at: Size }
 
 fn index(serials: [Serial]) -> Map<Serial, Size> {
   claim succeeds == serials.all_distinct(serial => serial)
@@ -358,7 +371,7 @@ fn index(serials: [Serial]) -> Map<Serial, Size> {
 
   var positions = Map<Serial, Size>()
   for at, serial in serials {
-    if positions.has(serial) { fail Repeated { serial } }
+    if positions.has(serial) { fail Repeated { serial, at } }
     positions[serial] = at
   }
 

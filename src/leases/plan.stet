@@ -62,10 +62,12 @@ pub spec fn working_left(fleet: Fleet, outcomes: [Outcome]) -> Int {
 // Every need has its full count of suitable machines, none shipped and none counted twice.
 pub spec fn meets_needs(fleet: Fleet, chosen: Plan) -> Bool {
   (every keeping in chosen.kept { may_keep(fleet, chosen.outcomes, keeping) })
-    and chosen.kept.all_distinct(keeping => keeping.machine)
-    and every at, need in fleet.needs {
-      chosen.kept.count(keeping => keeping.need == at) == need.count
-    }
+    and fills_each_need(fleet, chosen.kept)
+}
+
+pub spec fn fills_each_need(fleet: Fleet, kept: [Keeping]) -> Bool {
+  kept.all_distinct(keeping => keeping.machine)
+    and every at, need in fleet.needs { kept.count(keeping => keeping.need == at) == need.count }
 }
 
 pub spec fn may_keep(fleet: Fleet, outcomes: [Outcome], keeping: Keeping) -> Bool {
@@ -141,7 +143,15 @@ fn verify_kept(fleet: Fleet, chosen: Plan, shipped: [Bool]) fails Breach {
   claim succeeds == meets_needs(fleet, chosen)
 
   var seen = Set<Size>(), counts = List.filled(fleet.needs.size, Size(0))
-  for keeping in chosen.kept {
+  for at, keeping in chosen.kept {
+    invariant every taken in seen {
+      any earlier in 0..at { chosen.kept[earlier].machine == taken }
+    }
+
+    invariant every counted, count in counts {
+      count == chosen.kept[..at].count(earlier => earlier.need == counted)
+    }
+
     Keeping { need, machine } = keeping
     if need >= fleet.needs.size { fail :no_such_need(need) }
     if machine >= fleet.machines.size { fail :no_such_kept_machine(need) }

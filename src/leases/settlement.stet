@@ -2,7 +2,7 @@
 import json { Json }
 import time { Date }
 import ./eligibility
-import ./fleet { Fleet, Line }
+import ./fleet { Fleet, Line, is_suitable }
 import ./kept { Kept }
 import ./money { Money, TooLarge }
 import ./plan { Breach, Outcome, Plan }
@@ -70,6 +70,7 @@ pub fn settle(fleet: Fleet, chosen: Plan) -> Settlement fails Breach | TooLarge 
   prove every at, entry in lines { is_billed_right(fleet, fleet.lines[at], entry, parcels) }
 
   kept_rows = kept.rows(fleet, chosen)
+  proof kept_machines_stay(fleet, chosen, lines, parcels, kept_rows)
   due_at_ends = money.total(kept_rows, row => row.residual else 0)
   Settlement {
     date: fleet.date,
@@ -96,6 +97,7 @@ pub spec fn follows(fleet: Fleet, chosen: Plan, papers: Settlement) -> Bool {
   papers.lines.size == chosen.outcomes.size
     and (every at, outcome in chosen.outcomes { papers.lines[at].state == state_of(outcome) })
     and lists_returns(fleet, chosen.outcomes, papers.packing_list, chosen.outcomes.size)
+    and if papers.kept is some(rows) { kept.follows(fleet, chosen, rows) }
 }
 
 // The rules as a reader of the papers would check them, by serial.
@@ -113,6 +115,35 @@ pub spec fn is_sound(fleet: Fleet, papers: Settlement) -> Bool {
     and papers.rent_after == papers.lines.sum(entry => entry.rent_after)
     and papers.working_machines_left == working_unpacked(fleet, papers.packing_list)
     and papers.working_machines_left >= fleet.needed
+    and meets_needs(fleet, papers)
+}
+
+pub spec fn meets_needs(fleet: Fleet, papers: Settlement) -> Bool {
+  rows = papers.kept else return not fleet.are_needs_given and papers.due_at_ends is none
+
+  fleet.are_needs_given
+    and kept.has_full_counts(fleet, rows)
+    and (every row in rows { not is_packed(papers.packing_list, row.machine) })
+    and (every row in rows { is_fit_to_keep(fleet, papers.lines, row) })
+    and papers.due_at_ends is some(due)
+    and due == rows.sum(row => row.residual else 0)
+}
+
+pub spec fn is_fit_to_keep(fleet: Fleet, lines: [Entry], row: Kept) -> Bool {
+  any need in fleet.needs {
+    need.name == row.need
+      and (any machine in fleet.machines {
+        machine.serial == row.machine
+          and is_suitable(fleet, machine, need)
+          and (machine.ownership is :leased or kept.says_nothing_to_buy(row))
+      })
+      and every at, line in fleet.lines {
+        if line.serial == row.machine {
+          lines.get(at) is some(entry)
+            and kept.says_what_to_buy(fleet, need, line, entry.state is :bought_out, row)
+        }
+      }
+  }
 }
 
 pub spec fn working_unpacked(fleet: Fleet, parcels: [Parcel]) -> Int {
@@ -199,6 +230,23 @@ pub proof fn stand_ins_are_paid_for(
   require parcel.machine == entry.serial, parcel.closes != entry.serial
 
   claim entry.state is :bought_out
+}
+
+// What the plan's rules say of its kept machines holds in the papers too.
+proof fn kept_machines_stay(
+  fleet: Fleet,
+  chosen: Plan,
+  lines: [Entry],
+  parcels: [Parcel],
+  rows: [Kept],
+) {
+  require plan.keeps_rules(fleet, chosen), kept.follows(fleet, chosen, rows)
+  require lines.size == chosen.outcomes.size
+  require every at, outcome in chosen.outcomes { lines[at].state == state_of(outcome) }
+  require lists_returns(fleet, chosen.outcomes, parcels, chosen.outcomes.size)
+
+  claim every row in rows { not is_packed(parcels, row.machine) }
+  claim every row in rows { is_fit_to_keep(fleet, lines, row) }
 }
 
 pub table state_of(outcome: Outcome) -> State {
