@@ -1,5 +1,6 @@
 #!/bin/sh
-# Runs each command on 100,000 lines in 100 batches, with a tenth of their machines lost.
+# Runs each command on 100,000 lines in 100 batches, with a tenth of their machines lost, both
+# without needs and with ten.
 set -eu
 
 scratch=$(mktemp -d)
@@ -46,3 +47,38 @@ handback compare > out
 
 handback stand-ins S0 > out
 [ "$(wc -l < out)" -eq 95001 ]
+
+# Adds up compare's price for each line's outcome.
+cost_of_plan() {
+  handback compare "$@" | tr -d , | awk '
+    NR > 1 {
+      last = $NF == "any" ? NF - 1 : NF
+      if (/ returned /) { total += $(last - 2); shipped[$(last - 3)] = 1 }
+      else if (/ still rented /) total += $last
+      else { buy[$2] = $(last - 1); rent[$2] = $last }
+    }
+    END {
+      # The price of a leased substitute already has what its buyout adds.
+      for (line in buy) total += (line in shipped && rent[line] < buy[line]) ? rent[line] : buy[line]
+      printf "%.2f", total
+    }'
+}
+
+# A need that asks nothing is just like --keep, though another solver finds its plan.
+printf 'need,count,until\nany,30000,\n' > needs.csv
+least=$(cost_of_plan)
+[ "$least" != 0.00 ]
+[ "$(cost_of_plan --needs needs.csv)" = "$least" ]
+
+# Half of these needs go past the leases' end.
+awk 'BEGIN {
+  print "need,count,until,ram,weight"
+  for (i = 0; i < 10; i++) print "team" i ",6000," (2028 + i % 2) "-01-01," i "," (5 + i % 5)
+}' > needs.csv
+
+# Every leased machine is kept or shipped, and no machine is placed twice.
+handback settle --needs needs.csv > out
+for team in 0 1 2 3 4 5 6 7 8 9; do [ "$(grep -c "^team$team " out)" -eq 6000 ]; done
+awk '$1 ~ /^team/ { print $2 } $4 == "original" || $4 == "substitute" { print $1 }' out > placed
+[ "$(grep -c '^S' placed)" -eq 90000 ]
+[ -z "$(sort placed | uniq -d)" ]
