@@ -18,7 +18,7 @@ tmp/handback stand-ins S4 $files --on 2027-01-15
 | `compare` | [What each line costs to return, buy or keep renting](demo/compare.txt), with the cheapest to close first |
 | `stand-ins SERIAL` | [Which machines may stand in for a lost one](demo/stand-ins.txt), and why the others may not |
 
-`--on` is the day of the settlement, and `--keep` is how many working machines you still need, counting those in use. The command exits with 1 for bad input, 2 for a wrong command line and 3 if output was lost.
+`--on` is the day of the settlement, and `--keep` is how many working machines you still need, counting those in use. `--needs` says [which kinds, and for how long](#needs). The command exits with 1 for bad input, 2 for a wrong command line and 3 if output was lost.
 
 ## The three files
 
@@ -51,13 +51,49 @@ Only listed damage is charged or shown to the lessor. So a broken machine with n
 | `damage` | The `charges` for each kind, and the kinds that are `refused` |
 | `lost_may_stay_rented` | Whether a lost machine's line may stay open |
 
+## Needs
+
+Every command takes an optional `--needs` file, which says what the machines that stay have to be good for. This is [the demo's](demo/needs.csv):
+
+```csv
+need,count,until,cpu,ram_gb,weight_kg,keyboard
+analysts,1,2027-12-31,,16,,
+design,2,,i7,32,,
+```
+
+| Column | Holds |
+|-|-|
+| `need` | Its name, which is matched as a serial is, and can't be repeated |
+| `count` | How many machines it takes, from 0 |
+| `until` | The last day that they're needed, which can't be before the settlement. A blank is the day of the settlement |
+| any specification in the terms | What each machine has to meet, as on the schedule. A blank, or no column, asks nothing |
+
+The plan keeps exactly `count` machines for each need, and a machine serves one need at most. It has to be in use or spare, and to meet all that the need names. Here a leased machine's blank counts as what its own line names, and any other blank meets nothing. `--keep` counts these machines too.
+
+A leased machine that's needed after its lease's last day is bought out now, or stays rented and is bought at the end. So `tmp/handback settle $files --on 2027-01-15 --needs demo/needs.csv` adds this to [the papers](demo/settle-needs.txt):
+
+```text
+Kept for needs
+Need      Machine  Buy on      Residual
+analysts  S2       2027-10-01    260.00
+design    D1
+design    D2
+…
+Due now: 3,540.20
+To buy at lease ends: 260.00
+```
+
+The JSON has those as `kept` and `due_at_ends`. `compare` gains a "Kept for" column, and prices renting for that need. Its other prices, and `stand-ins`, take no account of needs.
+
+Needs that can't all be met at once are bad input, with a message such as "analysts and design take 4 machines and only 3 suit".
+
 ## How choices are priced
 
 | Choice | Due now | Also counted when choosing |
 |-|-|-|
 | Return | A share of the remaining rent, the fees and the shipped machine's damage | That machine's value |
 | Buy out | A share of the remaining rent, the fee and the residual | |
-| Keep renting | Nothing | The remaining rent, and the cheaper ending: the residual, or handing the machine back as it is today |
+| Keep renting | Nothing | The remaining rent, and the cheaper ending: the residual, or handing the machine back as it is today. If it's kept for a need beyond its lease, the ending is the residual |
 
 A leased machine that stands in has its own line bought out, and what that adds is counted in the cost of standing in.
 
@@ -66,7 +102,7 @@ A leased machine that stands in has its own line bought out, and what that adds 
 [handback.stet](handback.stet) has all that a caller sees, and uses no files or clock. Add it to your project with `stet add THIS_FOLDER acme/handback`, under any scope. Build the records yourself, with `Serial.read` for their serials, or read them as this does:
 
 ```stet
-import acme/handback { Fleet, Settlement }
+import acme/handback { Fleet, Need, Settlement }
 import time { Date }
 
 pub fn downsize(terms_json: Str, schedule_csv: Str, machines_csv: Str, day: Date) -> Settlement {
@@ -75,11 +111,19 @@ pub fn downsize(terms_json: Str, schedule_csv: Str, machines_csv: Str, day: Date
   machines = handback.read_machines(machines_csv, lessor.specs)
   handback.settle_cheapest(Fleet.new(lessor, lines, machines, day, needed: 4))
 }
+
+pub fn keep_two_until(fleet: Fleet, until: Date) -> Settlement {
+  handback.settle_cheapest(fleet.with_needs([Need { name: "office", count: 2, until }]))
+}
 ```
 
-To overrule a choice, change the `Plan` that `handback.cheapest_plan` returns and pass it to `handback.settle`, which refuses a plan that breaks a rule. `quote_lines` and `quote_machines` give the prices behind `compare` and `stand-ins`. `quote_lines` refuses such a plan too, and fails with the same `Breach` as `settle`.
+`with_needs` takes needs that are built in code, as here, or read by `handback.read_needs`.
+
+To overrule a choice, change the `Plan` that `handback.cheapest_plan` returns and pass it to `handback.settle`, which refuses a plan that breaks a rule. A plan has `outcomes`, one for each line, and `kept`, which pairs needs with machines by their positions. `quote_lines` and `quote_machines` give the prices behind `compare` and `stand-ins`. `quote_lines` refuses such a plan too, and fails with the same `Breach` as `settle`.
 
 100,000 lines in 100 batches of like machines take about a second, with a tenth of them lost. Variety costs far more than size. With four specifications, the same fleet takes about 8 seconds in 1,000 batches, and 20 if each machine differs from its batch. If no two lines are alike, 10,000 take about 4 seconds and 20,000 take 30.
+
+With ten needs, 10,000 lines in 100 batches, a tenth of them lost, were measured to settle in 0.1 seconds, or up to 0.7 if each machine and each lease's end differs from its batch. 100,000 lines took 1 to 2 seconds, or up to 17. The needs took from half to nearly all of the working machines.
 
 ## What's proved, and what's tested
 
@@ -95,10 +139,13 @@ These are proved of every settlement that the library returns:
 - Each line has the state and the machine that the plan chose, and each parcel lists its machine's damage.
 - Each line is billed what the table above says is due now, to the cent. That covers the count of payments left, and the rounding.
 - The amount due is the sum of the lines' charges, and the new rent is that of the lines still rented.
+- Every need has exactly its count of suitable, working machines, none shipped and none counted twice. They're the ones that the plan chose.
+- A machine that's needed beyond its lease is bought out, or else the papers say to buy it on its lease's last day, for its residual. They say that of no other machine, and what's to buy at lease ends is the sum of those residuals.
 
 These are proved too:
 - `Fleet.new` keeps the records that it's given unchanged. It refuses them just when a serial is repeated, a machine's ownership disagrees with the schedule, a specification is negative, the terms can't compare a specification or price a machine's damage, or too few machines work.
-- `settle` refuses a plan only if it breaks a rule, or if the rent or the amount due is too large to hold. `settle_cheapest` fails only for the latter.
+- `Fleet.with_needs` keeps the needs unchanged, and changes nothing else. It refuses a blank or repeated name, an `until` before the settlement, and a specification that's negative or that the terms can't compare. The only other reason that it gives is that too few machines suit.
+- `settle` refuses a plan only if it breaks a rule, or if the rent, the amount due or the sum to buy is too large to hold. `settle_cheapest` fails only for the latter.
 - `quote_lines` refuses just the plans that break a rule, with the reason that `settle` gives.
 - In the quotes behind `compare` and `stand-ins`, a machine has a price just when it may close that line. `stand-ins` quotes each machine once. `compare` quotes each line once, and prices renting it just when it may stay rented.
 
@@ -107,10 +154,13 @@ These are checked at run time:
 - A ranked list is checked for a repeated word, in any spelling, whenever one is made. Terms that have one are refused. Building one in code panics, unless you use `Ranking.of`.
 - So are the terms for damage, for a kind that's spelled in two ways, and each `Serial`, for having the spelling that `Serial.read` gives.
 
-The proofs begin at the records that are given to `Fleet.new`, and stop at the values that the library returns. They're about calls that return, so they don't rule out a panic. These are only tested:
+The proofs begin at the records that are given to `Fleet.new` and `with_needs`, and stop at the values that the library returns. They're about calls that return, so they don't rule out a panic. These are only tested:
 - That the plan is the cheapest, and how ties are broken. Its cost is compared with a separate model's search of every plan, for fleets of up to 12 lines with all four kinds of specification, blanks, and leases that end on any day. The matching is also compared with a plain min-cost flow, for up to 39 machines, on what it saves and how few it ships.
+- That no other plan that meets the needs costs less. The model tries every way to keep machines for up to three needs and 9 lines, also with amounts that make many ties. The solver for needs is compared with a plain min-cost flow, and with the matching on 100,000 lines.
+- That needs are refused for too few machines just when they can't all be met, and the group and the numbers that are named. These are compared with the model too.
+- The order of the kept machines, and which need `compare` names for a line.
 - The costs that are only counted when choosing, the amounts and order of the quotes, and which machine `compare` names for a line. They're compared with worked examples and the same model.
 - That `quote_lines` doesn't panic on a bad plan. It's tried on each single change to the model's cheapest plans, including a wrong length and a machine that doesn't exist.
 - Which reason is given for a machine that may not close a line.
 - That two spellings of one serial are read as one machine, and which ranked words count as two spellings of one. The proofs take different serials to be different machines.
-- Reading the files, and printing the results. The model's fleets are run from the files to the JSON, and the text is compared with the demo's.
+- Reading the files, and printing the results. The model's fleets are run from the files to the JSON, and the text is compared with the demo's. Needs are run from their file in worked examples.

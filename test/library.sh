@@ -22,5 +22,14 @@ test "the demo is settled" {
   expect papers.due_now == 4862.50 and papers.rent_after == 97.50
   expect papers.packing_list.map(parcel => parcel.machine) == ["OLD1", "D1", "D2"]
 }
+
+test "the demo keeps two machines past every lease" {
+  lessor = handback.read_terms(terms)
+  lines = handback.read_schedule(schedule, lessor.specs)
+  machines = handback.read_machines(on_hand, lessor.specs)
+  fleet = Fleet.new(lessor, lines, machines, Date.of(2027, 1, 15) else panic("that's a date"))
+  papers = keep_two_until(fleet, Date.of(2029, 1, 1) else panic("that's a date"))
+  expect papers.kept is some(rows) and rows.map(row => row.machine) == ["OLD1", "OLD2"]
+}
 END
 stet test src/example.tests

@@ -130,7 +130,8 @@ pub type Fleet {
   claim every line in @lines { has_no_negatives(line.specs) }
   claim every machine in @machines { has_no_negatives(machine.specs) }
 
-  // Shipping nothing always leaves enough machines, so there's always a plan.
+  // Shipping nothing always leaves enough machines. `with_needs` refuses needs that they can't
+  // meet, so there's always a plan.
   claim @needed <= @machines.count(machine => machine.status is not :broken)
 
   // The papers tell needs apart by name.
