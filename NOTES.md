@@ -32,7 +32,7 @@ None.
 - A file of needs with no rows still counts as given, so the papers have their parts for needs.
 - A line that stays rented is expected to cost its residual at the end if its machine is lost, or the lessor would refuse it.
 - Damage is charged each time that it's listed. A kind that's both priced and refused is refused. Terms that spell one kind in two ways, such as `liquid` and `Liquid`, aren't accepted.
-- Renting wins a tie with buying, and no machine is shipped for no saving: of the cheapest plans, one that ships the fewest is chosen.
+- Renting a line wins a tie with buying it, and no machine is shipped for no saving: of the cheapest plans, one that ships the fewest is chosen.
 - `compare` quotes a lost line that isn't returned with the cheapest substitute that the plan leaves, even if that machine is needed, or is quoted for another line.
 - Serials, and `same` specifications in the CSV files, match whatever their case, the encoding or width of their letters, the kind or number of spaces in a gap, and any invisible characters. A cell with nothing visible is blank. Other words have to be as the terms spell them.
 - A repeated serial is refused. So is a leased machine that's on no line, or an owned one that's on a line, since a mistyped serial would otherwise pass as a loss.

@@ -111,9 +111,8 @@ pub type Fleet {
   pub readonly terms: Terms,
   pub readonly lines: List<Line>,
   pub readonly machines: List<Machine>,
-  pub readonly date: Date,  // the day of the settlement
-  // how many working machines have to stay, counting those for the needs
-  pub readonly needed: Size,
+  pub readonly date: Date,    // the day of the settlement
+  pub readonly needed: Size,  // how many working machines have to stay, in all
   pub readonly needs: List<Need> = [],
   pub readonly are_needs_given: Bool = false,  // even as an empty list
   line_positions: Map<Serial, Size>,
@@ -302,9 +301,14 @@ pub fn Fleet.suits(self, machine: Size, need: Need) -> Bool {
   if not @machines[machine].works() { return false }
   for name, want in need.specs {
     scale = @terms.specs.get(name) else return false
-    have = @machines[machine].specs.get(name)
-      else (@lines[@line_of(machine) else return false].specs.get(name) else return false)
-    if not scale.is_as_good(have, want) { return false }
+    is_met = match @machines[machine].specs.get(name) {
+      some(have) => scale.is_as_good(have, want)
+      none => @line_of(machine) is some(line)
+        and @lines[line].specs.get(name) is some(leased)
+        and scale.is_as_good(leased, want)
+    }
+
+    if not is_met { return false }
   }
 
   true
