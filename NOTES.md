@@ -1,7 +1,8 @@
 # Notes
 
 ## Open questions
-None.
+- What if `--keep` or a need can't be met once a retired lease's spares have gone back? The ticket sends each one back, but rules 5 and 11 outrank it. So as few as possible stay, and their lines are bought out. The command doesn't refuse. In the demo, `--retire Sales` buys out S2 under the demo's needs, and S3 under `--keep 6`.
+- Should `compare` price a retired line's machine lower as a substitute, since its line is bought out anyway? The ticket names no change to that price, so it's still the one that `stand-ins` gives. The plan itself does count the buyout as paid anyway.
 
 ## Rules that must always hold
 1. No machine closes more than one lease line. So a serial has just one spelling.
@@ -10,18 +11,23 @@ None.
 4. We never go on paying rent for a machine that we've shipped.
 5. We never ship a machine that someone is using, or end up with fewer working machines than we need.
 6. The papers agree: the packing list has just the machines of the returned lines, with their damage, each line is billed as the terms say, the amount due is the sum of the lines' charges, and the new rent is that of the lines still rented.
-7. No other plan that meets the needs and keeps the other rules costs us less.
+7. No other plan that meets the needs, keeps the other rules and sends back as many retired machines on their own lines costs us less.
 8. We keep the lessor's terms: we ship no damage or substitute that they refuse, and rent no line that has to close.
 9. A broken machine is never passed off as an undamaged substitute.
 10. A plan that breaks a rule is refused, whether it's being quoted or settled.
 11. Every need has its full count of suitable, working machines, none shipped and none counted twice.
 12. A machine that's needed beyond its lease is bought out, or the papers say to buy it.
+13. No line of a retired lease stays rented.
 
 ## Other rules
 - A substitute closes only a lost line. A line whose own machine is on hand, even ruined, is returned with that machine or not at all.
 - A leased substitute has its own line bought out, since nobody can give away what they only rent.
-- Lines close one by one, under one set of terms. There's no minimum or fee for a whole lease.
-- An unneeded machine stays if it's cheaper to rent to the end, or to buy.
+- Lines close one by one, under one set of terms. There's no minimum or fee for a whole lease, even a retired one.
+- An unneeded machine stays if it's cheaper to rent to the end, or to buy, unless its lease is retired.
+- A retired lease's spare or broken machine goes back on its own line if the lessor takes it there, whatever that costs. It stays only where no other machine could make up `--keep` or a need. If there's a choice of which stay, the cheapest plan decides.
+- A retired lease's machine that the lessor won't take on its own line is bought out, and may still stand in for a lost one.
+- A caller's plan may close a retired line in any way that the other rules allow.
+- A lease to retire is named exactly as on the schedule, so `Sales` and `sales` are two leases.
 - The plan doesn't count on sending a substitute when a lease ends.
 - Rent is due each month on the day that the lease ends, or on the last day of a shorter month. What's due on the day of the settlement counts as paid, and nothing is prorated.
 - A share of the rent is rounded to the cent for each line, with a half going up. There's no tax, and later payments aren't discounted.
