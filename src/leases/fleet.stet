@@ -60,6 +60,7 @@ pub type Problem =
   | past_need(need: Text)
   | bad_need_spec(need: Text, fault: SpecFault)
   | too_few_suit(needs: List<Text>, wanted: Int, suitable: Int)
+  | unknown_lease(lease: Text)
 
 Problem is Shown {
   fn text(self) -> Text {
@@ -80,6 +81,7 @@ Problem is Shown {
       :past_need(need) => "{need}: its until can't be before the day of the settlement"
       :bad_need_spec(need, fault) => "{need}: {fault}"
       :too_few_suit(needs, wanted, suitable) => shortage_text(needs, wanted, suitable)
+      :unknown_lease(lease) => "can't retire the lease \"{lease}\", which is on no line"
     }
   }
 }
@@ -115,6 +117,7 @@ pub type Fleet {
   pub readonly needed: Size,  // how many working machines have to stay, in all
   pub readonly needs: List<Need> = [],
   pub readonly are_needs_given: Bool = false,  // even as an empty list
+  pub readonly retired: Set<Text> = Set(),     // the leases whose lines all have to close
   line_positions: Map<Serial, Size>,
   machine_positions: Map<Serial, Size>,
 }
@@ -196,6 +199,7 @@ pub fn Fleet.new(
       and result.date == date
       and result.needed == needed
       and not result.are_needs_given
+      and result.retired.size == 0
   }
 
   line_positions = index(lines.map(line => line.serial)) catch e {
@@ -236,6 +240,30 @@ pub fn Fleet.with_needs(take self, take needs: List<Need>) -> Fleet fails Proble
   }
 
   Fleet { ..self, needs, are_needs_given: true }
+}
+
+// The same fleet with these leases retired, in place of any that were.
+pub fn Fleet.with_retired(take self, leases: [Text]) -> Fleet fails Problem {
+  claim succeeds == every lease in leases { has_lease(@lines, lease) }
+  claim if fails problem {
+    problem is :unknown_lease(lease) and leases.has(lease) and not has_lease(@lines, lease)
+  }
+
+  claim if succeeds {
+    identical(result, Fleet { ..self, retired: result.retired })
+      and every lease: Text { result.retired.has(lease) == leases.has(lease) }
+  }
+
+  on_schedule = Set.of(@lines.map(line => line.lease))
+  for lease in leases {
+    if not on_schedule.has(lease) { fail :unknown_lease(lease) }
+  }
+
+  Fleet { ..self, retired: Set.of(leases) }
+}
+
+spec fn has_lease(lines: [Line], lease: Text) -> Bool {
+  any line in lines { line.lease == lease }
 }
 
 spec fn are_valid(fleet: Fleet, needs: [Need]) -> Bool {
@@ -359,6 +387,8 @@ pub fn Fleet.lost_lines(self) -> List<Size> {
 }
 
 pub fn Fleet.has_ended(self, line: Size) -> Bool { @lines[line].ends <= @date }
+
+pub fn Fleet.is_retired(self, line: Size) -> Bool { @retired.has(@lines[line].lease) }
 
 // What the lessor charges for this machine's damage, if it takes the machine.
 pub fn Fleet.damage_charge(self, machine: Size) -> Amount {
