@@ -72,7 +72,9 @@ pub spec fn is_lost(fleet: Fleet, leased: Line) -> Bool {
 }
 
 pub spec fn may_stay_open(fleet: Fleet, leased: Line) -> Bool {
-  leased.ends > fleet.date and (fleet.terms.lost_may_stay_rented or not is_lost(fleet, leased))
+  leased.ends > fleet.date
+    and (fleet.terms.lost_may_stay_rented or not is_lost(fleet, leased))
+    and not fleet.retired.has(leased.lease)
 }
 
 // Why the lessor wouldn't take this machine for this line, even if the customer could spare it.
@@ -103,6 +105,11 @@ pub fn may_stay_rented(fleet: Fleet, line: Size) -> Bool {
   require line < fleet.lines.size
   claim result == may_stay_open(fleet, fleet.lines[line])
 
+  lessor_rents_on(fleet, line) and not fleet.is_retired(line)
+}
+
+// Whether the lessor would let this line stay open, even if the customer retires it.
+pub fn lessor_rents_on(fleet: Fleet, line: Size) -> Bool {
   not fleet.has_ended(line)
     and (fleet.terms.lost_may_stay_rented or fleet.original_of(line) is not none)
 }

@@ -16,7 +16,7 @@ const keyboards: List<Text> = ["us", "uk"]
 // One specification on each kind of scale. A none is a blank.
 data Build { ram: Int?, grams: Int?, keyboard: Int?, cpu: Int? }
 
-data Lease { rent: Int, ends: Date, residual: Int, build: Build }
+data Lease { rent: Int, ends: Date, residual: Int, build: Build, is_retired: Bool = false }
 
 data Laptop { lease: Int?, status: Status, dents: Size, is_wet: Bool, value: Int, build: Build }
 
@@ -100,6 +100,13 @@ pub fn random_world_with_needs(seed: u64, most_lines: Size = 4) -> World {
     build: random_build(edit rng, grade: 0, known: 2),
   })
 
+  world
+}
+
+// The lines alternate between two leases. This retires the first, or the second, or both.
+pub fn World.with_retired(self, seed: u64) -> World {
+  var world = copy self
+  for at, edit lease in world.leases { lease.is_retired = seed % 3 == 2 or at % 2 == seed % 3 }
   world
 }
 
@@ -202,7 +209,7 @@ pub fn World.fleet(self) -> Fleet {
 
   if @is_wet_priced { terms.damage.charges["wet"] = 0.01 }
 
-  var lines = List<Line>(), machines = List<Machine>()
+  var lines = List<Line>(), machines = List<Machine>(), retired = List<Text>()
   for at, lease in @leases {
     lines.push(Line {
       lease: "L{at % 2}",
@@ -212,6 +219,8 @@ pub fn World.fleet(self) -> Fleet {
       residual: Money.units(lease.residual),
       specs: lease.build.specs(),
     })
+
+    if lease.is_retired { retired.push(lines[at].lease) }
   }
 
   for at, laptop in @laptops {
@@ -237,7 +246,7 @@ pub fn World.fleet(self) -> Fleet {
     })
   }
 
-  batch = Fleet.new(terms, lines, machines, @date, @needed)
+  batch = Fleet.new(terms, lines, machines, @date, @needed).with_retired(retired)
   if needs.is_empty() { batch } else { batch.with_needs(needs) }
 }
 
@@ -332,6 +341,7 @@ pub fn World.line_cost(self, at: Int, outcome: Outcome) -> Int? {
   match outcome {
     :bought_out => (rent * @buyout_share + 5000) / 10_000 + is_early * @buyout_fee + lease.residual
     :rented => {
+      if lease.is_retired { return none }
       if months == 0 or (original is none and not @lost_may_stay_rented) { return none }
       if @is_needed_beyond(at) { return rent + lease.residual }
       if original is some(laptop) and @handover_cost(laptop, at) is some(cost) {

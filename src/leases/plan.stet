@@ -46,7 +46,7 @@ pub spec fn no_machine_closes_two_lines(outcomes: [Outcome]) -> Bool {
 pub spec fn rentals_are_allowed(fleet: Fleet, outcomes: [Outcome]) -> Bool {
   every at, line in fleet.lines {
     if outcomes.get(at) is some(:rented) {
-      line.ends > fleet.date and match fleet.original_of(at) {
+      line.ends > fleet.date and not fleet.retired.has(line.lease) and match fleet.original_of(at) {
         some(machine) => not is_shipped(outcomes, machine)
         none => fleet.terms.lost_may_stay_rented
       }

@@ -49,6 +49,14 @@ test "no rent is paid for a machine that was shipped, or a lease that has ended"
   ]) fails :must_close(0)
 }
 
+test "no rent is paid on a retired lease, though a spare may be bought and not returned" {
+  batch = two_lost().with_retired(["L"])
+  expect verify_outcomes(batch, [:bought_out, :rented, :returned(0)]) fails :must_close(1)
+  expect verify_outcomes(batch, [:bought_out, :bought_out, :rented]) fails :must_close(2)
+  expect verify_outcomes(batch, [:bought_out, :bought_out, :bought_out]) == 1
+  expect verify_outcomes(batch, [:returned(0), :bought_out, :bought_out]) == 0
+}
+
 test "a broken machine doesn't make up the number that's needed" {
   expect verify_outcomes(two_lost(needed: 1), [:rented, :rented, :returned(0)]) fails :too_few_left(
     0
@@ -57,8 +65,10 @@ test "a broken machine doesn't make up the number that's needed" {
 
 // `verify` is proved to follow `keeps_rules`, so this would catch a rule that's missing from both.
 test "the model refuses the same plans" {
+  retires = each(false, true)
   for seed in 0..300 {
-    world = model.random_world(u64(seed))
+    drawn = model.random_world(u64(seed))
+    world = if retires { drawn.with_retired(u64(seed)) } else { drawn }
     batch = world.fleet()
     var plans: List<List<Outcome>> = [[]]
     for _ in batch.lines {

@@ -77,14 +77,24 @@ fn suits_of(fleet: Fleet, machine: Size) -> Suits {
 }
 
 // What this machine adds to the cost of a lost line's return. A leased one has to be bought first.
+// This is the price that's quoted, which takes no account of retiring.
 pub fn stand_in_cost(fleet: Fleet, machine: Size) -> Money {
-  var cost: Money = fleet.terms.substitutes.fee
-  cost += fleet.damage_charge(machine) + fleet.machines[machine].value
-  if fleet.line_of(machine) is some(line) {
-    cost += pricing.buyout_cost(fleet, line) - holding(fleet, line).cost
+  var cost = handover_cost(fleet, machine)
+  if fleet.line_of(machine) is some(line) and eligibility.lessor_rents_on(fleet, line) {
+    cost += max(pricing.buyout_cost(fleet, line) - pricing.renting_cost(fleet, line), 0)
   }
 
   cost
+}
+
+// What standing in adds to the plan. A retired line's buyout adds nothing, as it can't be rented.
+fn filling_cost(fleet: Fleet, machine: Size) -> Money {
+  is_retired = fleet.line_of(machine) is some(line) and fleet.is_retired(line)
+  if is_retired { handover_cost(fleet, machine) } else { stand_in_cost(fleet, machine) }
+}
+
+fn handover_cost(fleet: Fleet, machine: Size) -> Money {
+  fleet.terms.substitutes.fee + fleet.damage_charge(machine) + fleet.machines[machine].value
 }
 
 type Holding { outcome: Outcome, cost: Money }
@@ -118,7 +128,7 @@ fn market(fleet: Fleet, lost: [Size]) -> Market {
       kind: offer_kinds.get_or_insert(fits, offer_kinds.size),
       is_limited: machine.works(),
       own_saving: own_saving(fleet, at),
-      filling_cost: stand_in_cost(fleet, at),
+      filling_cost: filling_cost(fleet, at),
     })
   }
 

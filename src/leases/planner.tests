@@ -113,6 +113,28 @@ test "the longer need gets the longer lease, whichever comes first" {
   expect cheapest(batch.with_needs([long, brief])).kept.has(Keeping { need: 0, machine: 0 })
 }
 
+test "a retired lease's lines close, though renting them is cheaper" {
+  cheap = Line { ..line("LOST"), rent: 1 }
+  lines: List<Line> = [
+    cheap,
+    Line { ..cheap, serial: "A" },
+    Line { ..cheap, serial: "B", lease: "M" },
+  ]
+  batch = fleet_of(lines, [Machine { ..leased("A"), status: :in_use }])
+  expect cheapest_outcomes(batch) == [:rented, :rented, :rented]
+  expect cheapest_outcomes(batch.with_retired(["L"])) == [:bought_out, :bought_out, :rented]
+}
+
+test "a retired machine that's refused on its own line stands in, as it's bought anyway" {
+  lines: List<Line> = [
+    Line { ..line("LOST"), lease: "M" },
+    Line { ..line("A"), specs: ram(32), rent: 1 },
+  ]
+  batch = fleet_of(lines, [leased("A"), Machine { ..owned("OURS"), value: 1 }])
+  expect cheapest_outcomes(batch) == [:returned(1), :rented]
+  expect cheapest_outcomes(batch.with_retired(["L"])) == [:returned(0), :bought_out]
+}
+
 test "an empty schedule has an empty plan" {
   expect cheapest_outcomes(fleet_of([], [owned("A")])) == []
 }

@@ -94,6 +94,21 @@ test "needs change only the cost of renting a kept machine" {
   }
 }
 
+test "retiring takes away the price of renting, and changes no other quote" {
+  for seed in 0..500 {
+    world = model.random_world(u64(seed), most_lines: 8)
+    retiring = world.with_retired(u64(seed))
+    (before, batch) = (world.fleet(), retiring.fleet())
+    chosen = planner.cheapest(batch)
+    quoted_before = for_lines(before, chosen)
+    for at, quote in for_lines(batch, chosen) {
+      expect quote.renting?.units == retiring.line_cost(quote.line, :rented)
+      expect quote == Quote { ..quoted_before[at], renting: quote.renting }
+      expect for_machines(batch, at) == for_machines(before, at)
+    }
+  }
+}
+
 test "a plan with any one change is quoted, or refused with the reason that settle gives" (
   seed: u64,
 ) {
