@@ -8,14 +8,21 @@
 // Filling a gap saves the gap's saving less the offer's cost, whichever two they are. So a path's
 // worth depends only on its two ends, and the search can run over kinds of machine, which are few,
 // and not over machines. `graph.min_cost_flow` can't use that, and its costs have only 32 bits.
+//
+// Offers that are due back come before any saving: as many as the limit allows close their own
+// lines.
 import ./money { Money }
 
 pub data Offer {
   kind: Size,
   is_limited: Bool,   // whether it counts toward the market's limit
-  own_saving: Money,  // from closing its own line, or 0 if it can't or that doesn't pay
+  own_saving: Money,  // from closing its own line, or 0 if it can't or wouldn't
   filling_cost: Money,
-} where own_saving >= 0
+  is_due_back: Bool = false,  // whether it should close its own line even at a loss
+} where is_due_back or own_saving >= 0
+
+// Whether it closes its own line, if it has no other use and the limit allows.
+pub fn Offer.would_return(self) -> Bool { @is_due_back or @own_saving > 0 }
 
 pub data Gap { kind: Size, saving: Money }
 
@@ -83,20 +90,29 @@ fn Solver.new(market: Market) -> Solver {
   }
 }
 
-// Ships at most `count` of the limited offers, or of the others, for as long as that saves money.
+// Ships at most `count` of the limited offers, or of the others: those that are due back, and then
+// the rest for as long as that saves money.
 fn Solver.ship(edit self, market: Market, is_limited: Bool, count: Size) {
   // These lists have their best offer last.
   var by_saving = List<Size>(), by_cost = List.filled(market.fits.size, List<Size>())
+  var due_back = List<Size>()
   for at, offer in reverse market.offers {
     if offer.is_limited != is_limited { continue }
+    if offer.is_due_back { due_back.push(at) }
     if offer.own_saving > 0 { by_saving.push(at) }
     by_cost[offer.kind].push(at)
   }
 
+  due_back.sort_by(at => market.offers[at].own_saving)
   by_saving.sort_by(at => market.offers[at].own_saving)
   for edit offers in by_cost { offers.sort_by(at => -market.offers[at].filling_cost) }
 
   var left = count
+  while left > 0 and due_back.pop() is some(offer) {
+    @roles[offer] = :own_line
+    left -= 1
+  }
+
   while left > 0 {
     var starts = List<Size>()
     for edit offers in by_cost {

@@ -332,7 +332,25 @@ pub fn World.cost(self, outcomes: [Outcome]) -> Int? {
   total
 }
 
+// Whether a retired line is closed without its own machine, though that's spare or broken and the
+// lessor takes it.
+pub fn World.holds_back(self, at: Int, outcome: Outcome) -> Bool {
+  own = @laptops.find_where(laptop => laptop.lease == at) else return false
+
+  @leases[at].is_retired
+    and @laptops[own].status is :spare | :broken
+    and @handover_cost(@laptops[own], at) is not none
+    and outcome != :returned(own)
+}
+
+// What a search counts for each machine that's held back. It's far more than any world's amounts.
+const holding_back_weight = 1_000_000
+
 pub fn World.line_cost(self, at: Int, outcome: Outcome) -> Int? {
+  (try @line_price(at, outcome)) + holding_back_weight * Int(@holds_back(at, outcome))
+}
+
+fn World.line_price(self, at: Int, outcome: Outcome) -> Int? {
   lease = @leases[at]
   months = @payments_left(lease)
   rent = lease.rent * months

@@ -1,6 +1,7 @@
 // Finds the cheapest plan. Every line starts with the cheaper way to hold on to it, and the
 // matching then picks the returns that save most against that. If machines have to be kept for
-// needs, they're picked together with the returns.
+// needs, they're picked together with the returns. A retired lease's machines go back ahead of any
+// saving, unless `needed` or the needs can't be met without them.
 import ./eligibility
 import ./fleet { Fleet }
 import ./matching { Gap, Market, Offer }
@@ -45,7 +46,7 @@ fn outcomes_of(fleet: Fleet, lost: [Size], uses: [matching.Use]) -> List<Outcome
     own_line = fleet.line_of(machine)
     match use {
       :stays => {}
-      :closes_own_line => outcomes[own_line else panic("it has a saving")] = :returned(machine)
+      :closes_own_line => outcomes[own_line else panic("it has a line")] = :returned(machine)
       :fills(gap) => {
         outcomes[lost[gap]] = :returned(machine)
         if own_line is some(line) { outcomes[line] = :bought_out }
@@ -129,6 +130,7 @@ fn market(fleet: Fleet, lost: [Size]) -> Market {
       is_limited: machine.works(),
       own_saving: own_saving(fleet, at),
       filling_cost: filling_cost(fleet, at),
+      is_due_back: is_due_back(fleet, at),
     })
   }
 
@@ -136,9 +138,16 @@ fn market(fleet: Fleet, lost: [Size]) -> Market {
   Market { offers, gaps, gap_kind_count: wanted.count(), fits: offer_kinds.keys(), limit }
 }
 
-// What's saved by sending a machine back on its own line, where that's allowed and it pays.
+fn is_due_back(fleet: Fleet, machine: Size) -> Bool {
+  line = fleet.line_of(machine) else return false
+  fleet.is_retired(line) and eligibility.refusal(fleet, line, machine) is none
+}
+
+// What's saved by sending a machine back on its own line, where that's allowed. It's a loss only on
+// a retired line, since no other would be returned for one.
 fn own_saving(fleet: Fleet, machine: Size) -> Money {
   line = fleet.line_of(machine) else return 0
   if eligibility.refusal(fleet, line, machine) is not none { return 0 }
-  max(holding(fleet, line).cost - pricing.return_cost(fleet, line, machine), 0)
+  saving = holding(fleet, line).cost - pricing.return_cost(fleet, line, machine)
+  if fleet.is_retired(line) { saving } else { max(saving, 0) }
 }

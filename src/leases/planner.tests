@@ -2,6 +2,7 @@ import ./fleet { Line, Machine, Need }
 import ./model
 import ./samples { day, fleet_of, leased, line, owned, ram, today }
 import ./specs { Measure, Specs }
+import ./spelling { Serial }
 
 fn cheapest_outcomes(batch: Fleet) -> List<Outcome> { cheapest(batch).outcomes }
 
@@ -135,6 +136,50 @@ test "a retired machine that's refused on its own line stands in, as it's bought
   expect cheapest_outcomes(batch.with_retired(["L"])) == [:returned(0), :bought_out]
 }
 
+// Returning it costs 670, and buying it 480.
+fn cracked(serial: Serial) -> Machine { Machine { ..leased(serial), damage: ["screen", "screen"] } }
+
+// A need for any one machine has the plan found by the other solver.
+fn retiring(batch: Fleet) -> Fleet {
+  batch.with_retired(["L"]).with_needs([Need { name: "any", count: each(0, 1) }])
+}
+
+fn in_use() -> Machine { Machine { ..owned("USED"), status: :in_use } }
+
+test "a retired machine goes back on its own line, though buying it or standing in is cheaper" {
+  lines: List<Line> = [line("A"), line("B"), Line { ..line("LOST"), residual: 9000 }]
+  batch = fleet_of(lines, [leased("A"), Machine { ..cracked("B"), status: :broken }, in_use()])
+  expect cheapest_outcomes(batch) == [:bought_out, :bought_out, :returned(0)]
+  expect cheapest_outcomes(retiring(batch)) == [:returned(0), :returned(1), :bought_out]
+}
+
+test "a retired machine goes back even for just what it costs to buy" {
+  batch = fleet_of([line("A")], [Machine { ..leased("A"), value: 310 }, in_use()])
+  expect pricing.return_cost(batch, 0, 0) == pricing.buyout_cost(batch, 0)
+  expect cheapest_outcomes(retiring(batch)) == [:returned(0)]
+}
+
+test "where few machines may go, the retired go first, and the dearest to return stays" {
+  lines: List<Line> = [Line { ..line("OTHER"), lease: "M", rent: 100 }, line("A"), line("B")]
+  machines: List<Machine> = [leased("OTHER"), cracked("A"), leased("B")]
+  expect cheapest_outcomes(retiring(fleet_of(lines, machines, needed: 1)))
+    == [:rented, :returned(1), :returned(2)]
+  expect cheapest_outcomes(retiring(fleet_of(lines, machines, needed: 2)))
+    == [:rented, :bought_out, :returned(2)]
+  expect cheapest_outcomes(retiring(fleet_of(lines, machines, needed: 3)))
+    == [:rented, :bought_out, :bought_out]
+}
+
+test "a retired machine is kept for a need only if no other will do, whatever that costs" {
+  most: Money = 10_000_000_000
+  dear = Line { ..line("DEAR"), lease: "M", rent: most, residual: most, ends: day("9999-12-30") }
+  batch = fleet_of([line("A"), dear], [cracked("A"), leased("DEAR")]).with_retired(["L"])
+  need = one_until("9999-12-31")
+  expect cheapest_outcomes(batch.with_needs([need])) == [:returned(0), :bought_out]
+  expect cheapest_outcomes(batch.with_needs([Need { ..need, count: 2 }]))
+    == [:bought_out, :bought_out]
+}
+
 test "an empty schedule has an empty plan" {
   expect cheapest_outcomes(fleet_of([], [owned("A")])) == []
 }
@@ -197,4 +242,33 @@ test "no plan that meets the needs is cheaper, or as cheap with fewer machines s
 
   // The test would show little if needs seldom competed with lost lines.
   expect contested >= 100
+}
+
+test "no plan returns more retired machines, or as many for less, or with fewer shipped" {
+  (has_needs, has_ties) = (each(false, true), each(false, true))
+  var contested = 0
+  for seed in 0..1500 {
+    drawn = if has_needs {
+      model.random_world_with_needs(u64(seed), most_lines: 9)
+    } else {
+      model.random_world(u64(seed), most_lines: 12)
+    }
+
+    world = (if has_ties { drawn.with_ties() } else { drawn }).with_retired(u64(seed))
+    least = world.least_cost_for_needs() else continue
+    batch = world.fleet()
+    chosen = cheapest(batch)
+    expect world.plan_cost(chosen) == least
+
+    var held_back = 0, sent_back = 0
+    for at, outcome in chosen.outcomes {
+      held_back += Int(world.holds_back(at, outcome))
+      sent_back += Int(outcome is :returned(_) and world.holds_back(at, :bought_out))
+    }
+
+    contested += Int(held_back > 0 and sent_back > 0)
+  }
+
+  // The test would show little if there were seldom a choice of which retired machines stay.
+  expect contested >= 50
 }

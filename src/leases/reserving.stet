@@ -1,8 +1,10 @@
 // Does the matching's job when some offers have to be kept for needs: of the choices that meet
-// every need and save the most, it finds one that ships the fewest.
+// every need, return the most offers that are due back and then save the most, it finds one that
+// ships the fewest.
 //
 // It poses that as an assignment. An offer that's assigned to nothing closes its own line, if that
-// saves anything, so each of its bids includes the saving that it gives up. The demands are:
+// saves anything or it's due back, so each of its bids includes what that gives up. The demands
+// are:
 // - each kind of gap, which takes an offer for each gap, or else forgoes that gap's saving;
 // - each need;
 // - the reserve, which is the other offers that have to stay because of the market's limit.
@@ -27,7 +29,8 @@ pub fn best_choice(market: Market, counts: [Size], suits: [Suits]) -> Choice {
   demands.grow_by(market.gap_kind_count, 0)
 
   var supply = Supply.new()
-  for at, offer in market.offers { supply.add(bids(market, offer, suits[at], reserve)) }
+  penalty = outweighing_all(market, suits)
+  for at, offer in market.offers { supply.add(bids(market, offer, suits[at], reserve, penalty)) }
 
   // Each gap adds a candidate that stands for leaving it open.
   for gap in market.gaps {
@@ -42,24 +45,37 @@ pub fn best_choice(market: Market, counts: [Size], suits: [Suits]) -> Choice {
 
 fn gap_demand(kind: Size, reserve: Size) -> Size { reserve + 1 + kind }
 
-fn bids(market: Market, offer: Offer, suits: Suits, reserve: Size) -> List<Bid> {
-  would_ship = Int(offer.own_saving > 0)
+// An offer that's due back pays the penalty for any other use.
+fn bids(market: Market, offer: Offer, suits: Suits, reserve: Size, penalty: Cost) -> List<Bid> {
+  var given_up = weigh(market, offer.own_saving, -Int(offer.would_return()))
+  if offer.is_due_back { given_up += penalty }
   var free = copy suits.free
   if offer.is_limited { free.push(reserve) }
 
   [
-    Bid { demands: free, cost: weigh(market, offer.own_saving, -would_ship) },
-    Bid { demands: suits.costly, cost: weigh(market, offer.own_saving + suits.cost, -would_ship) },
+    Bid { demands: free, cost: given_up },
+    Bid { demands: suits.costly, cost: given_up + weigh(market, suits.cost, shipped: 0) },
     Bid {
       demands: market.fits[offer.kind].map(kind => gap_demand(kind, reserve)),
-      cost: weigh(market, offer.own_saving + offer.filling_cost, 1 - would_ship),
+      cost: given_up + weigh(market, offer.filling_cost, shipped: 1),
     },
   ]
 }
 
 // To break ties, each machine that's shipped weighs 1, and a cent weighs more than all of them.
-fn weigh(market: Market, cost: Money, shipped: Int) -> Cost {
+fn weigh(market: Market, cost: Money, shipped: Int) -> i128 {
   i128(cost.units) * (market.offers.size + 1) + shipped
+}
+
+// More than the weights of any two choices can differ by.
+fn outweighing_all(market: Market, suits: [Suits]) -> Cost {
+  var total: i128 = 1
+  for gap in market.gaps { total += weigh(market, max(gap.saving, 0), shipped: 0) }
+  for at, offer in market.offers {
+    total += weigh(market, offer.own_saving.abs() + offer.filling_cost + suits[at].cost, shipped: 1)
+  }
+
+  total
 }
 
 // `met` has the demand that each offer meets, and then whether each gap is left open.
@@ -76,7 +92,7 @@ fn read_choice(market: Market, met: [Size?], reserve: Size) -> Choice {
 
   for at, offer in market.offers {
     match met[at] {
-      none => if offer.own_saving > 0 { choice.uses[at] = :closes_own_line }
+      none => if offer.would_return() { choice.uses[at] = :closes_own_line }
       some(need) if need < reserve => choice.kept_for[at] = need
       some(demand) if demand > reserve =>
         choice.uses[at] = :fills(to_fill[demand].pop() else panic("a gap isn't left open for it"))
