@@ -16,6 +16,7 @@ data Options {
   date: Date,          // the day of the settlement, as YYYY-MM-DD
   keep: u32 = 0,       // how many working machines have to stay
   needs: cli.File?,    // which machines have to stay, and until when, in CSV
+  retire: List<Text>,  // a lease to close in full, even if that costs more
 }
 
 type Command =
@@ -27,7 +28,10 @@ data Settle {
   json: Bool,  // print JSON
 }
 
-Options is cli.Cli { command as "COMMAND", date as "--on DATE" }
+Options is cli.Cli {
+  command as "COMMAND", date as "--on DATE", retire as "--retire LEASE"
+}
+
 Settle is cli.Cli
 
 data BadInput { message: Text }
@@ -45,7 +49,8 @@ fn read_fleet(options: Options) -> Fleet {
   lessor = read_file(options.terms, text => handback.read_terms(text))
   lines = read_file(options.schedule, text => handback.read_schedule(text, lessor.specs))
   machines = read_file(options.machines, text => handback.read_machines(text, lessor.specs))
-  fleet = Fleet.new(lessor, lines, machines, options.date, options.keep)
+  fleet =
+    Fleet.new(lessor, lines, machines, options.date, options.keep).with_retired(options.retire)
   needs_file = options.needs else return fleet
   fleet.with_needs(read_file(needs_file, text => handback.read_needs(text, lessor.specs)))
 }

@@ -357,9 +357,13 @@ fn settled(options: Str) -> Text {
   rows = papers.kept else panic("needs were given")
   to_buy = papers.due_at_ends else panic("needs were given")
   kept = rows.map(row => "{row.need}:{row.machine}").join(" ")
+  "{kept} | {outline(papers)} {to_buy}"
+}
+
+fn outline(papers: Settlement) -> Text {
   shipped = papers.packing_list.map(parcel => "{parcel.machine}>{parcel.closes}").join(" ")
   rented = papers.lines.filter(entry => entry.state is :rented).map(entry => "{entry.serial}")
-  "{kept} | {shipped} | {rented.join(" ")} | {papers.due_now} {papers.rent_after} {to_buy}"
+  "{shipped} | {rented.join(" ")} | {papers.due_now} {papers.rent_after}"
 }
 
 test "the best machines are kept for a need, and count toward --keep" with scenarios {
@@ -496,4 +500,109 @@ test "a caller's choice of machines to keep is checked alike, quoted or settled"
   papers = handback.settle(batch, other)
   expect papers.due_now == 5108.00 and papers.due_at_ends == 520.00
   expect handback.quote_lines(batch, other).count(quote => quote.kept_for == 0) == 2
+}
+
+// What's shipped for which line, what stays rented, the amount due and the rent. Any other line is
+// bought out.
+fn retired(options: Str = "--retire Sales") -> Text {
+  outline(json.decode<Settlement>(handback("settle --json {options}").stdout))
+}
+
+const sales_retired: Str = "S2>S2 S3>S3 OLD1>S4 D1>D1 D2>D2 |  | 5881.75 0.00"
+
+test "a retired lease is closed in full" with scenarios {
+  with_demo(() => {
+    expect retired() == sales_retired
+    papers = handback("settle --retire Sales")
+    expect_line(papers, "Sales S1 bought out 263.25 260.00 0.00 50.00 573.25")
+    expect_line(papers, "Working machines left: 2")
+    expect handback("settle --retire Sales --retire Sales") == papers
+    expect handback("settle --retire Sales --retire Design") == papers
+    expect handback("settle --retire Design --retire Sales") == papers
+    expect retired("--retire Design") == "S2>S2 S3>S3 OLD1>S4 D1>D1 D2>D2 | S1 | 5308.50 32.50"
+  })
+}
+
+test "a retired line has no price for renting, and stand-ins don't change" with scenarios {
+  with_demo(() => {
+    compared = handback("compare --retire Sales")
+    expect_line(compared, "Sales S1 bought out S1 (it's in use) - 573.25 -")
+    expect_line(compared, "Sales S2 returned S2 200.50 573.25 -")
+    expect_line(compared, "Sales S3 returned S3 245.50 573.25 -")
+    expect_line(compared, "Sales S4 (lost) returned OLD1 325.50 573.25 -")
+    expect_line(compared, "Design D1 returned D1 651.40 1,529.60 1,044.00")
+    expect handback("stand-ins S4 --retire Sales") == CommandResult { stdout: demo_stand_ins }
+  })
+}
+
+test "a retired machine goes back at a loss, unless the lessor won't take it" with scenarios {
+  s3 = "S3,leased,spare,dent,,i5,8,1.5,us"
+  with_demo(() => {
+    write_file("machines", demo_machines.replace(s3, "S3,leased,broken,dead_board,,i5,8,1.5,us"))
+    expect retired() == "S2>S2 S3>S3 OLD1>S4 D1>D1 D2>D2 |  | 6316.75 0.00"
+    expect_line(handback("compare --retire Sales"), "Sales S3 returned S3 680.50 573.25 -")
+
+    write_file("machines", demo_machines.replace(s3, "S3,leased,spare,dent,,i5,8,1.5,uk"))
+    expect retired() == "S2>S2 OLD1>S4 D1>D1 D2>D2 |  | 6209.50 0.00"
+  })
+}
+
+test "a retired machine goes back on its own line sooner than on a dearer one" with scenarios {
+  with_demo(() => {
+    write_file("machines", demo_machines.replace("scratches,,i5,16", "scratches,,i7,32"))
+    expect retired() == sales_retired
+    papers = handback("settle")
+    expect_line(papers, "S2 Design D4 substitute scratches")
+    expect_line(papers, "Sales S2 bought out 263.25 260.00 0.00 50.00 573.25")
+  })
+}
+
+test "a retired line that's lost is bought out if no substitute can go" with scenarios {
+  expected = "S2>S2 S3>S3 D1>D1 D2>D2 |  | 6219.50 0.00"
+  with_demo(() => {
+    expect retired("--retire Sales --keep 3") == expected
+    write_file("terms", demo_terms.replace("owned_or_leased", "nothing"))
+    expect retired() == expected
+  })
+}
+
+test "another lease's machines stay rented for a need" with scenarios {
+  with_demo(() => {
+    expect settled("--retire Sales {needs("design,2,,i7,32,,")}")
+      == "design:D1 design:D2 | S2>S2 S3>S3 OLD1>S4 | D1 D2 | 4313.95 116.00 0.00"
+  })
+}
+
+test "a retired machine that --keep or a need can't do without is bought out" with scenarios {
+  with_demo(() => {
+    expect retired("--retire Sales --keep 5") == "S2>S2 S3>S3 | D1 D2 | 4651.70 116.00"
+    expect retired("--retire Sales --keep 6") == "S2>S2 | D1 D2 | 4979.45 116.00"
+    expect retired("--retire Sales --keep 7") == " | D1 D2 | 5352.20 116.00"
+    expect settled("--retire Sales --needs needs")
+      == "analysts:S2 design:D1 design:D2 | S3>S3 OLD1>S4 | D1 D2 | 4686.70 116.00 0.00"
+  })
+}
+
+test "a lease that's on no line is bad input" with scenarios {
+  (command, lease) = (each("settle", "compare", "stand-ins S4"), each("Marketing", "sales"))
+  with_demo(() => {
+    refusal = refused("can't retire the lease \"{lease}\", which is on no line")
+    expect handback("{command} --retire {lease}") == refusal
+    expect handback("{command} --retire Sales --retire {lease}") == refusal
+  })
+}
+
+test "a caller may buy out a retired line, but not leave it rented" {
+  batch = demo_fleet(needed: 0).with_retired(["Sales"])
+  cheapest = handback.cheapest_plan(batch)
+  (s1, s2) = (0, 1)
+
+  var renting = copy cheapest
+  renting.outcomes[s1] = :rented
+  expect_breach(batch, renting, :must_close(s1))
+
+  var buying = copy cheapest
+  buying.outcomes[s2] = :bought_out
+  expect handback.settle(batch, buying).due_now == 6254.50
+  expect handback.quote_lines(batch, buying).size == 8
 }
