@@ -1,6 +1,6 @@
 #!/bin/sh
 # Runs each command on 100,000 lines in 100 batches, with a tenth of their machines lost, both
-# without needs and with ten.
+# without needs and with ten, and then with leases retired.
 set -eu
 
 scratch=$(mktemp -d)
@@ -82,3 +82,21 @@ for team in 0 1 2 3 4 5 6 7 8 9; do [ "$(grep -c "^team$team " out)" -eq 6000 ];
 awk '$1 ~ /^team/ { print $2 } $4 == "original" || $4 == "substitute" { print $1 }' out > placed
 [ "$(grep -c '^S' placed)" -eq 90000 ]
 [ -z "$(sort placed | uniq -d)" ]
+
+# Retiring 30 batches sends back all 27,000 of their machines, and leaves none of their lines open.
+retire=$(awk 'BEGIN { for (i = 0; i < 30; i++) print "--retire L" i }')
+handback settle $retire > out
+[ "$(grep -Ec '^S[0-9]+ +L[12]?[0-9] .* original' out)" -eq 27000 ]
+[ "$(grep -Ec '^L[12]?[0-9] +S.* (returned|bought out) ' out)" -eq 30000 ]
+handback stand-ins S0 > before
+handback stand-ins S0 $retire | cmp - before
+
+# With every batch retired, more machines are due back than --keep or the needs let go.
+retire=$(awk 'BEGIN { for (i = 0; i < 100; i++) print "--retire L" i }')
+handback compare $retire > out
+[ "$(grep -c ' -$' out)" -eq 100000 ]
+[ "$(grep -Ec '^L[0-9]+ +S[0-9]+ +returned ' out)" -eq 40000 ]
+
+handback settle $retire --needs needs.csv > out
+[ "$(grep -c '^team' out)" -eq 60000 ]
+grep -q '^Monthly rent: 0.00 ' out
