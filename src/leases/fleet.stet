@@ -254,6 +254,7 @@ pub fn Fleet.with_retired(take self, leases: [Text]) -> Fleet fails Problem {
       and every lease: Text { result.retired.has(lease) == leases.has(lease) }
   }
 
+  if leases.is_empty() { return Fleet { ..self, retired: Set() } }
   on_schedule = Set.of(@lines.map(line => line.lease))
   for lease in leases {
     if not on_schedule.has(lease) { fail :unknown_lease(lease) }

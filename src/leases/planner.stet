@@ -88,12 +88,6 @@ pub fn stand_in_cost(fleet: Fleet, machine: Size) -> Money {
   cost
 }
 
-// What standing in adds to the plan. A retired line's buyout adds nothing, as it can't be rented.
-fn filling_cost(fleet: Fleet, machine: Size) -> Money {
-  is_retired = fleet.line_of(machine) is some(line) and fleet.is_retired(line)
-  if is_retired { handover_cost(fleet, machine) } else { stand_in_cost(fleet, machine) }
-}
-
 fn handover_cost(fleet: Fleet, machine: Size) -> Money {
   fleet.terms.substitutes.fee + fleet.damage_charge(machine) + fleet.machines[machine].value
 }
@@ -125,29 +119,29 @@ fn market(fleet: Fleet, lost: [Size]) -> Market {
       List<Size>()
     }
 
-    offers.push(Offer {
-      kind: offer_kinds.get_or_insert(fits, offer_kinds.size),
-      is_limited: machine.works(),
-      own_saving: own_saving(fleet, at),
-      filling_cost: filling_cost(fleet, at),
-      is_due_back: is_due_back(fleet, at),
-    })
+    offers.push(offer_of(fleet, at, kind: offer_kinds.get_or_insert(fits, offer_kinds.size)))
   }
 
   limit = fleet.machines.count(machine => machine.works()) - fleet.needed
   Market { offers, gaps, gap_kind_count: wanted.count(), fits: offer_kinds.keys(), limit }
 }
 
-fn is_due_back(fleet: Fleet, machine: Size) -> Bool {
-  line = fleet.line_of(machine) else return false
-  fleet.is_retired(line) and eligibility.refusal(fleet, line, machine) is none
-}
+// A leased machine's prices are set against holding on to its line. A retired line is held only by
+// buying it, so there the buyout adds nothing to standing in.
+fn offer_of(fleet: Fleet, machine: Size, kind: Size) -> Offer {
+  var offer = Offer {
+    kind,
+    is_limited: fleet.machines[machine].works(),
+    own_saving: 0,
+    filling_cost: handover_cost(fleet, machine),
+  }
 
-// What's saved by sending a machine back on its own line, where that's allowed. It's a loss only on
-// a retired line, since no other would be returned for one.
-fn own_saving(fleet: Fleet, machine: Size) -> Money {
-  line = fleet.line_of(machine) else return 0
-  if eligibility.refusal(fleet, line, machine) is not none { return 0 }
-  saving = holding(fleet, line).cost - pricing.return_cost(fleet, line, machine)
-  if fleet.is_retired(line) { saving } else { max(saving, 0) }
+  line = fleet.line_of(machine) else return offer
+  held = holding(fleet, line).cost
+  offer.filling_cost += pricing.buyout_cost(fleet, line) - held
+  if eligibility.refusal(fleet, line, machine) is not none { return offer }
+
+  is_due_back = fleet.is_retired(line)
+  saving = held - pricing.return_cost(fleet, line, machine)
+  Offer { ..offer, is_due_back, own_saving: if is_due_back { saving } else { max(saving, 0) } }
 }
