@@ -82,14 +82,15 @@ pub fn read_needs(text: Str, scales: Scales) -> List<Need> fails BadSheet {
   sheets.read_needs(text, scales)
 }
 
-// No other plan that keeps the rules costs less.
+// Sends back as many of the retired leases' machines on their own lines as the rules allow. No
+// other plan that does so and keeps the rules costs less.
 pub fn cheapest_plan(fleet: Fleet) -> Plan {
   claim keeps_rules(fleet, result)
 
   planner.cheapest(fleet)
 }
 
-// Whether a plan keeps the lessor's terms and the customer's needs.
+// Whether a plan keeps the lessor's terms and the customer's needs, and rents no retired line.
 pub spec fn keeps_rules(fleet: Fleet, chosen: Plan) -> Bool { plan.keeps_rules(fleet, chosen) }
 
 // Writes the cheapest plan's packing list, charges and new rent.

@@ -232,6 +232,14 @@ pub proof fn stand_ins_are_paid_for(
   claim entry.state is :bought_out
 }
 
+// A retired lease is off our books: the papers leave none of its lines open, and no rent to pay.
+pub proof fn retired_leases_are_closed(fleet: Fleet, papers: Settlement, entry: Entry) {
+  require is_sound(fleet, papers), papers.lines.has(entry), fleet.retired.has(entry.lease)
+
+  claim entry.state is :returned | :bought_out
+  claim entry.rent_after == 0
+}
+
 // What the plan's rules say of its kept machines holds in the papers too.
 proof fn kept_machines_stay(
   fleet: Fleet,
