@@ -18,7 +18,7 @@ tmp/handback stand-ins S4 $files --on 2027-01-15
 | `compare` | [What each line costs to return, buy or keep renting](demo/compare.txt), with the cheapest to close first |
 | `stand-ins SERIAL` | [Which machines may stand in for a lost one](demo/stand-ins.txt), and why the others may not |
 
-`--on` is the day of the settlement, and `--keep` is how many working machines you still need, counting those in use. `--needs` says [which kinds, and for how long](#needs). The command exits with 1 for bad input, 2 for a wrong command line and 3 if output was lost.
+`--on` is the day of the settlement, and `--keep` is how many working machines you still need, counting those in use. `--needs` says [which kinds, and for how long](#needs), and `--retire` [closes a whole lease](#retiring-a-lease). The command exits with 1 for bad input, 2 for a wrong command line and 3 if output was lost.
 
 ## The three files
 
@@ -87,6 +87,33 @@ The JSON has those as `kept` and `due_at_ends`. `compare` gains a "Kept for" col
 
 Needs that can't all be met at once are bad input, with a message such as "analysts and design take 4 machines and only 3 suit".
 
+## Retiring a lease
+
+Every command takes an optional `--retire LEASE`, once for each lease that has to close in full, even if that costs more. Spell the name as the schedule does. One that's on no line is bad input.
+
+| A retired line whose machine is | Is |
+|-|-|
+| Spare or broken, and the lessor takes it on that line | Returned with that machine, even if buying it or sending it as a substitute would be cheaper |
+| Lost | Returned with a substitute or bought out, whichever makes the plan cheaper |
+| In use, or refused by the lessor | Bought out |
+
+The rest of the plan is the cheapest that this allows. In the demo, S1 is in use and cheaper to rent, but `tmp/handback settle $files --on 2027-01-15 --retire Sales` buys it out in [the papers](demo/settle-retire.txt):
+
+```text
+Lease   Line       Outcome       Rent  Residual  Damage   Fees   Due now
+Sales   S1         bought out  263.25    260.00    0.00  50.00    573.25
+Sales   S2         returned    175.50      0.00    0.00  25.00    200.50
+Sales   S3         returned    175.50      0.00   45.00  25.00    245.50
+Sales   S4 (lost)  returned    175.50      0.00    0.00  60.00    235.50
+…
+Due now: 5,881.75
+Monthly rent: 0.00 (was 362.00)
+```
+
+`--keep` and the needs come first. If they can't be met without some of a retired lease's spares, as few as possible stay, and are bought out. With `--keep 6` that's S3, and with the demo's needs it's S2.
+
+`compare` shows `-` for renting a retired line. Its other prices, and `stand-ins`, take no account of retiring.
+
 ## How choices are priced
 
 | Choice | Due now | Also counted when choosing |
@@ -95,7 +122,7 @@ Needs that can't all be met at once are bad input, with a message such as "analy
 | Buy out | A share of the remaining rent, the fee and the residual | |
 | Keep renting | Nothing | The remaining rent, and the cheaper ending: the residual, or handing the machine back as it is today. If it's kept for a need beyond its lease, the ending is the residual |
 
-A leased machine that stands in has its own line bought out, and what that adds is counted in the cost of standing in.
+A leased machine that stands in has its own line bought out, and what that adds is counted in the cost of standing in. If that line is retired, the plan counts nothing for it, since the line can't be rented anyway.
 
 ## The library
 
@@ -115,15 +142,19 @@ pub fn downsize(terms_json: Str, schedule_csv: Str, machines_csv: Str, day: Date
 pub fn keep_two_until(fleet: Fleet, until: Date) -> Settlement {
   handback.settle_cheapest(fleet.with_needs([Need { name: "office", count: 2, until }]))
 }
+
+pub fn retire_sales(fleet: Fleet) -> Settlement {
+  handback.settle_cheapest(fleet.with_retired(["Sales"]))
+}
 ```
 
-`with_needs` takes needs that are built in code, as here, or read by `handback.read_needs`.
+`with_needs` takes needs that are built in code, as here, or read by `handback.read_needs`. `with_retired` takes the list of leases to retire.
 
-To overrule a choice, change the `Plan` that `handback.cheapest_plan` returns and pass it to `handback.settle`, which refuses a plan that breaks a rule. A plan has `outcomes`, one for each line, and `kept`, which pairs needs with machines by their positions. `quote_lines` and `quote_machines` give the prices behind `compare` and `stand-ins`. `quote_lines` refuses such a plan too, and fails with the same `Breach` as `settle`.
+To overrule a choice, change the `Plan` that `handback.cheapest_plan` returns and pass it to `handback.settle`, which refuses a plan that breaks a rule. A plan has `outcomes`, one for each line, and `kept`, which pairs needs with machines by their positions. `quote_lines` and `quote_machines` give the prices behind `compare` and `stand-ins`. `quote_lines` refuses such a plan too, and fails with the same `Breach` as `settle`. Your plan may buy out a retired line that we'd have returned, but one that leaves it rented is refused with `must_close`.
 
 100,000 lines in 100 batches of like machines take about a second, with a tenth of them lost. Variety costs far more than size. With four specifications, the same fleet takes about 8 seconds in 1,000 batches, and 20 if each machine differs from its batch. If no two lines are alike, 10,000 take about 4 seconds and 20,000 take 30.
 
-With ten needs, 10,000 lines in 100 batches, a tenth of them lost, were measured to settle in 0.1 seconds, or up to 0.7 if each machine and each lease's end differs from its batch. 100,000 lines took 1 to 2 seconds, or up to 17. The needs took from half to nearly all of the working machines.
+With ten needs, 10,000 lines in 100 batches, a tenth of them lost, were measured to settle in 0.1 seconds, or up to 0.7 if each machine and each lease's end differs from its batch. 100,000 lines took 1 to 2 seconds, or up to 17. The needs took from half to nearly all of the working machines. Retiring anything from one to all 100 of the batches made little difference to the time for 100,000 lines, with needs or without.
 
 ## What's proved, and what's tested
 
@@ -136,6 +167,7 @@ These are proved of every settlement that the library returns:
 - No shipped machine has damage that the lessor refuses. A substitute closes only a lost line, and only if the terms accept it.
 - A broken machine stands in only with damage on the packing list.
 - No line stays rented after its lease has ended, or if it's lost and the terms forbid that.
+- No line of a retired lease stays rented, and none has any rent left to pay.
 - Each line has the state and the machine that the plan chose, and each parcel lists its machine's damage.
 - Each line is billed what the table above says is due now, to the cent. That covers the count of payments left, and the rounding.
 - The amount due is the sum of the lines' charges, and the new rent is that of the lines still rented.
@@ -145,6 +177,7 @@ These are proved of every settlement that the library returns:
 These are proved too:
 - `Fleet.new` keeps the records that it's given unchanged. It refuses them just when a serial is repeated, a machine's ownership disagrees with the schedule, a specification is negative, the terms can't compare a specification or price a machine's damage, or too few machines work.
 - `Fleet.with_needs` keeps the needs unchanged, and changes nothing else. It refuses a blank or repeated name, an `until` before the settlement, and a specification that's negative or that the terms can't compare. The only other reason that it gives is that too few machines suit.
+- `Fleet.with_retired` retires just the leases that it's given, and changes nothing else. It refuses them just when one is on no line, and names such a one.
 - `settle` refuses a plan only if it breaks a rule, or if the rent, the amount due or the sum to buy is too large to hold. `settle_cheapest` fails only for the latter.
 - `quote_lines` refuses just the plans that break a rule, with the reason that `settle` gives.
 - In the quotes behind `compare` and `stand-ins`, a machine has a price just when it may close that line. `stand-ins` quotes each machine once. `compare` quotes each line once, and prices renting it just when it may stay rented.
@@ -154,13 +187,15 @@ These are checked at run time:
 - A ranked list is checked for a repeated word, in any spelling, whenever one is made. Terms that have one are refused. Building one in code panics, unless you use `Ranking.of`.
 - So are the terms for damage, for a kind that's spelled in two ways, and each `Serial`, for having the spelling that `Serial.read` gives.
 
-The proofs begin at the records that are given to `Fleet.new` and `with_needs`, and stop at the values that the library returns. They're about calls that return, so they don't rule out a panic. These are only tested:
+The proofs begin at the records that are given to `Fleet.new`, `with_needs` and `with_retired`, and stop at the values that the library returns. They're about calls that return, so they don't rule out a panic. These are only tested:
 - That the plan is the cheapest, and how ties are broken. Its cost is compared with a separate model's search of every plan, for fleets of up to 12 lines with all four kinds of specification, blanks, and leases that end on any day. The matching is also compared with a plain min-cost flow, for up to 39 machines, on what it saves and how few it ships.
 - That no other plan that meets the needs costs less. The model tries every way to keep machines for up to three needs and 9 lines, also with amounts that make many ties. The solver for needs is compared with a plain min-cost flow, and with the matching on 100,000 lines.
+- That a retired lease's machines go back on their own lines, as many as `--keep` and the needs allow, and that the rest of the plan is the cheapest. These are compared with the model's search, for up to 12 lines, or 9 with needs, also with many ties.
+- That retiring changes no price in `compare` but that of renting, and nothing in `stand-ins`.
 - That needs are refused for too few machines just when they can't all be met, and the group and the numbers that are named. These are compared with the model too.
 - The order of the kept machines, and which need `compare` names for a line.
 - The costs that are only counted when choosing, the amounts and order of the quotes, and which machine `compare` names for a line. They're compared with worked examples and the same model.
 - That `quote_lines` doesn't panic on a bad plan. It's tried on each single change to the model's cheapest plans, including a wrong length and a machine that doesn't exist.
 - Which reason is given for a machine that may not close a line.
 - That two spellings of one serial are read as one machine, and which ranked words count as two spellings of one. The proofs take different serials to be different machines.
-- Reading the files, and printing the results. The model's fleets are run from the files to the JSON, and the text is compared with the demo's. Needs are run from their file in worked examples.
+- Reading the files, and printing the results. The model's fleets are run from the files to the JSON, and the text is compared with the demo's. Needs are run from their file, and `--retire` from the command line, in worked examples.

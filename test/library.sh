@@ -23,13 +23,21 @@ test "the demo is settled" {
   expect papers.packing_list.map(parcel => parcel.machine) == ["OLD1", "D1", "D2"]
 }
 
-test "the demo keeps two machines past every lease" {
+fn demo() -> Fleet {
   lessor = handback.read_terms(terms)
   lines = handback.read_schedule(schedule, lessor.specs)
   machines = handback.read_machines(on_hand, lessor.specs)
-  fleet = Fleet.new(lessor, lines, machines, Date.of(2027, 1, 15) else panic("that's a date"))
-  papers = keep_two_until(fleet, Date.of(2029, 1, 1) else panic("that's a date"))
+  Fleet.new(lessor, lines, machines, Date.of(2027, 1, 15) else panic("that's a date"))
+}
+
+test "the demo keeps two machines past every lease" {
+  papers = keep_two_until(demo(), Date.of(2029, 1, 1) else panic("that's a date"))
   expect papers.kept is some(rows) and rows.map(row => row.machine) == ["OLD1", "OLD2"]
+}
+
+test "the demo retires a lease" {
+  papers = retire_sales(demo())
+  expect papers.due_now == 5881.75 and papers.rent_after == 0
 }
 END
 stet test src/example.tests

@@ -12,6 +12,7 @@ const demo_comparison: Str = embed "../../demo/compare.txt"
 const demo_stand_ins: Str = embed "../../demo/stand-ins.txt"
 const demo_needs: Str = embed "../../demo/needs.csv"
 const demo_needs_settlement: Str = embed "../../demo/settle-needs.txt"
+const demo_retired_settlement: Str = embed "../../demo/settle-retire.txt"
 
 fn with_demo(scene: fn()) {
   files: List<(Str, [u8])> = [
@@ -514,6 +515,7 @@ test "a retired lease is closed in full" with scenarios {
   with_demo(() => {
     expect retired() == sales_retired
     papers = handback("settle --retire Sales")
+    expect papers == CommandResult { stdout: demo_retired_settlement }
     expect_line(papers, "Sales S1 bought out 263.25 260.00 0.00 50.00 573.25")
     expect_line(papers, "Working machines left: 2")
     expect handback("settle --retire Sales --retire Sales") == papers
