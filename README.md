@@ -163,7 +163,7 @@ These are proved of every settlement that the library returns:
 - A substitute is known to meet or exceed each specification that its line names. No machine goes back on a line that it's known to fall short of.
 - Each line appears once, as returned, bought out or still rented. It's returned just when a machine on the packing list closes it.
 - No line stays rented if its own machine is shipped. A leased machine that stands in has its own line bought out.
-- No machine in use is shipped, and at least as many working machines stay as you need.
+- No machine in use is shipped, and at least as many working machines stay as you need on the day of the settlement.
 - No shipped machine has damage that the lessor refuses. A substitute closes only a lost line, and only if the terms accept it.
 - A broken machine stands in only with damage on the packing list.
 - No line stays rented after its lease has ended, or if it's lost and the terms forbid that.
@@ -172,7 +172,7 @@ These are proved of every settlement that the library returns:
 - Each line is billed what the table above says is due now, to the cent. That covers the count of payments left, and the rounding.
 - The amount due is the sum of the lines' charges, and the new rent is that of the lines still rented.
 - Every need has exactly its count of suitable, working machines, none shipped and none counted twice. They're the ones that the plan chose.
-- A machine that's needed beyond its lease is bought out, or else the papers say to buy it on its lease's last day, for its residual. They say that of no other machine, and what's to buy at lease ends is the sum of those residuals.
+- A machine that's kept for a need beyond its lease is bought out, or else the papers say to buy it on its lease's last day, for its residual. They say that of no other machine, and what's to buy at lease ends is the sum of those residuals.
 
 These are proved too:
 - `Fleet.new` keeps the records that it's given unchanged. It refuses them just when a serial is repeated, a machine's ownership disagrees with the schedule, a specification is negative, the terms can't compare a specification or price a machine's damage, or too few machines work.
@@ -180,22 +180,24 @@ These are proved too:
 - `Fleet.with_retired` retires just the leases that it's given, and changes nothing else. It refuses them just when one is on no line, and names such a one.
 - `settle` refuses a plan only if it breaks a rule, or if the rent, the amount due or the sum to buy is too large to hold. `settle_cheapest` fails only for the latter.
 - `quote_lines` refuses just the plans that break a rule, with the reason that `settle` gives.
-- In the quotes behind `compare` and `stand-ins`, a machine has a price just when it may close that line. `stand-ins` quotes each machine once. `compare` quotes each line once, and prices renting it just when it may stay rented.
+- In the quotes behind `compare` and `stand-ins`, each machine that's named has a price just when it may close that line. `stand-ins` quotes each machine once. `compare` quotes each line once, and prices renting it just when it may stay rented.
 
 These are checked at run time:
 - The search for the cheapest plan isn't proved. `handback.cheapest_plan` checks its plan against the rules on every call, for `settle` and `compare` alike, and would panic sooner than return a bad one. That check is proved to refuse just the plans that break a rule.
 - A ranked list is checked for a repeated word, in any spelling, whenever one is made. Terms that have one are refused. Building one in code panics, unless you use `Ranking.of`.
 - So are the terms for damage, for a kind that's spelled in two ways, and each `Serial`, for having the spelling that `Serial.read` gives.
 
-The proofs begin at the records that are given to `Fleet.new`, `with_needs` and `with_retired`, and stop at the values that the library returns. They're about calls that return, so they don't rule out a panic. These are only tested:
+The proofs begin at the records that are given to `Fleet.new`, `with_needs` and `with_retired`, and stop at the values that the library returns. They're about calls that return, so they don't rule out a panic. They also take two spellings to be two things, however alike they look. So a line whose lease's name has a stray invisible character isn't retired with the rest.
+
+These are only tested:
 - That the plan is the cheapest, and how ties are broken. Its cost is compared with a separate model's search of every plan, for fleets of up to 12 lines with all four kinds of specification, blanks, and leases that end on any day. The matching is also compared with a plain min-cost flow, for up to 39 machines, on what it saves and how few it ships.
 - That no other plan that meets the needs costs less. The model tries every way to keep machines for up to three needs and 9 lines, also with amounts that make many ties. The solver for needs is compared with a plain min-cost flow, and with the matching on 100,000 lines.
 - That a retired lease's machines go back on their own lines, as many as `--keep` and the needs allow, and that the rest of the plan is the cheapest. These are compared with the model's search, for up to 12 lines, or 9 with needs, also with many ties.
-- That retiring changes no price in `compare` but that of renting, and nothing in `stand-ins`.
+- That retiring changes nothing in `stand-ins`, and that for the same plan it changes no price in `compare` but that of renting. If it changes the plan, a lost line may be quoted with another substitute, or with none.
 - That needs are refused for too few machines just when they can't all be met, and the group and the numbers that are named. These are compared with the model too.
 - The order of the kept machines, and which need `compare` names for a line.
 - The costs that are only counted when choosing, the amounts and order of the quotes, and which machine `compare` names for a line. They're compared with worked examples and the same model.
 - That `quote_lines` doesn't panic on a bad plan. It's tried on each single change to the model's cheapest plans, including a wrong length and a machine that doesn't exist.
 - Which reason is given for a machine that may not close a line.
-- That two spellings of one serial are read as one machine, and which ranked words count as two spellings of one. The proofs take different serials to be different machines.
+- That two spellings of one serial are read as one machine, and which ranked words count as two spellings of one.
 - Reading the files, and printing the results. The model's fleets are run from the files to the JSON, and the text is compared with the demo's. Needs are run from their file, and `--retire` from the command line, in worked examples.
