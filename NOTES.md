@@ -1,8 +1,7 @@
 # Notes
 
 ## Open questions
-- What if `--keep` or a need can't be met once a retired lease's spares have gone back? The ticket sends each one back, but rules 5 and 11 outrank it. So as few as possible stay, and their lines are bought out. The command doesn't refuse. In the demo, `--retire Sales` buys out S2 under the demo's needs, and S3 under `--keep 6`.
-- Should `compare` price a retired line's machine lower as a substitute, since its line is bought out anyway? The ticket names no change to that price, so it's still the one that `stand-ins` gives. The plan itself does count the buyout as paid anyway.
+None.
 
 ## Rules that must always hold
 1. No machine closes more than one lease line. So a serial has just one spelling.
@@ -24,7 +23,8 @@
 - A leased substitute has its own line bought out, since nobody can give away what they only rent.
 - Lines close one by one, under one set of terms. There's no minimum or fee for a whole lease, even a retired one.
 - An unneeded machine stays if it's cheaper to rent to the end, or to buy, unless its lease is retired.
-- A retired lease's spare or broken machine goes back on its own line if the lessor takes it there, whatever that costs. It stays only where no other machine could make up `--keep` or a need. If there's a choice of which stay, the cheapest plan decides.
+- A retired lease's spare or broken machine goes back on its own line if the lessor takes it there, whatever that costs.
+- `--keep` and the needs outrank sending a retired spare back. It stays only where no other machine could make them up, and its line is then bought out. If there's a choice of which stay, the cheapest plan decides.
 - A retired lease's machine that the lessor won't take on its own line is bought out, and may still stand in for a lost one.
 - A caller's plan may close a retired line in any way that the other rules allow.
 - A lease to retire is named exactly as on the schedule, so `Sales` and `sales` are two leases.
@@ -40,6 +40,7 @@
 - Damage is charged each time that it's listed. A kind that's both priced and refused is refused. Terms that spell one kind in two ways, such as `liquid` and `Liquid`, aren't accepted.
 - Renting a line wins a tie with buying it, and no machine is shipped for no saving: of the cheapest plans, one that ships the fewest is chosen.
 - `compare` quotes a lost line that isn't returned with the cheapest substitute that the plan leaves, even if that machine is needed, or is quoted for another line.
+- `compare` prices a retired line's machine as a substitute just as `stand-ins` does, which takes no account of retiring. The plan itself counts that line's buyout as paid anyway.
 - Serials, and `same` specifications in the CSV files, match whatever their case, the encoding or width of their letters, the kind or number of spaces in a gap, and any invisible characters. A cell with nothing visible is blank. Other words have to be as the terms spell them.
 - A repeated serial is refused. So is a leased machine that's on no line, or an owned one that's on a line, since a mistyped serial would otherwise pass as a loss.
 - A specification or a kind of damage that the terms don't list is refused. The machines' other columns are ignored.
