@@ -1,5 +1,5 @@
 // These tests run the real main on a simulated machine that starts with the files in demo/.
-import handback { Breach, Entry, Keeping, Outcome, Plan, Settlement, Specs }
+import handback { Breach, Entry, Keeping, Line, Machine, Need, Outcome, Plan, Settlement, Specs }
 import json
 import server/scenarios { CommandResult, run_command, write_file }
 import ../leases/model
@@ -607,4 +607,58 @@ test "a caller may buy out a retired line, but not leave it rented" {
   buying.outcomes[s2] = :bought_out
   expect handback.settle(batch, buying).due_now == 6254.50
   expect handback.quote_lines(batch, buying).size == 8
+}
+
+fn demo_with(take lines: List<Line>, take machines: List<Machine>) -> Fleet {
+  demo = demo_fleet()
+  Fleet.new(demo.terms, lines, machines, demo.date)
+}
+
+// The demo's machines, with this keyboard put in by code. OLD2's is UK.
+fn machines_typed(keyboard: Str) -> List<Machine> {
+  var machines = copy demo_fleet().machines
+  for edit machine in machines {
+    machine.specs["keyboard"] = :word(if machine.serial == "OLD2" { "UK" } else { keyboard })
+  }
+
+  machines
+}
+
+const demo_outline: Str = "S2>S2 S3>S3 OLD1>S4 D1>D1 D2>D2 | S1 | 5308.50 32.50"
+
+fn expect_demo_answers(batch: Fleet) {
+  (s4, old2) = (3, 7)
+  expect outline(handback.settle_cheapest(batch)) == demo_outline
+  expect handback.quote_machines(batch, s4).first_where(quote => quote.machine == old2)?.answer
+    == :refused(:falls_short("keyboard"))
+}
+
+test "a keyboard that's read matches one that's built in code" {
+  (in_file, in_code) = each(("US", "US"), ("us", "Us"))
+  demo = demo_fleet()
+  read_lines = handback.read_schedule(demo_schedule.replace(",us", ",{in_file}"), demo.terms.specs)
+  expect_demo_answers(demo_with(read_lines, machines_typed(in_code)))
+
+  var lines = copy demo.lines
+  for edit line in lines { line.specs["keyboard"] = :word(in_code) }
+  on_hand = handback.read_machines(demo_machines.replace(",us", ",{in_file}"), demo.terms.specs)
+  expect_demo_answers(demo_with(lines, on_hand))
+}
+
+fn office_with(keyboard: Str) -> Fleet {
+  var office = Need { name: "office", count: 1 }
+  office.specs["keyboard"] = :word(keyboard)
+  demo_fleet(needed: 0).with_needs([office])
+}
+
+test "a need that's built in code matches the keyboards that are read" {
+  papers = handback.settle_cheapest(office_with("US"))
+  expect papers.kept is some(rows) and rows.map(row => row.machine) == ["S1"]
+  expect outline(papers) == demo_outline
+}
+
+test "a keyboard that's built in code with nothing visible is refused" {
+  expect office_with(" ") fails problem and "{problem}" == "office: its keyboard can't be blank"
+  expect demo_with(demo_fleet().lines, machines_typed("")) fails problem
+    and "{problem}" == "S1: its keyboard can't be blank"
 }
