@@ -17,6 +17,7 @@ None.
 11. Every need has its full count of suitable, working machines, none shipped and none counted twice.
 12. A machine that's needed beyond its lease is bought out, or the papers say to buy it.
 13. No line of a retired lease stays rented.
+14. The same records give the same answers, whether they're read from files or built in code.
 
 ## Other rules
 - A substitute closes only a lost line. A line whose own machine is on hand, even ruined, is returned with that machine or not at all.
@@ -41,7 +42,7 @@ None.
 - Renting a line wins a tie with buying it, and no machine is shipped for no saving: of the cheapest plans, one that ships the fewest is chosen.
 - `compare` quotes a lost line that isn't returned with the cheapest substitute that the plan leaves, even if that machine is needed, or is quoted for another line.
 - `compare` prices a retired line's machine as a substitute just as `stand-ins` does, which takes no account of retiring. The plan itself counts that line's buyout as paid anyway.
-- Serials, and `same` specifications in the CSV files, match whatever their case, the encoding or width of their letters, the kind or number of spaces in a gap, and any invisible characters. A cell with nothing visible is blank. Other words have to be as the terms spell them.
+- Serials, and `same` specifications from files or from code, match whatever their case, the encoding or width of their letters, the kind or number of spaces in a gap, and any invisible characters. A cell with nothing visible is blank, but such a `same` word that's built in code is refused. Other words have to be as the terms spell them.
 - A repeated serial is refused. So is a leased machine that's on no line, or an owned one that's on a line, since a mistyped serial would otherwise pass as a loss.
 - A specification or a kind of damage that the terms don't list is refused. The machines' other columns are ignored.
 - An amount is from 0 to 10,000,000,000 with at most two decimal places, and a specification's number has at most four.

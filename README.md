@@ -150,6 +150,8 @@ pub fn retire_sales(fleet: Fleet) -> Settlement {
 
 `with_needs` takes needs that are built in code, as here, or read by `handback.read_needs`. `with_retired` takes the list of leases to retire.
 
+A `same` word matches as it does between two files, whether its line, machine or need was read or built in code. So the Fleet holds it in one spelling, such as `us` for `US`. One with nothing visible in it is refused: leave the specification out instead. Ranked words and kinds of damage have to be spelled as in the terms.
+
 To overrule a choice, change the `Plan` that `handback.cheapest_plan` returns and pass it to `handback.settle`, which refuses a plan that breaks a rule. A plan has `outcomes`, one for each line, and `kept`, which pairs needs with machines by their positions. `quote_lines` and `quote_machines` give the prices behind `compare` and `stand-ins`. `quote_lines` refuses such a plan too, and fails with the same `Breach` as `settle`. Your plan may buy out a retired line that we'd have returned, but one that leaves it rented is refused with `must_close`.
 
 100,000 lines in 100 batches of like machines take about a second, with a tenth of them lost. Variety costs far more than size. With four specifications, the same fleet takes about 8 seconds in 1,000 batches, and 20 if each machine differs from its batch. If no two lines are alike, 10,000 take about 4 seconds and 20,000 take 30.
@@ -175,8 +177,8 @@ These are proved of every settlement that the library returns:
 - A machine that's kept for a need beyond its lease is bought out, or else the papers say to buy it on its lease's last day, for its residual. They say that of no other machine, and what's to buy at lease ends is the sum of those residuals.
 
 These are proved too:
-- `Fleet.new` keeps the records that it's given unchanged. It refuses them just when a serial is repeated, a machine's ownership disagrees with the schedule, a specification is negative, the terms can't compare a specification or price a machine's damage, or too few machines work.
-- `Fleet.with_needs` keeps the needs unchanged, and changes nothing else. It refuses a blank or repeated name, an `until` before the settlement, and a specification that's negative or that the terms can't compare. The only other reason that it gives is that too few machines suit.
+- `Fleet.new` keeps the records that it's given unchanged, except that each `same` word gets its one spelling. It refuses them just when a serial is repeated, a machine's ownership disagrees with the schedule, a specification is negative, a `same` word has nothing visible, the terms can't compare a specification or price a machine's damage, or too few machines work.
+- `Fleet.with_needs` keeps the needs in the same way, and changes nothing else. It refuses a blank or repeated name, an `until` before the settlement, and a specification that `Fleet.new` would refuse. The only other reason that it gives is that too few machines suit.
 - `Fleet.with_retired` retires just the leases that it's given, and changes nothing else. It refuses them just when one is on no line, and names such a one.
 - `settle` refuses a plan only if it breaks a rule, or if the rent, the amount due or the sum to buy is too large to hold. `settle_cheapest` fails only for the latter.
 - `quote_lines` refuses just the plans that break a rule, with the reason that `settle` gives.
@@ -187,7 +189,7 @@ These are checked at run time:
 - A ranked list is checked for a repeated word, in any spelling, whenever one is made. Terms that have one are refused. Building one in code panics, unless you use `Ranking.of`.
 - So are the terms for damage, for a kind that's spelled in two ways, and each `Serial`, for having the spelling that `Serial.read` gives.
 
-The proofs begin at the records that are given to `Fleet.new`, `with_needs` and `with_retired`, and stop at the values that the library returns. They're about calls that return, so they don't rule out a panic. They also take two spellings to be two things, however alike they look. So a line whose lease's name has a stray invisible character isn't retired with the rest.
+The proofs begin at the records that are given to `Fleet.new`, `with_needs` and `with_retired`, and stop at the values that the library returns. They're about calls that return, so they don't rule out a panic. A line whose lease's name has a stray invisible character isn't retired with the rest.
 
 These are only tested:
 - That the plan is the cheapest, and how ties are broken. Its cost is compared with a separate model's search of every plan, for fleets of up to 12 lines with all four kinds of specification, blanks, and leases that end on any day. The matching is also compared with a plain min-cost flow, for up to 39 machines, on what it saves and how few it ships.
@@ -199,5 +201,6 @@ These are only tested:
 - The costs that are only counted when choosing, the amounts and order of the quotes, and which machine `compare` names for a line. They're compared with worked examples and the same model.
 - That `quote_lines` doesn't panic on a bad plan. It's tried on each single change to the model's cheapest plans, including a wrong length and a machine that doesn't exist.
 - Which reason is given for a machine that may not close a line.
-- That two spellings of one serial are read as one machine, and which ranked words count as two spellings of one.
+- Which texts count as two spellings of one serial or word, and which have nothing visible.
+- That a `same` word matches alike from a file and from code, on a line, a machine or a need.
 - Reading the files, and printing the results. The model's fleets are run from the files to the JSON, and the text is compared with the demo's. Needs are run from their file, and `--retire` from the command line, in worked examples.

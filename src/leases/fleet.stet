@@ -2,7 +2,7 @@
 import time { Date }
 import ./assignment { Bid, Supply }
 import ./money { Amount }
-import ./specs { Scales, Specs }
+import ./specs { Scales, Specs, is_respelled, respell }
 import ./spelling { Serial }
 import ./terms { Damage, Terms }
 
@@ -52,6 +52,7 @@ pub type Problem =
   | unknown_spec(serial: Serial, name: Text)
   | off_scale(serial: Serial, name: Text)
   | negative_spec(serial: Serial, name: Text)
+  | blank_spec(serial: Serial, name: Text)
   | unknown_damage(serial: Serial, name: Text)
   | damage_too_costly(serial: Serial)
   | too_few_working(working: Size, needed: Size)
@@ -72,6 +73,7 @@ Problem is Shown {
       :unknown_spec(serial, name) => "{serial}: {SpecFault.unknown(name)}"
       :off_scale(serial, name) => "{serial}: {SpecFault.off_scale(name)}"
       :negative_spec(serial, name) => "{serial}: {SpecFault.negative(name)}"
+      :blank_spec(serial, name) => "{serial}: {SpecFault.blank(name)}"
       :unknown_damage(serial, name) => "{serial}: the terms don't list the damage {name}"
       :damage_too_costly(serial) => "{serial}: its damage costs more than an amount can be"
       :too_few_working(working, needed) =>
@@ -96,7 +98,11 @@ fn shortage_text(needs: [Text], wanted: Int, suitable: Int) -> Text {
 }
 
 // What's wrong with the specification of this name.
-pub type SpecFault = unknown(name: Text) | off_scale(name: Text) | negative(name: Text)
+pub type SpecFault =
+  | unknown(name: Text)
+  | off_scale(name: Text)
+  | negative(name: Text)
+  | blank(name: Text)
 
 SpecFault is Shown {
   fn text(self) -> Text {
@@ -104,6 +110,7 @@ SpecFault is Shown {
       :unknown(name) => "the terms don't say how to compare {name}"
       :off_scale(name) => "its {name} isn't a value that the terms can compare"
       :negative(name) => "its {name} can't be negative"
+      :blank(name) => "its {name} can't be blank"
     }
   }
 }
@@ -150,7 +157,11 @@ spec fn has_right_owner(lines: [Line], machine: Machine) -> Bool {
 }
 
 spec fn are_comparable(scales: Scales, values: Specs) -> Bool {
-  every name, value in values { scales.get(name) is some(scale) and scale.has(value) }
+  every name, value in values {
+    scales.get(name) is some(scale)
+      and scale.has(value)
+      and not (scale is :same and value is :word(word) and spelling.looks_blank(word))
+  }
 }
 
 spec fn has_no_negatives(values: Specs) -> Bool {
@@ -168,6 +179,28 @@ spec fn can_price(damage: Damage, names: [Text]) -> Bool {
 // A kind is charged each time that it's listed. One that's only refused has no price.
 pub spec fn damage_cents(damage: Damage, names: [Text]) -> Int {
   names.sum(name => damage.charges.get(name)?.units else 0)
+}
+
+// A Fleet's records are those that it was given, but for the spelling of their `same` words.
+spec fn holds_lines(scales: Scales, given: [Line], held: [Line]) -> Bool {
+  held.size == given.size and every at, line in held {
+    identical(line, Line { ..given[at], specs: line.specs })
+      and is_respelled(scales, given[at].specs, line.specs)
+  }
+}
+
+spec fn holds_machines(scales: Scales, given: [Machine], held: [Machine]) -> Bool {
+  held.size == given.size and every at, machine in held {
+    identical(machine, Machine { ..given[at], specs: machine.specs })
+      and is_respelled(scales, given[at].specs, machine.specs)
+  }
+}
+
+spec fn holds_needs(scales: Scales, given: [Need], held: [Need]) -> Bool {
+  held.size == given.size and every at, need in held {
+    identical(need, Need { ..given[at], specs: need.specs })
+      and is_respelled(scales, given[at].specs, need.specs)
+  }
 }
 
 pub fn Fleet.new(
@@ -194,8 +227,8 @@ pub fn Fleet.new(
   // Every later proof is about the Fleet, so it has to hold just what the caller gave.
   claim if succeeds {
     identical(result.terms, terms)
-      and identical(result.lines, lines)
-      and identical(result.machines, machines)
+      and holds_lines(terms.specs, lines, result.lines)
+      and holds_machines(terms.specs, machines, result.machines)
       and result.date == date
       and result.needed == needed
       and not result.are_needs_given
@@ -220,6 +253,8 @@ pub fn Fleet.new(
   working = machines.count(machine => machine.works())
   if working < needed { fail Problem.too_few_working(working, needed) }
 
+  respell_lines(terms.specs, edit lines)
+  respell_machines(terms.specs, edit machines)
   Fleet { terms, lines, machines, date, needed, line_positions, machine_positions }
 }
 
@@ -231,10 +266,12 @@ pub fn Fleet.with_needs(take self, take needs: List<Need>) -> Fleet fails Proble
   }
 
   claim if succeeds {
-    identical(result, Fleet { ..self, needs, are_needs_given: true })
+    identical(result, Fleet { ..self, needs: result.needs, are_needs_given: true })
+      and holds_needs(@terms.specs, needs, result.needs)
   }
 
   check_needs(self, needs)
+  for edit need in needs { respell(@terms.specs, edit need.specs) }
   if shortage(self, needs) is some(short) {
     fail :too_few_suit(short.demands.map(at => needs[at].name), short.wanted, short.candidates)
   }
@@ -399,6 +436,18 @@ pub fn Fleet.damage_charge(self, machine: Size) -> Amount {
   total_damage(@terms.damage, @machines[machine]) catch _ { panic("new has added up the damage") }
 }
 
+fn respell_lines(scales: Scales, edit lines: List<Line>) {
+  claim holds_lines(scales, old lines, lines)
+
+  for edit line in lines { respell(scales, edit line.specs) }
+}
+
+fn respell_machines(scales: Scales, edit machines: List<Machine>) {
+  claim holds_machines(scales, old machines, machines)
+
+  for edit machine in machines { respell(scales, edit machine.specs) }
+}
+
 data Repeated { serial: Serial, at: Size }
 
 fn index(serials: [Serial]) -> Map<Serial, Size> {
@@ -430,6 +479,7 @@ fn check_specs(scales: Scales, serial: Serial, values: Specs) {
     :unknown(name) => fail Problem.unknown_spec(serial, name)
     :off_scale(name) => fail Problem.off_scale(serial, name)
     :negative(name) => fail Problem.negative_spec(serial, name)
+    :blank(name) => fail Problem.blank_spec(serial, name)
   }
 }
 
@@ -440,6 +490,9 @@ fn spec_fault(scales: Scales, values: Specs) -> SpecFault? {
     scale = scales.get(name) else return :unknown(name)
     if not scale.has(value) { return :off_scale(name) }
     if value is :number(number) and number < 0 { return :negative(name) }
+    if scale is :same and value is :word(word) and spelling.looks_blank(word) {
+      return :blank(name)
+    }
   }
 
   none

@@ -29,6 +29,11 @@ pub fn key(typed: Str) -> Text {
   unicode.name_key(unicode.words(unicode.nfkc(seen)).join(" "))
 }
 
+// The one spelling of a word, or none if it has nothing to see.
+pub fn read_word(typed: Str) -> Text? {
+  if looks_blank(typed) { none } else { key(typed) }
+}
+
 pub fn looks_blank(typed: Str) -> Bool { not typed.chars.any(c => is_visible(c)) }
 
 fn is_visible(c: Char) -> Bool {

@@ -3,6 +3,9 @@ fn expect_one_spelling(typed: Str) {
     some(serial) => expect Serial.read("{serial}") == serial and not looks_blank(typed)
     none => expect looks_blank(typed)
   }
+
+  // A word from a file is read twice, and one from code once.
+  if read_word(typed) is some(word) { expect read_word(word) == word }
 }
 
 test "all but a blank is a serial, which reads back as itself" (typed: Text) {
