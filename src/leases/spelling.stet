@@ -16,17 +16,26 @@ pub Serial is FromText {
 
 fn is_serial(text: Str) -> Bool { not text.is_empty() and text == in_capitals(text) }
 
-fn in_capitals(typed: Str) -> Text { unicode.nfc(unicode.upper(key(typed))) }
+fn in_capitals(typed: Str) -> Text {
+  if is_plain(typed) { typed.upper_ascii() } else { unicode.nfc(unicode.upper(key(typed))) }
+}
 
 // Two texts have one key if they differ only in case, in the kind or amount of a space, in how a
 // letter is encoded, or in characters that can't be seen.
 pub fn key(typed: Str) -> Text {
+  if is_plain(typed) { return typed.lower_ascii() }
+
   var seen = ""
   for c in typed.chars {
     if c.is_space() or is_visible(c) { seen.push_char(c) }
   }
 
   unicode.name_key(unicode.words(unicode.nfkc(seen)).join(" "))
+}
+
+// Most text is visible ASCII with single spaces inside, which can differ only in case.
+fn is_plain(typed: Str) -> Bool {
+  typed.bytes.all(byte => byte is ' '..='~') and typed.trim() == typed and not typed.contains("  ")
 }
 
 // The one spelling of a word, or none if it has nothing to see.

@@ -22,3 +22,16 @@ test "code can't make a serial in a second spelling" {
   expect Serial.of("A1") == Serial.read(" a1 ")
   expect Serial.of(each("a1", " A1", "A1\u{200b}", "")) is none
 }
+
+test "ASCII is spelled the same with an invisible character, which takes the long way" {
+  var texts: List<Text> = ["", "Ab  c", " A b", "A b ", "A b C"]
+  for code in 0..128 {
+    c = Char(u8(code))
+    texts.append(["{c}", "{c}x", "X{c}", "x{c}Y", "x{c}{c}Y", "x {c} Y"])
+  }
+
+  for typed in texts {
+    expect key(typed) == key("{typed}\u{200b}")
+    expect Serial.read(typed) == Serial.read("{typed}\u{200b}")
+  }
+}
