@@ -662,3 +662,25 @@ test "a keyboard that's built in code with nothing visible is refused" {
   expect demo_with(demo_fleet().lines, machines_typed("")) fails problem
     and "{problem}" == "S1: its keyboard can't be blank"
 }
+
+fn expect_repeat_refused(printed: CommandResult, option: Str) {
+  expect printed.exit_code == 2 and printed.stdout == ""
+  expect printed.stderr.contains("{option} was given twice")
+}
+
+test "a second --needs, --keep or --machines doesn't replace the first" with scenarios {
+  (command, second) = (each("settle", "compare", "stand-ins S4"), each("office", "needs"))
+  with_demo(() => {
+    write_file("office", "need,count,until\noffice,1,\n")
+    expect_repeat_refused(handback("{command} --needs needs --needs {second}"), "--needs")
+    expect_repeat_refused(handback("{command} --keep 6 --keep 1"), "--keep")
+    expect_repeat_refused(handback("{command} --machines machines"), "--machines")
+  })
+}
+
+test "--retire and --json may be repeated" with scenarios {
+  with_demo(() => {
+    expect retired("--retire Sales --retire Design") == sales_retired
+    expect handback("settle --json --json") == handback("settle --json")
+  })
+}
