@@ -18,7 +18,7 @@ tmp/handback stand-ins S4 $files --on 2027-01-15
 | `compare` | [What each line costs to return, buy or keep renting](demo/compare.txt), with the cheapest to close first |
 | `stand-ins SERIAL` | [Which machines may stand in for a lost one](demo/stand-ins.txt), and why the others may not |
 
-`--on` is the day of the settlement, and `--keep` is how many working machines you still need, counting those in use. `--needs` says [which kinds, and for how long](#needs), and `--retire` [closes a whole lease](#retiring-a-lease). The command exits with 1 for bad input, 2 for a wrong command line and 3 if output was lost.
+`--on` is the day of the settlement, and `--keep` is how many working machines you still need, counting those in use. `--needs` says [which kinds, and for how long](#needs), and `--retire` [closes a whole lease](#retiring-a-lease). Giving `--terms`, `--schedule`, `--machines`, `--on`, `--keep` or `--needs` twice is a wrong command line, even with the same value. The command exits with 1 for bad input, 2 for a wrong command line and 3 if output was lost.
 
 ## The three files
 
@@ -203,4 +203,4 @@ These are only tested:
 - Which reason is given for a machine that may not close a line.
 - Which texts count as two spellings of one serial or word, and which have nothing visible.
 - That a `same` word matches alike from a file and from code, on a line, a machine or a need.
-- Reading the files, and printing the results. The model's fleets are run from the files to the JSON, and the text is compared with the demo's. Needs are run from their file, and `--retire` from the command line, in worked examples.
+- Reading the command line and the files, and printing the results. The model's fleets are run from the files to the JSON, and the text is compared with the demo's. Needs are run from their file, and `--retire` from the command line, in worked examples.

@@ -678,6 +678,26 @@ test "a second --needs, --keep or --machines doesn't replace the first" with sce
   })
 }
 
+test "no option that holds one value may be repeated, before or after the command" with scenarios {
+  given = [
+    ("--terms", "terms"),
+    ("--schedule", "schedule"),
+    ("--machines", "machines"),
+    ("--on", "2027-01-15"),
+    ("--keep", "0"),
+    ("--needs", "needs"),
+  ]
+  command = each("settle", "compare", "stand-ins S4")
+  once = "{command} {given.map(((option, value)) => "{option} {value}").join(" ")}"
+  with_demo(() => {
+    expect run_command(once).exit_code == 0
+    for (option, value) in given {
+      expect_repeat_refused(run_command("{once} {option} {value}"), option)
+      expect_repeat_refused(run_command("{option}={value} {once}"), option)
+    }
+  })
+}
+
 test "--retire and --json may be repeated" with scenarios {
   with_demo(() => {
     expect retired("--retire Sales --retire Design") == sales_retired
