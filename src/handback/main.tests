@@ -704,3 +704,33 @@ test "--retire and --json may be repeated" with scenarios {
     expect handback("settle --json --json") == handback("settle --json")
   })
 }
+
+// The demo's schedule, with Sales named one way on S1's row and another on the rest.
+fn write_sales_as(on_s1: Str, on_others: Str = "Sales") {
+  renamed = demo_schedule.replace("Sales,", "{on_others},")
+  write_file("schedule", renamed.replace("{on_others},S1,", "{on_s1},S1,"))
+}
+
+test "a lease that's spelled in two ways is bad input, retired or not" with scenarios {
+  (on_s1, on_others) = each(
+    ("Sales\u{a0}", "Sales"),
+    ("Sales\u{200b}", "Sales"),
+    ("sales", "Sales"),
+    ("Cafe\u{301}", "Caf\u{e9}"),
+  )
+  with_demo(() => {
+    write_sales_as(on_s1, on_others)
+    for command in ["settle --retire {on_others}", "settle", "compare", "stand-ins S4"] {
+      printed = handback(command)
+      expect printed.exit_code == 1 and printed.stdout == ""
+      expect printed.stderr.starts_with("handback: S1 and S2 spell one lease in two ways")
+    }
+  })
+}
+
+test "a lease with another name isn't retired with Sales" with scenarios {
+  with_demo(() => {
+    write_sales_as("Sales 2")
+    expect retired("--retire Sales") == demo_outline
+  })
+}
