@@ -233,8 +233,15 @@ pub proof fn stand_ins_are_paid_for(
 }
 
 // A retired lease is off our books: the papers leave none of its lines open, and no rent to pay.
-pub proof fn retired_leases_are_closed(fleet: Fleet, papers: Settlement, entry: Entry) {
-  require is_sound(fleet, papers), papers.lines.has(entry), fleet.retired.has(entry.lease)
+// That holds however a line spells the lease's name.
+pub proof fn retired_leases_are_closed(
+  fleet: Fleet,
+  papers: Settlement,
+  lease: Text,
+  entry: Entry,
+) {
+  require is_sound(fleet, papers), papers.lines.has(entry), fleet.retired.has(lease)
+  require Serial.read(entry.lease) == Serial.read(lease)
 
   claim entry.state is :returned | :bought_out
   claim entry.rent_after == 0
