@@ -16,7 +16,7 @@ None.
 10. A plan that breaks a rule is refused, whether it's being quoted or settled.
 11. Every need has its full count of suitable, working machines, none shipped and none counted twice.
 12. A machine that's needed beyond its lease is bought out, or the papers say to buy it.
-13. No line of a retired lease stays rented.
+13. No line of a retired lease stays rented, however its row spells the name. So a lease has just one spelling.
 14. The same records give the same answers, whether they're read from files or built in code.
 
 ## Other rules
@@ -28,7 +28,8 @@ None.
 - `--keep` and the needs outrank sending a retired spare back. It stays only where no other machine could make them up, and its line is then bought out. If there's a choice of which stay, the cheapest plan decides.
 - A retired lease's machine that the lessor won't take on its own line is bought out, and may still stand in for a lost one.
 - A caller's plan may close a retired line in any way that the other rules allow.
-- A lease to retire is named exactly as on the schedule, so `Sales` and `sales` are two leases.
+- A lease to retire is named exactly as on the schedule, so `sales` doesn't retire `Sales`, and is refused.
+- Plain spaces and tabs around a CSV cell aren't part of it, so they make no second spelling of a lease. In a name that's built in code, they do.
 - The plan doesn't count on sending a substitute when a lease ends.
 - Rent is due each month on the day that the lease ends, or on the last day of a shorter month. What's due on the day of the settlement counts as paid, and nothing is prorated.
 - A share of the rent is rounded to the cent for each line, with a half going up. There's no tax, and later payments aren't discounted.

@@ -24,6 +24,8 @@ tmp/handback stand-ins S4 $files --on 2027-01-15
 
 **[The schedule](demo/schedule.csv)** has a row for each leased machine: its `lease`, `serial`, monthly `rent`, the date that the lease `ends`, and its `residual`, which is the price of keeping it at the end. Every other column is a specification, left blank where the lease doesn't name it.
 
+A lease has to be spelled the same on all its lines, whether they're read or built in code. Two names that differ only as two spellings of one serial do, such as in case, spaces or invisible characters, are bad input. The message gives the serial of a line with each.
+
 **[The machines](demo/machines.csv)** are those on hand. A lease line whose serial isn't among them is lost.
 
 | Column | Holds |
@@ -169,7 +171,7 @@ These are proved of every settlement that the library returns:
 - No shipped machine has damage that the lessor refuses. A substitute closes only a lost line, and only if the terms accept it.
 - A broken machine stands in only with damage on the packing list.
 - No line stays rented after its lease has ended, or if it's lost and the terms forbid that.
-- No line of a retired lease stays rented, and none has any rent left to pay.
+- No line of a retired lease stays rented, however it spells the lease's name, and none has any rent left to pay.
 - Each line has the state and the machine that the plan chose, and each parcel lists its machine's damage.
 - Each line is billed what the table above says is due now, to the cent. That covers the count of payments left, and the rounding.
 - The amount due is the sum of the lines' charges, and the new rent is that of the lines still rented.
@@ -177,7 +179,7 @@ These are proved of every settlement that the library returns:
 - A machine that's kept for a need beyond its lease is bought out, or else the papers say to buy it on its lease's last day, for its residual. They say that of no other machine, and what's to buy at lease ends is the sum of those residuals.
 
 These are proved too:
-- `Fleet.new` keeps the records that it's given unchanged, except that each `same` word gets its one spelling. It refuses them just when a serial is repeated, a machine's ownership disagrees with the schedule, a specification is negative, a `same` word has nothing visible, the terms can't compare a specification or price a machine's damage, or too few machines work.
+- `Fleet.new` keeps the records that it's given unchanged, except that each `same` word gets its one spelling. It refuses them just when a serial is repeated, a lease is spelled in two ways, a machine's ownership disagrees with the schedule, a specification is negative, a `same` word has nothing visible, the terms can't compare a specification or price a machine's damage, or too few machines work.
 - `Fleet.with_needs` keeps the needs in the same way, and changes nothing else. It refuses a blank or repeated name, an `until` before the settlement, and a specification that `Fleet.new` would refuse. The only other reason that it gives is that too few machines suit.
 - `Fleet.with_retired` retires just the leases that it's given, and changes nothing else. It refuses them just when one is on no line, and names such a one.
 - `settle` refuses a plan only if it breaks a rule, or if the rent, the amount due or the sum to buy is too large to hold. `settle_cheapest` fails only for the latter.
@@ -189,7 +191,7 @@ These are checked at run time:
 - A ranked list is checked for a repeated word, in any spelling, whenever one is made. Terms that have one are refused. Building one in code panics, unless you use `Ranking.of`.
 - So are the terms for damage, for a kind that's spelled in two ways, and each `Serial`, for having the spelling that `Serial.read` gives.
 
-The proofs begin at the records that are given to `Fleet.new`, `with_needs` and `with_retired`, and stop at the values that the library returns. They're about calls that return, so they don't rule out a panic. A line whose lease's name has a stray invisible character isn't retired with the rest.
+The proofs begin at the records that are given to `Fleet.new`, `with_needs` and `with_retired`, and stop at the values that the library returns. They're about calls that return, so they don't rule out a panic.
 
 These are only tested:
 - That the plan is the cheapest, and how ties are broken. Its cost is compared with a separate model's search of every plan, for fleets of up to 12 lines with all four kinds of specification, blanks, and leases that end on any day. The matching is also compared with a plain min-cost flow, for up to 39 machines, on what it saves and how few it ships.
@@ -201,6 +203,7 @@ These are only tested:
 - The costs that are only counted when choosing, the amounts and order of the quotes, and which machine `compare` names for a line. They're compared with worked examples and the same model.
 - That `quote_lines` doesn't panic on a bad plan. It's tried on each single change to the model's cheapest plans, including a wrong length and a machine that doesn't exist.
 - Which reason is given for a machine that may not close a line.
-- Which texts count as two spellings of one serial or word, and which have nothing visible.
+- Which texts count as two spellings of one serial, lease or word, and which have nothing visible.
+- Which two lines are named for a lease that's spelled in two ways.
 - That a `same` word matches alike from a file and from code, on a line, a machine or a need.
 - Reading the command line and the files, and printing the results. The model's fleets are run from the files to the JSON, and the text is compared with the demo's. Needs are run from their file, and `--retire` from the command line, in worked examples.

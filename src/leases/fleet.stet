@@ -47,6 +47,7 @@ pub fn Need.outlasts(self, line: Line, date: Date) -> Bool { (@until else date) 
 pub type Problem =
   | repeated_line(serial: Serial)
   | repeated_machine(serial: Serial)
+  | lease_spelled_twice(serial: Serial, other: Serial)  // a line with each spelling
   | not_on_schedule(serial: Serial)
   | owned_but_on_schedule(serial: Serial)
   | unknown_spec(serial: Serial, name: Text)
@@ -68,6 +69,8 @@ Problem is Shown {
     match self {
       :repeated_line(serial) => "{serial} is on more than one lease line"
       :repeated_machine(serial) => "{serial} is listed more than once among the machines"
+      :lease_spelled_twice(serial, other) =>
+        "{serial} and {other} spell one lease in two ways, which may look alike"
       :not_on_schedule(serial) => "{serial} is marked as leased, but is on no lease line"
       :owned_but_on_schedule(serial) => "{serial} is marked as owned, but is on a lease line"
       :unknown_spec(serial, name) => "{serial}: {SpecFault.unknown(name)}"
@@ -132,6 +135,10 @@ pub type Fleet {
   claim is_index(@line_positions, @lines.map(line => line.serial))
   claim is_index(@machine_positions, @machines.map(machine => machine.serial))
 
+  // A lease is retired by its exact name, so no line may hide from that under another spelling.
+  claim spells_each_lease_once(@lines)
+  claim every lease in @retired { has_lease(@lines, lease) }
+
   // A machine that passes as ours to give away is on no lease.
   claim every machine in @machines { has_right_owner(@lines, machine) }
 
@@ -150,6 +157,14 @@ pub type Fleet {
 spec fn is_index(positions: Map<Serial, Size>, serials: [Serial]) -> Bool {
   (every at, serial in serials { positions.get(serial) == at })
     and (every serial, at in positions { at < serials.size and serials[at] == serial })
+}
+
+spec fn spells_each_lease_once(lines: [Line]) -> Bool {
+  every line in lines {
+    every other in lines {
+      if Serial.read(line.lease) == Serial.read(other.lease) { line.lease == other.lease }
+    }
+  }
 }
 
 spec fn has_right_owner(lines: [Line], machine: Machine) -> Bool {
@@ -213,6 +228,7 @@ pub fn Fleet.new(
   claim succeeds
     == (lines.all_distinct(line => line.serial)
       and machines.all_distinct(machine => machine.serial)
+      and spells_each_lease_once(lines)
       and (every line in lines {
         are_comparable(terms.specs, line.specs) and has_no_negatives(line.specs)
       })
@@ -252,6 +268,7 @@ pub fn Fleet.new(
 
   working = machines.count(machine => machine.works())
   if working < needed { fail Problem.too_few_working(working, needed) }
+  check_leases(lines)
 
   respell_lines(terms.specs, edit lines)
   respell_machines(terms.specs, edit machines)
@@ -461,6 +478,29 @@ fn index(serials: [Serial]) -> Map<Serial, Size> {
   }
 
   positions
+}
+
+// Names are matched as serials are. Each is read only on the first line that has it.
+fn check_leases(lines: [Line]) fails Problem {
+  claim succeeds == spells_each_lease_once(lines)
+
+  var seen = Set<Text>(), first_lines = Map<Serial?, Size>()
+  for at, line in lines {
+    invariant every earlier in 0..at { seen.has(lines[earlier].lease) }
+    invariant every name in seen {
+      first_lines.get(Serial.read(name)) is some(first)
+        and first < at
+        and lines[first].lease == name
+    }
+
+    invariant every name, first in first_lines {
+      first < at and Serial.read(lines[first].lease) == name
+    }
+
+    if not seen.add(line.lease) { continue }
+    first = first_lines.get_or_insert(Serial.read(line.lease), at)
+    if first != at { fail :lease_spelled_twice(lines[first].serial, line.serial) }
+  }
 }
 
 // Without this, a mistyped serial would pass as one lost machine and one that's ours to give away.
