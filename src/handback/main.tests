@@ -734,3 +734,26 @@ test "a lease with another name isn't retired with Sales" with scenarios {
     expect retired("--retire Sales") == demo_outline
   })
 }
+
+test "the packing list marks a broken machine, original or substitute" with scenarios {
+  packing_list = """
+    Packing list
+    Machine        Lease   Closes  As          Damage
+    S2             Sales   S2      original    scratches
+    S3             Sales   S3      original    dent
+    OLD1 (broken)  Sales   S4      substitute  scratches
+    D1 (broken)    Design  D1      original
+    D2             Design  D2      original    dent, screen
+
+    """
+  with_demo(() => {
+    machines = machines_with_d1("D1,leased,broken,,,i7,32,1.8,us")
+    write_file("machines", machines.replace("OLD1,owned,spare", "OLD1,owned,broken"))
+    papers = handback("settle")
+    expect papers.stdout.starts_with(packing_list)
+    expect_line(papers, "Due now: 5,308.50")
+
+    flags = handback("settle --json").stdout.split_text(`"is_broken":`).list()[1..]
+    expect flags.map(rest => Text(rest.cut('}').0)) == ["false", "false", "true", "true", "false"]
+  })
+}
