@@ -757,3 +757,23 @@ test "the packing list marks a broken machine, original or substitute" with scen
     expect flags.map(rest => Text(rest.cut('}').0)) == ["false", "false", "true", "true", "false"]
   })
 }
+
+test "the printed packing list marks just the machines that are broken" with scenarios {
+  var marked = 0
+  with_demo(() => {
+    for seed in 0..100 {
+      batch = model.random_world(u64(seed), most_lines: 8).fleet()
+      write_fleet(batch)
+      printed = handback("settle", date: "{batch.date}").stdout
+      rows = printed.cut_text("\n\n").0.lines()
+      for machine in batch.machines {
+        row = rows.first_where(text => text.starts_with("{machine.serial} ")) else continue
+        is_marked = row.starts_with("{machine.serial} (broken) ")
+        expect is_marked == (machine.status is :broken)
+        marked += Int(is_marked)
+      }
+    }
+  })
+
+  expect marked >= 10
+}

@@ -25,7 +25,13 @@ pub data Settlement {
 pub Settlement is Json
 
 // A machine to ship, and the serial on the line that it closes.
-pub data Parcel { machine: Serial, lease: Text, closes: Serial, damage: List<Text> }
+pub data Parcel {
+  machine: Serial,
+  lease: Text,
+  closes: Serial,
+  damage: List<Text>,
+  is_broken: Bool = false,
+}
 
 pub data Entry {
   lease: Text,
@@ -183,6 +189,7 @@ pub spec fn is_fit_to_ship(fleet: Fleet, parcel: Parcel) -> Bool {
   any machine in fleet.machines {
     machine.serial == parcel.machine
       and machine.damage == parcel.damage
+      and parcel.is_broken == (machine.status is :broken)
       and machine.status is not :in_use
       and not (machine.status is :broken and is_undamaged_substitute(parcel))
       and any line in fleet.lines {
