@@ -18,6 +18,7 @@ None.
 12. A machine that's needed beyond its lease is bought out, or the papers say to buy it.
 13. No line of a retired lease stays rented, however its row spells the name. So a lease has just one spelling.
 14. The same records give the same answers, whether they're read from files or built in code.
+15. The packing list says of just the broken machines that they're broken.
 
 ## Other rules
 - A substitute closes only a lost line. A line whose own machine is on hand, even ruined, is returned with that machine or not at all.

@@ -41,7 +41,7 @@ Only a blank means unknown. Zero is a real number, and a negative specification 
 
 On a machine's own line, a blank specification means "as leased", both for returning it now and for handing it back at the end. A value that's given and falls short stops either. For standing in on another line, a blank meets nothing.
 
-Only listed damage is charged or shown to the lessor. So a broken machine with no damage listed never stands in, under any terms, though it may close its own line.
+The packing list marks every broken machine, original or substitute, as in `OLD1 (broken)`. In the JSON and the library, each parcel has `is_broken`. The mark isn't priced: only listed damage is charged, so the lessor may bill more. A broken machine with no damage listed never stands in, under any terms, though it may close its own line.
 
 **[The terms](demo/terms.json)** have these members. A `fee` that's left out is 0, and the two flags are true unless you say.
 
@@ -170,6 +170,7 @@ These are proved of every settlement that the library returns:
 - No machine in use is shipped, and at least as many working machines stay as you need on the day of the settlement.
 - No shipped machine has damage that the lessor refuses. A substitute closes only a lost line, and only if the terms accept it.
 - A broken machine stands in only with damage on the packing list.
+- A parcel has `is_broken` set just when its machine is broken.
 - No line stays rented after its lease has ended, or if it's lost and the terms forbid that.
 - No line of a retired lease stays rented, however it spells the lease's name, and none has any rent left to pay.
 - Each line has the state and the machine that the plan chose, and each parcel lists its machine's damage.
@@ -206,4 +207,4 @@ These are only tested:
 - Which texts count as two spellings of one serial, lease or word, and which have nothing visible.
 - Which two lines are named for a lease that's spelled in two ways.
 - That a `same` word matches alike from a file and from code, on a line, a machine or a need.
-- Reading the command line and the files, and printing the results. The model's fleets are run from the files to the JSON, and the text is compared with the demo's. Needs are run from their file, and `--retire` from the command line, in worked examples.
+- Reading the command line and the files, and printing the results. The model's fleets are run from the files to the JSON, and the text is compared with the demo's. The `(broken)` marks are read back from the text for the model's fleets. Needs are run from their file, and `--retire` from the command line, in worked examples.

@@ -182,7 +182,15 @@ test "a broken machine with no damage listed closes only its own line" with scen
   with_demo(() => {
     machines = machines_with_d1("D1,leased,broken,,,i7,32,1.8,us")
     write_file("machines", machines + "DEAD1,owned,broken,,0,i7,32,1.8,us\n")
-    expect handback("settle --keep 4") == CommandResult { stdout: demo_settlement }
+    packing_list = """
+      Packing list
+      Machine      Lease   Closes  As          Damage
+      OLD1         Sales   S4      substitute  scratches
+      D1 (broken)  Design  D1      original
+      D2           Design  D2      original    dent, screen
+      """
+    rest = demo_settlement.cut_text("\n\n").1 else panic("the charges follow")
+    expect handback("settle --keep 4") == CommandResult { stdout: "{packing_list}\n\n{rest}" }
 
     stand_ins = handback("stand-ins D4")
     expect_line(stand_ins, "D1 no, it's broken and has no damage listed -")
@@ -207,7 +215,7 @@ test "a broken machine stands in if its damage is shown and charged" with scenar
   with_demo(() => {
     write_file("machines", demo_machines + "DEAD1,owned,broken,dead_board,0,i7,32,1.8,us\n")
     papers = handback("settle --keep 4")
-    expect_line(papers, "DEAD1 Design D4 substitute dead_board")
+    expect_line(papers, "DEAD1 (broken) Design D4 substitute dead_board")
     expect_line(papers, "Due now: 4,499.30")
   })
 }
@@ -776,4 +784,12 @@ test "the printed packing list marks just the machines that are broken" with sce
   })
 
   expect marked >= 10
+}
+
+test "papers that were saved without is_broken still open" with scenarios {
+  with_demo(() => {
+    encoded = handback("settle --json").stdout
+    older = encoded.replace(`,"is_broken":false`, "")
+    expect older != encoded and json.decode<Settlement>(older) == json.decode<Settlement>(encoded)
+  })
 }

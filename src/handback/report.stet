@@ -28,7 +28,7 @@ fn packing_list(parcels: [Parcel]) -> Text {
   for parcel in parcels {
     sent_as = if parcel.machine == parcel.closes { "original" } else { "substitute" }
     rows.push([
-      "{parcel.machine}",
+      if parcel.is_broken { "{parcel.machine} (broken)" } else { "{parcel.machine}" },
       parcel.lease,
       "{parcel.closes}",
       sent_as,

@@ -30,7 +30,7 @@ pub data Parcel {
   lease: Text,
   closes: Serial,
   damage: List<Text>,
-  is_broken: Bool = false,
+  is_broken: Bool = false,  // It's shown to the lessor, and isn't priced.
 }
 
 pub data Entry {
@@ -339,6 +339,7 @@ fn packing_list(fleet: Fleet, chosen: Plan) -> List<Parcel> {
       lease: line.lease,
       closes: line.serial,
       damage: machine.damage,
+      is_broken: not machine.works(),
     })
   }
 
