@@ -110,6 +110,12 @@ pub fn World.with_retired(self, seed: u64) -> World {
   world
 }
 
+// The same world on the day that its last lease ends, with no machine needed.
+pub fn World.at_last_end(self) -> World {
+  last = @leases.map(lease => lease.ends).max() else panic("a world has a line")
+  World { ..self, date: last, needed: 0 }
+}
+
 // Makes the amounts so coarse that many plans tie. Every cost is then a multiple of 100, which
 // leaves room to count the machines that are shipped.
 pub fn World.with_ties(self) -> World {
@@ -385,11 +391,17 @@ fn World.line_price(self, at: Int, outcome: Outcome) -> Int? {
   }
 }
 
-// A leased substitute's own line has to be bought out, which may cost more than renting it would.
+// A leased substitute's own line has to be bought out, which may cost more than renting it would,
+// or than handing it back if its lease has ended.
 pub fn World.quoted_return(self, at: Int, sent: Size) -> Int? {
   cost = try @line_cost(at, :returned(sent))
   own = @laptops[sent].lease else return cost
   if own == at { return cost }
+  if @leases[own].ends <= @date {
+    handing_back = @handover_cost(@laptops[sent], own) else return cost
+    return cost + max(@leases[own].residual - handing_back, 0)
+  }
+
   renting = @line_cost(own, :rented) else return cost
   cost + max((try @line_cost(own, :bought_out)) - renting, 0)
 }

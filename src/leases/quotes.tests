@@ -43,6 +43,37 @@ test "every machine's quote for every line agrees with the model" (seed: u64) {
   }
 }
 
+// This goes by the cost of whole plans, and by no formula for a quote.
+test "once the leases have ended, a substitute's price is all that sending it adds to a plan" {
+  var leased_substitutes = 0
+  for seed in 0..500 {
+    world = model.random_world(u64(seed), most_lines: 8).at_last_end()
+    batch = world.fleet()
+    without_substitutes = List.filled_by(batch.lines.size, at => {
+      original = batch.original_of(at) else return Outcome.bought_out
+      returning = world.line_cost(at, :returned(original)) else return Outcome.bought_out
+      if returning < batch.lines[at].residual.units { :returned(original) } else { :bought_out }
+    })
+
+    before = world.cost(without_substitutes) else panic("that plan keeps the rules")
+    for lost in batch.lost_lines() {
+      for offer in for_machines(batch, lost) {
+        price = offer.cost() else continue
+        var outcomes = copy without_substitutes
+        outcomes[lost] = :returned(offer.machine)
+        if batch.line_of(offer.machine) is some(own) {
+          outcomes[own] = :bought_out
+          leased_substitutes += 1
+        }
+
+        expect world.cost(outcomes) == before - batch.lines[lost].residual.units + price.units
+      }
+    }
+  }
+
+  expect leased_substitutes >= 100
+}
+
 test "every line's quote agrees with the model" (seed: u64) {
   world = model.random_world(seed, most_lines: 12)
   batch = world.fleet()
