@@ -124,7 +124,7 @@ Monthly rent: 0.00 (was 362.00)
 | Buy out | A share of the remaining rent, the fee and the residual | |
 | Keep renting | Nothing | The remaining rent, and the cheaper ending: the residual, or handing the machine back as it is today. If it's kept for a need beyond its lease, the ending is the residual |
 
-A leased machine that stands in has its own line bought out, and what that adds is counted in the cost of standing in. If that line is retired, the plan counts nothing for it, since the line can't be rented anyway.
+A leased machine that stands in has its own line bought out, and what that adds is counted in the cost of standing in. Where its lease has ended, its price adds its residual, less what handing it back on its own line would cost (its damage and its value). It adds nothing if that's below zero, or if the lessor wouldn't take it there. If its line is retired, the plan counts nothing for it, since the line can't be rented anyway.
 
 ## The library
 
@@ -201,7 +201,7 @@ These are only tested:
 - That retiring changes nothing in `stand-ins`, and that for the same plan it changes no price in `compare` but that of renting. If it changes the plan, a lost line may be quoted with another substitute, or with none.
 - That needs are refused for too few machines just when they can't all be met, and the group and the numbers that are named. These are compared with the model too.
 - The order of the kept machines, and which need `compare` names for a line.
-- The costs that are only counted when choosing, the amounts and order of the quotes, and which machine `compare` names for a line. They're compared with worked examples and the same model.
+- The costs that are only counted when choosing, the amounts and order of the quotes, and which machine `compare` names for a line. They're compared with worked examples and the same model. Once every lease has ended, each substitute's price is also compared with what it adds to a whole plan.
 - That `quote_lines` doesn't panic on a bad plan. It's tried on each single change to the model's cheapest plans, including a wrong length and a machine that doesn't exist.
 - Which reason is given for a machine that may not close a line.
 - Which texts count as two spellings of one serial, lease or word, and which have nothing visible.

@@ -105,13 +105,9 @@ pub fn may_stay_rented(fleet: Fleet, line: Size) -> Bool {
   require line < fleet.lines.size
   claim result == may_stay_open(fleet, fleet.lines[line])
 
-  lessor_rents_on(fleet, line) and not fleet.is_retired(line)
-}
-
-// Whether the lessor would let this line stay open, even if the customer retires it.
-pub fn lessor_rents_on(fleet: Fleet, line: Size) -> Bool {
   not fleet.has_ended(line)
     and (fleet.terms.lost_may_stay_rented or fleet.original_of(line) is not none)
+    and not fleet.is_retired(line)
 }
 
 fn substitute_refusal(fleet: Fleet, machine: Size) -> Refusal? {

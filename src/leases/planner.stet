@@ -78,10 +78,11 @@ fn suits_of(fleet: Fleet, machine: Size) -> Suits {
 }
 
 // What this machine adds to the cost of a lost line's return. A leased one has to be bought first.
-// This is the price that's quoted, which takes no account of retiring.
+// That's set against letting its lease run out, even if only the ending is left. This is the price
+// that's quoted, which takes no account of retiring.
 pub fn stand_in_cost(fleet: Fleet, machine: Size) -> Money {
   var cost = handover_cost(fleet, machine)
-  if fleet.line_of(machine) is some(line) and eligibility.lessor_rents_on(fleet, line) {
+  if fleet.line_of(machine) is some(line) {
     cost += max(pricing.buyout_cost(fleet, line) - pricing.renting_cost(fleet, line), 0)
   }
 
