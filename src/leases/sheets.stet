@@ -16,6 +16,9 @@ BadSheet is Shown {
 type Name = Text where not it.is_blank(), "can't be blank"
 type Cells = Map<Text, Text>
 
+// Each `same` word that a sheet has had so far, with its one spelling. Most rows repeat a few.
+type Words = Map<Text, Text>
+
 data LineRow is csv.Csv {
   lease: Name,
   serial: Serial,
@@ -39,22 +42,24 @@ data NeedRow is csv.Csv { need: Name, count: Size, until: Text, others: Flat<Cel
 // Every column beyond a Line's own is a specification. None is ignored, since a lease's condition
 // would then go unchecked.
 pub fn read_schedule(text: Str, scales: Scales) -> List<Line> fails BadSheet {
+  var words = Words()
   rows<LineRow>(text).map(row => Line {
     lease: row.lease,
     serial: row.serial,
     rent: row.rent,
     ends: row.ends,
     residual: row.residual,
-    specs: read_specs(row.others.value, scales),
+    specs: read_specs(row.others.value, scales, edit words),
   })
 }
 
 // Columns that the terms don't name, such as a machine's user, are ignored.
 pub fn read_machines(text: Str, scales: Scales) -> List<Machine> fails BadSheet {
-  rows<MachineRow>(text).map(row => read_machine(row, scales))
+  var words = Words()
+  rows<MachineRow>(text).map(row => read_machine(row, scales, edit words))
 }
 
-fn read_machine(row: MachineRow, scales: Scales) -> Machine fails BadSheet {
+fn read_machine(row: MachineRow, scales: Scales, edit words: Words) -> Machine fails BadSheet {
   // Taken as 0, this would have a new machine given away to save a few cents.
   if row.ownership is :owned and row.status is not :in_use and row.value is none {
     fail BadSheet { message: "{row.serial} is owned and could be shipped, so it needs a value" }
@@ -74,17 +79,18 @@ fn read_machine(row: MachineRow, scales: Scales) -> Machine fails BadSheet {
       .filter(name => not name.is_blank())
       .map(name => Text(name.trim())),
     value: row.value else 0,
-    specs: read_specs(cells, scales),
+    specs: read_specs(cells, scales, edit words),
   }
 }
 
 // Every column beyond a Need's own has to be a specification, even if it's left blank.
 pub fn read_needs(text: Str, scales: Scales) -> List<Need> fails BadSheet {
+  var words = Words()
   needs = rows<NeedRow>(text).map(row => Need {
     name: row.need,
     count: row.count,
     until: read_until(row),
-    specs: read_specs(row.others.value, scales),
+    specs: read_specs(row.others.value, scales, edit words),
   })
 
   header = csv.named_reader(text, ',') catch e { fail BadSheet { message: "{e}" } }
@@ -110,20 +116,22 @@ fn rows<Row: csv.Csv + Owned>(text: Str) -> List<Row> fails BadSheet {
   }
 }
 
-fn read_specs(cells: Cells, scales: Scales) -> Specs {
+fn read_specs(cells: Cells, scales: Scales, edit words: Words) -> Specs {
   var values = Specs()
   for name, cell in cells {
-    if not spelling.looks_blank(cell) { values[name] = read_value(cell, scales.get(name)) }
+    if not spelling.looks_blank(cell) {
+      values[name] = read_value(cell, scales.get(name), edit words)
+    }
   }
 
   values
 }
 
 // A cell that doesn't suit its scale is kept as a word, which Fleet.new then refuses by name.
-fn read_value(cell: Str, scale: read Scale?) -> Value {
+fn read_value(cell: Str, scale: read Scale?, edit words: Words) -> Value {
   match scale {
     some(:at_least | :at_most) if Measure.read(cell) is some(number) => :number(number)
-    some(:same) => :word(spelling.key(cell))
+    some(:same) => :word(words.get_or_insert_by(cell, () => spelling.key(cell)))
     else => :word(cell)
   }
 }
