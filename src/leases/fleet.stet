@@ -473,6 +473,8 @@ fn index(serials: [Serial]) -> Map<Serial, Size> {
 
   var positions = Map<Serial, Size>()
   for at, serial in serials {
+    invariant is_index(positions, serials[..at])
+
     if positions.has(serial) { fail Repeated { serial, at } }
     positions[serial] = at
   }
