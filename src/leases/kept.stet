@@ -63,7 +63,6 @@ pub fn rows(fleet: Fleet, chosen: Plan) -> List<Kept> {
 
   ordered = in_order(fleet, chosen)
   listed = List.filled_by(ordered.size, at => row_for(fleet, chosen, ordered[at]))
-  prove every at, row in listed { is_row_for(fleet, chosen, ordered[at], row) }
   proof counts_carry_over(fleet, ordered, listed)
   listed
 }

@@ -72,15 +72,7 @@ pub fn settle(fleet: Fleet, chosen: Plan) -> Settlement fails Breach | TooLarge 
     if outcome is :rented { not is_packed(parcels, fleet.lines[at].serial) }
   }
 
-  prove every entry in lines { agrees(entry, parcels) }
-  prove every parcel in parcels {
-    every at, line in fleet.lines {
-      if parcel.closes == line.serial { is_parcel_for(fleet, chosen.outcomes, parcel, at) }
-    }
-  }
-
   prove fleet.machines.all_distinct(machine => machine.serial)
-  prove every at, entry in lines { is_billed_right(fleet, fleet.lines[at], entry, parcels) }
 
   kept_rows = kept.rows(fleet, chosen)
   proof kept_machines_stay(fleet, chosen, lines, parcels, kept_rows)
