@@ -1,7 +1,7 @@
 # Notes
 
 ## Open questions
-None.
+- Should a line that's built in code be refused for an empty lease name, as a row of the schedule is? Rule 14 suggests so, but no ticket names that change, so it's still accepted.
 
 ## Rules that must always hold
 1. No machine closes more than one lease line. So a serial has just one spelling.
