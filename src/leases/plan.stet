@@ -104,6 +104,8 @@ pub fn verify(fleet: Fleet, chosen: Plan) -> Size fails Breach {
     }
   }
 
+  prove rentals_are_allowed(fleet, outcomes)
+
   var working = 0
   for at, machine in fleet.machines {
     if machine.works() and not shipped[at] { working += 1 }
