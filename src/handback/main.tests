@@ -2,24 +2,15 @@
 import handback { Breach, Entry, Keeping, Line, Machine, Need, Outcome, Plan, Settlement, Specs }
 import json
 import server/scenarios { CommandResult, run_command, write_file }
+import ../demo { edited, machines_with_d1 }
 import ../leases/model
-
-const demo_terms: Str = embed "../../demo/terms.json"
-const demo_schedule: Str = embed "../../demo/schedule.csv"
-const demo_machines: Str = embed "../../demo/machines.csv"
-const demo_settlement: Str = embed "../../demo/settle.txt"
-const demo_comparison: Str = embed "../../demo/compare.txt"
-const demo_stand_ins: Str = embed "../../demo/stand-ins.txt"
-const demo_needs: Str = embed "../../demo/needs.csv"
-const demo_needs_settlement: Str = embed "../../demo/settle-needs.txt"
-const demo_retired_settlement: Str = embed "../../demo/settle-retire.txt"
 
 fn with_demo(scene: fn()) {
   files: List<(Str, [u8])> = [
-    ("terms", demo_terms),
-    ("schedule", demo_schedule),
-    ("machines", demo_machines),
-    ("needs", demo_needs),
+    ("terms", demo.terms),
+    ("schedule", demo.schedule),
+    ("machines", demo.machines),
+    ("needs", demo.needs),
   ]
   scenarios.run(main, autostart: false, files: files, scene)
 }
@@ -38,16 +29,9 @@ fn expect_line(printed: CommandResult, words: Str) {
   expect printed.stdout.lines().map(line => line.words().list().join(" ")).has(words)
 }
 
-// The demo's machines, with another row in place of D1's.
-fn machines_with_d1(row: Str) -> Text {
-  usual = "D1,leased,spare,,,i7,32,1.8,us"
-  expect demo_machines.contains(usual)
-  demo_machines.replace(usual, row)
-}
-
 test "the demo is settled" with scenarios {
   with_demo(() => {
-    expect handback("settle --keep 4") == CommandResult { stdout: demo_settlement }
+    expect handback("settle --keep 4") == CommandResult { stdout: demo.settlement }
   })
 }
 
@@ -61,13 +45,13 @@ test "a settlement can be read back from JSON" with scenarios {
 
 test "the demo's choices are compared" with scenarios {
   with_demo(() => {
-    expect handback("compare --keep 4") == CommandResult { stdout: demo_comparison }
+    expect handback("compare --keep 4") == CommandResult { stdout: demo.comparison }
   })
 }
 
 test "stand-ins are listed for a lost line alone" with scenarios {
   with_demo(() => {
-    expect handback("stand-ins s4") == CommandResult { stdout: demo_stand_ins }
+    expect handback("stand-ins s4") == CommandResult { stdout: demo.stand_ins }
     expect handback("stand-ins S1") == refused("S1 isn't lost")
     expect handback("stand-ins S9") == refused("S9 is on no lease line")
   })
@@ -77,9 +61,9 @@ test "bad input is named, and nothing is printed" with scenarios {
   with_demo(() => {
     expect handback("settle --keep 8")
       == refused("can't keep 8 working machines, with only 7 on hand")
-    write_file("machines", demo_machines.replace("S2,", "SZ,"))
+    write_file("machines", edited(demo.machines, "S2,", "SZ,"))
     expect handback("settle") == refused("SZ is marked as leased, but is on no lease line")
-    write_file("machines", demo_machines.replace(",90,", ",,"))
+    write_file("machines", edited(demo.machines, ",90,", ",,"))
     expect handback("settle")
       == refused("machines: OLD1 is owned and could be shipped, so it needs a value")
   })
@@ -87,8 +71,8 @@ test "bad input is named, and nothing is printed" with scenarios {
 
 test "an i3 isn't shipped for an i7 because the terms rank the i7 twice" with scenarios {
   with_demo(() => {
-    write_file("terms", demo_terms.replace(`["i3",`, `["i7", "i3",`))
-    write_file("machines", demo_machines + "SLOW,owned,spare,,1,i3,32,1.8,us\n")
+    write_file("terms", edited(demo.terms, `["i3",`, `["i7", "i3",`))
+    write_file("machines", demo.machines + "SLOW,owned,spare,,1,i3,32,1.8,us\n")
     expect handback(each("settle", "compare", "stand-ins D4"))
       == refused(`terms: "specs.*.ranked, line 3": can't rank a word twice`)
   })
@@ -96,9 +80,9 @@ test "an i3 isn't shipped for an i7 because the terms rank the i7 twice" with sc
 
 test "an i3 isn't shipped for an I7 because the terms spell the i7 in two ways" with scenarios {
   with_demo(() => {
-    write_file("terms", demo_terms.replace(`["i3",`, `["I7", "i3",`))
-    write_file("schedule", demo_schedule.replace(",i7,", ",I7,"))
-    write_file("machines", demo_machines + "SLOW,owned,spare,,1,i3,32,1.8,us\n")
+    write_file("terms", edited(demo.terms, `["i3",`, `["I7", "i3",`))
+    write_file("schedule", edited(demo.schedule, ",i7,", ",I7,"))
+    write_file("machines", demo.machines + "SLOW,owned,spare,,1,i3,32,1.8,us\n")
     expect handback(each("settle --keep 4", "compare --keep 4", "stand-ins D4"))
       == refused(`terms: "specs.*.ranked, line 3": can't rank a word twice`)
   })
@@ -107,10 +91,10 @@ test "an i3 isn't shipped for an I7 because the terms spell the i7 in two ways" 
 test "chips with different names are ranked, and spelled as the terms spell them" with scenarios {
   cpus = `["Core m3", "i3", "i5", "i7", "Apple M3"]`
   with_demo(() => {
-    write_file("terms", demo_terms.replace(`["i3", "i5", "i7"]`, cpus))
-    expect handback("settle --keep 4") == CommandResult { stdout: demo_settlement }
+    write_file("terms", edited(demo.terms, `["i3", "i5", "i7"]`, cpus))
+    expect handback("settle --keep 4") == CommandResult { stdout: demo.settlement }
     write_file("machines", machines_with_d1("D1,leased,spare,,,Apple M3,32,1.8,us"))
-    expect handback("settle --keep 4") == CommandResult { stdout: demo_settlement }
+    expect handback("settle --keep 4") == CommandResult { stdout: demo.settlement }
     write_file("machines", machines_with_d1("D1,leased,spare,,,I7,32,1.8,us"))
     expect handback("settle") == refused("D1: its cpu isn't a value that the terms can compare")
   })
@@ -120,22 +104,22 @@ test "a machine that's listed in two spellings doesn't close two lines" with sce
   (serial, again) = each(("X1", "X1\u{200b}"), ("X 1", "X\u{a0}1"), ("BÜRO1", "büro1"))
   row = "owned,spare,,1,i7,32,1.8,us"
   with_demo(() => {
-    write_file("machines", demo_machines + "{serial},{row}\n{again},{row}\n")
+    write_file("machines", demo.machines + "{serial},{row}\n{again},{row}\n")
     expect handback("settle") == refused("{serial} is listed more than once among the machines")
   })
 }
 
 test "a mark that can't be seen doesn't make a leased machine ours to give away" with scenarios {
   with_demo(() => {
-    write_file("machines", demo_machines + "\u{200e}S4,owned,spare,,1,i7,32,1.8,us\n")
+    write_file("machines", demo.machines + "\u{200e}S4,owned,spare,,1,i7,32,1.8,us\n")
     expect handback("settle") == refused("S4 is marked as owned, but is on a lease line")
   })
 }
 
 test "refused damage isn't shipped because it's priced under another spelling" with scenarios {
   with_demo(() => {
-    priced = demo_terms.replace(`"dent"`, `"liquid": 1, "dent"`)
-    write_file("terms", priced.replace(`["liquid"]`, each(`["Liquid"]`, `["liquid "]`)))
+    priced = edited(demo.terms, `"dent"`, `"liquid": 1, "dent"`)
+    write_file("terms", edited(priced, `["liquid"]`, each(`["Liquid"]`, `["liquid "]`)))
     expect handback("settle") == refused(`terms: "damage": can't spell one kind in two ways`)
   })
 }
@@ -154,15 +138,15 @@ test "machines whose specifications are all blank go back on their own lines" wi
     """
   with_demo(() => {
     write_file("machines", patchy)
-    expect handback("settle --keep 4") == CommandResult { stdout: demo_settlement }
-    expect handback("compare --keep 4") == CommandResult { stdout: demo_comparison }
+    expect handback("settle --keep 4") == CommandResult { stdout: demo.settlement }
+    expect handback("compare --keep 4") == CommandResult { stdout: demo.comparison }
   })
 }
 
 test "a blank is as leased on a machine's own line, and unknown on another" with scenarios {
   with_demo(() => {
     write_file("machines", machines_with_d1("D1,leased,spare,,,i7,32,,us"))
-    expect handback("settle --keep 4") == CommandResult { stdout: demo_settlement }
+    expect handback("settle --keep 4") == CommandResult { stdout: demo.settlement }
     expect_line(handback("stand-ins D4"), "D1 no, its weight_kg doesn't meet the lease -")
     expect_line(handback("stand-ins S4"), "D1 yes, if its own line is bought out 721.10")
   })
@@ -189,7 +173,7 @@ test "a broken machine with no damage listed closes only its own line" with scen
       D1 (broken)  Design  D1      original
       D2           Design  D2      original    dent, screen
       """
-    rest = demo_settlement.cut_text("\n\n").1 else panic("the charges follow")
+    rest = demo.settlement.cut_text("\n\n").1 else panic("the charges follow")
     expect handback("settle --keep 4") == CommandResult { stdout: "{packing_list}\n\n{rest}" }
 
     stand_ins = handback("stand-ins D4")
@@ -204,16 +188,16 @@ test "a broken machine with no damage listed closes only its own line" with scen
 
 test "a dead machine changes nothing where the lessor takes no damaged substitutes" with scenarios {
   with_demo(() => {
-    write_file("terms", demo_terms.replace(`"may_be_damaged": true`, `"may_be_damaged": false`))
+    write_file("terms", edited(demo.terms, `"may_be_damaged": true`, `"may_be_damaged": false`))
     without_it = handback("settle --keep 4").stdout
-    write_file("machines", demo_machines + "DEAD1,owned,broken,,0,i7,32,1.8,us\n")
+    write_file("machines", demo.machines + "DEAD1,owned,broken,,0,i7,32,1.8,us\n")
     expect handback("settle --keep 4") == CommandResult { stdout: without_it }
   })
 }
 
 test "a broken machine stands in if its damage is shown and charged" with scenarios {
   with_demo(() => {
-    write_file("machines", demo_machines + "DEAD1,owned,broken,dead_board,0,i7,32,1.8,us\n")
+    write_file("machines", demo.machines + "DEAD1,owned,broken,dead_board,0,i7,32,1.8,us\n")
     papers = handback("settle --keep 4")
     expect_line(papers, "DEAD1 (broken) Design D4 substitute dead_board")
     expect_line(papers, "Due now: 4,499.30")
@@ -222,25 +206,25 @@ test "a broken machine stands in if its damage is shown and charged" with scenar
 
 test "a negative specification is bad input, and zero is a real one" with scenarios {
   with_demo(() => {
-    write_file("machines", demo_machines + "OLD3,owned,spare,,100,i7,32,0,us\n")
+    write_file("machines", demo.machines + "OLD3,owned,spare,,100,i7,32,0,us\n")
     papers = handback("settle --keep 4")
     expect_line(papers, "OLD3 Design D4 substitute")
     expect_line(papers, "Due now: 4,019.30")
 
-    write_file("machines", demo_machines + "OLD3,owned,spare,,100,i7,32,-1,us\n")
+    write_file("machines", demo.machines + "OLD3,owned,spare,,100,i7,32,-1,us\n")
     expect handback("settle --keep 4") == refused("OLD3: its weight_kg can't be negative")
 
     d4 = "D4,58.00,2028-07-01,540,i7"
-    write_file("machines", demo_machines)
-    write_file("schedule", demo_schedule.replace("{d4},32", "{d4},-0.0001"))
+    write_file("machines", demo.machines)
+    write_file("schedule", edited(demo.schedule, "{d4},32", "{d4},-0.0001"))
     expect handback("settle --keep 4") == refused("D4: its ram_gb can't be negative")
   })
 }
 
 fn demo_fleet(needed: Size = 4) -> Fleet {
-  lessor = handback.read_terms(demo_terms)
-  lines = handback.read_schedule(demo_schedule, lessor.specs)
-  machines = handback.read_machines(demo_machines, lessor.specs)
+  lessor = handback.read_terms(demo.terms)
+  lines = handback.read_schedule(demo.schedule, lessor.specs)
+  machines = handback.read_machines(demo.machines, lessor.specs)
   Fleet.new(lessor, lines, machines, Date.of(2027, 1, 15) else panic("that's a date"), needed)
 }
 
@@ -330,16 +314,16 @@ test "from the files to the printed papers, the plan costs the model's least" wi
   })
 }
 
-// Returns the option that names the file.
-fn needs(rows: Str, header: Str = "need,count,until,cpu,ram_gb,weight_kg,keyboard") -> Text {
+// Writes a file of needs, and returns the option that names it.
+fn needs_option(rows: Str, header: Str = "need,count,until,cpu,ram_gb,weight_kg,keyboard") -> Text {
   write_file("needs", "{header}\n{rows}\n")
   "--needs needs"
 }
 
 test "the demo is settled with its needs" with scenarios {
   with_demo(() => {
-    expect handback("settle --needs needs") == CommandResult { stdout: demo_needs_settlement }
-    expect handback("stand-ins S4 --needs needs") == CommandResult { stdout: demo_stand_ins }
+    expect handback("settle --needs needs") == CommandResult { stdout: demo.needs_settlement }
+    expect handback("stand-ins S4 --needs needs") == CommandResult { stdout: demo.stand_ins }
   })
 }
 
@@ -348,7 +332,7 @@ test "the papers mention needs just when a file is given, even one with no rows"
     without = handback("settle --json").stdout
     expect not without.contains("kept") and not without.contains("due_at_ends")
 
-    empty = needs("")
+    empty = needs_option("")
     encoded = handback("settle --json {empty}").stdout
     expect encoded.contains(`"kept":[]`) and encoded.contains(`"due_at_ends":0.00`)
     expect handback("settle {empty}").stdout.contains("\n\nKept for needs\n(none)\n\n")
@@ -359,41 +343,30 @@ test "the papers mention needs just when a file is given, even one with no rows"
   })
 }
 
-// What's kept, what's shipped for which line, and what stays rented. Then come the amount due, the
-// rent, and what's to buy.
-fn settled(options: Str) -> Text {
-  papers = json.decode<Settlement>(handback("settle --json {options}").stdout)
-  rows = papers.kept else panic("needs were given")
-  to_buy = papers.due_at_ends else panic("needs were given")
-  kept = rows.map(row => "{row.need}:{row.machine}").join(" ")
-  "{kept} | {outline(papers)} {to_buy}"
-}
-
-fn outline(papers: Settlement) -> Text {
-  shipped = papers.packing_list.map(parcel => "{parcel.machine}>{parcel.closes}").join(" ")
-  rented = papers.lines.filter(entry => entry.state is :rented).map(entry => "{entry.serial}")
-  "{shipped} | {rented.join(" ")} | {papers.due_now} {papers.rent_after}"
+// Runs `settle` with these options, and outlines its papers.
+fn settlement_outline(options: Str = "") -> Text {
+  demo.outline(json.decode<Settlement>(handback("settle --json {options}").stdout))
 }
 
 test "the best machines are kept for a need, and count toward --keep" with scenarios {
   with_demo(() => {
-    design = needs("design,2,,i7,32,,")
+    design = needs_option("design,2,,i7,32,,")
     expected = "design:D1 design:D2 | S2>S2 S3>S3 OLD1>S4 | S1 D1 D2 | 3740.70 148.50 0.00"
-    expect settled(design) == expected
-    expect settled("{design} --keep 4") == expected
-    expect settled("{design} --keep 6")
+    expect settlement_outline(design) == expected
+    expect settlement_outline("{design} --keep 4") == expected
+    expect settlement_outline("{design} --keep 6")
       == "design:D1 design:D2 | OLD1>S4 | S1 S2 S3 D1 D2 | 3294.70 213.50 0.00"
 
     write_file("machines", machines_with_d1("D1,leased,spare,,,,,,"))
-    expect settled(design) == expected
+    expect settlement_outline(design) == expected
     expect_line(handback("stand-ins D4 {design}"), "D1 no, its cpu doesn't meet the lease -")
   })
 }
 
 test "a machine that's needed past its lease is to be bought at the end" with scenarios {
   with_demo(() => {
-    travel = needs("travel,2,2027-10-02,,,1.5,")
-    expect settled(travel)
+    travel = needs_option("travel,2,2027-10-02,,,1.5,")
+    expect settlement_outline(travel)
       == "travel:S1 travel:S3 | S2>S2 OLD1>S4 D1>D1 D2>D2 | S1 S3 | 5063.00 65.00 520.00"
     papers = handback("settle {travel}")
     expect_line(papers, "travel S1 2027-10-01 260.00")
@@ -404,15 +377,16 @@ test "a machine that's needed past its lease is to be bought at the end" with sc
     expect_line(compared, "Sales S3 still rented S3 245.50 573.25 552.50 travel")
     expect_line(compared, "Sales S2 returned S2 200.50 573.25 292.50")
 
-    expect settled(needs("travel,3,2027-10-01,,,1.5,"))
+    expect settlement_outline(needs_option("travel,3,2027-10-01,,,1.5,"))
       == "travel:S1 travel:S2 travel:S3 | OLD1>S4 D1>D1 D2>D2 | S1 S2 S3 | 4862.50 97.50 0.00"
   })
 }
 
 test "a machine that's needed past its lease is bought now if that's cheaper" with scenarios {
   with_demo(() => {
-    design = needs("design,1,2028-07-02,i7,32,,")
-    expect settled(design) == "design:D2 | S2>S2 S3>S3 OLD1>S4 D1>D1 | S1 | 5921.70 32.50 0.00"
+    design = needs_option("design,1,2028-07-02,i7,32,,")
+    expect settlement_outline(design)
+      == "design:D2 | S2>S2 S3>S3 OLD1>S4 D1>D1 | S1 | 5921.70 32.50 0.00"
     expect_line(
       handback("compare {design}"),
       "Design D2 bought out D2 916.40 1,529.60 1,584.00 design",
@@ -424,20 +398,22 @@ test "needs get the same machines in either order" with scenarios {
   (analysts, design) = ("analysts,1,2027-12-31,,16,,", "design,2,,i7,32,,")
   rest = "S3>S3 OLD1>S4 | S1 S2 D1 D2 | 3540.20 181.00 260.00"
   with_demo(() => {
-    expect settled(needs("{analysts}\n{design}")) == "analysts:S2 design:D1 design:D2 | {rest}"
-    expect settled(needs("{design}\n{analysts}")) == "design:D1 design:D2 analysts:S2 | {rest}"
+    expect settlement_outline(needs_option("{analysts}\n{design}"))
+      == "analysts:S2 design:D1 design:D2 | {rest}"
+    expect settlement_outline(needs_option("{design}\n{analysts}"))
+      == "design:D1 design:D2 analysts:S2 | {rest}"
   })
 }
 
 test "an owned machine is kept for a long need sooner than sent as a substitute" with scenarios {
   with_demo(() => {
     office = if each(true, false) {
-      needs("office,2,2029-01-01,,,,US")
+      needs_option("office,2,2029-01-01,,,,US")
     } else {
-      needs("office,2,2029-01-01,us", header: "need,count,until,keyboard")
+      needs_option("office,2,2029-01-01,us", header: "need,count,until,keyboard")
     }
 
-    expect settled(office)
+    expect settlement_outline(office)
       == "office:S1 office:OLD1 | S2>S2 S3>S3 D1>D1 D2>D2 | S1 S4 | 5073.00 65.00 260.00"
 
     encoded = handback("settle --json {office}").stdout
@@ -451,12 +427,15 @@ test "needs that can't all be met are bad input" with scenarios {
   rows: List<Text> = ["analysts,2,,,16,,", "design,2,,i7,32,,", "london,1,,,,,uk"]
   command = each("settle", "compare", "stand-ins S4")
   with_demo(() => {
-    for row in rows { expect handback("{command} {needs(row)}").exit_code == 0 }
-    expect handback("{command} {needs(rows.join("\n"))}")
+    for row in rows {
+      expect handback("{command} {needs_option(row)}").exit_code == 0
+    }
+
+    expect handback("{command} {needs_option(rows.join("\n"))}")
       == refused("analysts and design take 4 machines and only 3 suit")
 
-    write_file("machines", demo_machines.replace("in_use,,,i5,8,1.5", "in_use,,,i5,8,"))
-    expect handback("{command} {needs("travel,3,,,,1.5,")}")
+    write_file("machines", edited(demo.machines, "in_use,,,i5,8,1.5", "in_use,,,i5,8,"))
+    expect handback("{command} {needs_option("travel,3,,,,1.5,")}")
       == refused("travel takes 3 machines and only 2 suit")
   })
 }
@@ -472,16 +451,16 @@ test "a bad need is bad input" with scenarios {
     ("design,1,,,-1,,", "design: its ram_gb can't be negative"),
   )
   with_demo(() => {
-    printed = handback("settle {needs(rows)}")
+    printed = handback("settle {needs_option(rows)}")
     expect printed.exit_code == 1 and printed.stdout == "" and printed.stderr.contains(reason)
-    expect handback("settle {needs("design,1,,red", header: "need,count,until,colour")}")
+    expect handback("settle {needs_option("design,1,,red", header: "need,count,until,colour")}")
       == refused("needs: the terms don't say how to compare colour")
   })
 }
 
 test "a need for no machines changes nothing" with scenarios {
   with_demo(() => {
-    expect settled("{needs("design,0,2027-01-15,i7,64,,")} --keep 4")
+    expect settlement_outline("{needs_option("design,0,2027-01-15,i7,64,,")} --keep 4")
       == " | OLD1>S4 D1>D1 D2>D2 | S1 S2 S3 | 4862.50 97.50 0.00"
   })
 }
@@ -491,9 +470,9 @@ fn keeping(chosen: Plan, machines: [Size]) -> Plan {
 }
 
 test "a caller's choice of machines to keep is checked alike, quoted or settled" {
-  demo = demo_fleet(needed: 0)
+  usual = demo_fleet(needed: 0)
   travel = "need,count,until,weight_kg\ntravel,2,2027-10-02,1.5"
-  batch = demo.with_needs(handback.read_needs(travel, demo.terms.specs))
+  batch = usual.with_needs(handback.read_needs(travel, usual.terms.specs))
   cheapest = handback.cheapest_plan(batch)
   (s1, s2, s3, old2) = (0, 1, 2, 7)
 
@@ -511,25 +490,18 @@ test "a caller's choice of machines to keep is checked alike, quoted or settled"
   expect handback.quote_lines(batch, other).count(quote => quote.kept_for == 0) == 2
 }
 
-// What's shipped for which line, what stays rented, the amount due and the rent. Any other line is
-// bought out.
-fn retired(options: Str = "--retire Sales") -> Text {
-  outline(json.decode<Settlement>(handback("settle --json {options}").stdout))
-}
-
-const sales_retired: Str = "S2>S2 S3>S3 OLD1>S4 D1>D1 D2>D2 |  | 5881.75 0.00"
-
 test "a retired lease is closed in full" with scenarios {
   with_demo(() => {
-    expect retired() == sales_retired
+    expect settlement_outline("--retire Sales") == demo.retired_outline
     papers = handback("settle --retire Sales")
-    expect papers == CommandResult { stdout: demo_retired_settlement }
+    expect papers == CommandResult { stdout: demo.retired_settlement }
     expect_line(papers, "Sales S1 bought out 263.25 260.00 0.00 50.00 573.25")
     expect_line(papers, "Working machines left: 2")
     expect handback("settle --retire Sales --retire Sales") == papers
     expect handback("settle --retire Sales --retire Design") == papers
     expect handback("settle --retire Design --retire Sales") == papers
-    expect retired("--retire Design") == "S2>S2 S3>S3 OLD1>S4 D1>D1 D2>D2 | S1 | 5308.50 32.50"
+    expect settlement_outline("--retire Design")
+      == "S2>S2 S3>S3 OLD1>S4 D1>D1 D2>D2 | S1 | 5308.50 32.50"
   })
 }
 
@@ -541,26 +513,27 @@ test "a retired line has no price for renting, and stand-ins don't change" with 
     expect_line(compared, "Sales S3 returned S3 245.50 573.25 -")
     expect_line(compared, "Sales S4 (lost) returned OLD1 325.50 573.25 -")
     expect_line(compared, "Design D1 returned D1 651.40 1,529.60 1,044.00")
-    expect handback("stand-ins S4 --retire Sales") == CommandResult { stdout: demo_stand_ins }
+    expect handback("stand-ins S4 --retire Sales") == CommandResult { stdout: demo.stand_ins }
   })
 }
 
 test "a retired machine goes back at a loss, unless the lessor won't take it" with scenarios {
   s3 = "S3,leased,spare,dent,,i5,8,1.5,us"
   with_demo(() => {
-    write_file("machines", demo_machines.replace(s3, "S3,leased,broken,dead_board,,i5,8,1.5,us"))
-    expect retired() == "S2>S2 S3>S3 OLD1>S4 D1>D1 D2>D2 |  | 6316.75 0.00"
+    write_file("machines", edited(demo.machines, s3, "S3,leased,broken,dead_board,,i5,8,1.5,us"))
+    expect settlement_outline("--retire Sales")
+      == "S2>S2 S3>S3 OLD1>S4 D1>D1 D2>D2 |  | 6316.75 0.00"
     expect_line(handback("compare --retire Sales"), "Sales S3 returned S3 680.50 573.25 -")
 
-    write_file("machines", demo_machines.replace(s3, "S3,leased,spare,dent,,i5,8,1.5,uk"))
-    expect retired() == "S2>S2 OLD1>S4 D1>D1 D2>D2 |  | 6209.50 0.00"
+    write_file("machines", edited(demo.machines, s3, "S3,leased,spare,dent,,i5,8,1.5,uk"))
+    expect settlement_outline("--retire Sales") == "S2>S2 OLD1>S4 D1>D1 D2>D2 |  | 6209.50 0.00"
   })
 }
 
 test "a retired machine goes back on its own line sooner than on a dearer one" with scenarios {
   with_demo(() => {
-    write_file("machines", demo_machines.replace("scratches,,i5,16", "scratches,,i7,32"))
-    expect retired() == sales_retired
+    write_file("machines", edited(demo.machines, "scratches,,i5,16", "scratches,,i7,32"))
+    expect settlement_outline("--retire Sales") == demo.retired_outline
     papers = handback("settle")
     expect_line(papers, "S2 Design D4 substitute scratches")
     expect_line(papers, "Sales S2 bought out 263.25 260.00 0.00 50.00 573.25")
@@ -570,25 +543,25 @@ test "a retired machine goes back on its own line sooner than on a dearer one" w
 test "a retired line that's lost is bought out if no substitute can go" with scenarios {
   expected = "S2>S2 S3>S3 D1>D1 D2>D2 |  | 6219.50 0.00"
   with_demo(() => {
-    expect retired("--retire Sales --keep 3") == expected
-    write_file("terms", demo_terms.replace("owned_or_leased", "nothing"))
-    expect retired() == expected
+    expect settlement_outline("--retire Sales --keep 3") == expected
+    write_file("terms", edited(demo.terms, "owned_or_leased", "nothing"))
+    expect settlement_outline("--retire Sales") == expected
   })
 }
 
 test "another lease's machines stay rented for a need" with scenarios {
   with_demo(() => {
-    expect settled("--retire Sales {needs("design,2,,i7,32,,")}")
+    expect settlement_outline("--retire Sales {needs_option("design,2,,i7,32,,")}")
       == "design:D1 design:D2 | S2>S2 S3>S3 OLD1>S4 | D1 D2 | 4313.95 116.00 0.00"
   })
 }
 
 test "a retired machine that --keep or a need can't do without is bought out" with scenarios {
   with_demo(() => {
-    expect retired("--retire Sales --keep 5") == "S2>S2 S3>S3 | D1 D2 | 4651.70 116.00"
-    expect retired("--retire Sales --keep 6") == "S2>S2 | D1 D2 | 4979.45 116.00"
-    expect retired("--retire Sales --keep 7") == " | D1 D2 | 5352.20 116.00"
-    expect settled("--retire Sales --needs needs")
+    expect settlement_outline("--retire Sales --keep 5") == "S2>S2 S3>S3 | D1 D2 | 4651.70 116.00"
+    expect settlement_outline("--retire Sales --keep 6") == "S2>S2 | D1 D2 | 4979.45 116.00"
+    expect settlement_outline("--retire Sales --keep 7") == " | D1 D2 | 5352.20 116.00"
+    expect settlement_outline("--retire Sales --needs needs")
       == "analysts:S2 design:D1 design:D2 | S3>S3 OLD1>S4 | D1 D2 | 4686.70 116.00 0.00"
   })
 }
@@ -618,8 +591,8 @@ test "a caller may buy out a retired line, but not leave it rented" {
 }
 
 fn demo_with(take lines: List<Line>, take machines: List<Machine>) -> Fleet {
-  demo = demo_fleet()
-  Fleet.new(demo.terms, lines, machines, demo.date)
+  usual = demo_fleet()
+  Fleet.new(usual.terms, lines, machines, usual.date)
 }
 
 // The demo's machines, with this keyboard put in by code. OLD2's is UK.
@@ -632,24 +605,22 @@ fn machines_typed(keyboard: Str) -> List<Machine> {
   machines
 }
 
-const demo_outline: Str = "S2>S2 S3>S3 OLD1>S4 D1>D1 D2>D2 | S1 | 5308.50 32.50"
-
 fn expect_demo_answers(batch: Fleet) {
   (s4, old2) = (3, 7)
-  expect outline(handback.settle_cheapest(batch)) == demo_outline
+  expect demo.outline(handback.settle_cheapest(batch)) == demo.usual_outline
   expect handback.quote_machines(batch, s4).first_where(quote => quote.machine == old2)?.answer
     == :refused(:falls_short("keyboard"))
 }
 
 test "a keyboard that's read matches one that's built in code" {
   (in_file, in_code) = each(("US", "US"), ("us", "Us"))
-  demo = demo_fleet()
-  read_lines = handback.read_schedule(demo_schedule.replace(",us", ",{in_file}"), demo.terms.specs)
+  usual = demo_fleet()
+  read_lines = handback.read_schedule(edited(demo.schedule, ",us", ",{in_file}"), usual.terms.specs)
   expect_demo_answers(demo_with(read_lines, machines_typed(in_code)))
 
-  var lines = copy demo.lines
+  var lines = copy usual.lines
   for edit line in lines { line.specs["keyboard"] = :word(in_code) }
-  on_hand = handback.read_machines(demo_machines.replace(",us", ",{in_file}"), demo.terms.specs)
+  on_hand = handback.read_machines(edited(demo.machines, ",us", ",{in_file}"), usual.terms.specs)
   expect_demo_answers(demo_with(lines, on_hand))
 }
 
@@ -662,7 +633,7 @@ fn office_with(keyboard: Str) -> Fleet {
 test "a need that's built in code matches the keyboards that are read" {
   papers = handback.settle_cheapest(office_with("US"))
   expect papers.kept is some(rows) and rows.map(row => row.machine) == ["S1"]
-  expect outline(papers) == demo_outline
+  expect demo.outline(papers) == "office:S1 | {demo.usual_outline} 0.00"
 }
 
 test "a keyboard that's built in code with nothing visible is refused" {
@@ -708,15 +679,15 @@ test "no option that holds one value may be repeated, before or after the comman
 
 test "--retire and --json may be repeated" with scenarios {
   with_demo(() => {
-    expect retired("--retire Sales --retire Design") == sales_retired
+    expect settlement_outline("--retire Sales --retire Design") == demo.retired_outline
     expect handback("settle --json --json") == handback("settle --json")
   })
 }
 
 // The demo's schedule, with Sales named one way on S1's row and another on the rest.
 fn write_sales_as(on_s1: Str, on_others: Str = "Sales") {
-  renamed = demo_schedule.replace("Sales,", "{on_others},")
-  write_file("schedule", renamed.replace("{on_others},S1,", "{on_s1},S1,"))
+  renamed = edited(demo.schedule, "Sales,", "{on_others},")
+  write_file("schedule", edited(renamed, "{on_others},S1,", "{on_s1},S1,"))
 }
 
 test "a lease that's spelled in two ways is bad input, retired or not" with scenarios {
@@ -739,7 +710,7 @@ test "a lease that's spelled in two ways is bad input, retired or not" with scen
 test "a lease with another name isn't retired with Sales" with scenarios {
   with_demo(() => {
     write_sales_as("Sales 2")
-    expect retired("--retire Sales") == demo_outline
+    expect settlement_outline("--retire Sales") == demo.usual_outline
   })
 }
 
@@ -756,7 +727,7 @@ test "the packing list marks a broken machine, original or substitute" with scen
     """
   with_demo(() => {
     machines = machines_with_d1("D1,leased,broken,,,i7,32,1.8,us")
-    write_file("machines", machines.replace("OLD1,owned,spare", "OLD1,owned,broken"))
+    write_file("machines", edited(machines, "OLD1,owned,spare", "OLD1,owned,broken"))
     papers = handback("settle")
     expect papers.stdout.starts_with(packing_list)
     expect_line(papers, "Due now: 5,308.50")
@@ -796,7 +767,7 @@ test "papers that were saved without is_broken still open" with scenarios {
 
 // The demo's machines with an owned i7, and S2 as one too, at this value.
 fn write_rivals(s2_value: Str = "") {
-  machines = demo_machines.replace("scratches,,i5,16", "scratches,{s2_value},i7,32")
+  machines = edited(demo.machines, "scratches,,i5,16", "scratches,{s2_value},i7,32")
   write_file("machines", machines + "OLD3,owned,spare,,100,i7,32,1.8,us\n")
 }
 
@@ -832,7 +803,7 @@ test "the residual adds nothing if the machine would be bought anyway" with scen
     expect prices("stand-ins D4").starts_with("OLD3 473.20, S2 673.20,")
 
     write_rivals()
-    write_file("schedule", demo_schedule.replace("{s2},us", "{s2},uk"))
+    write_file("schedule", edited(demo.schedule, "{s2},us", "{s2},uk"))
     expect prices("stand-ins D4").starts_with("S2 373.20, OLD3 473.20,")
   })
 }
@@ -840,7 +811,7 @@ test "the residual adds nothing if the machine would be bought anyway" with scen
 test "compare prices a substitute whose lease has ended as stand-ins does" with scenarios {
   with_demo(() => {
     expect prices("stand-ins S4") == "OLD1 125.00, S2 295.00, S3 295.00, D1 572.80, D2 572.80"
-    write_file("machines", demo_machines.replace("OLD1,owned,spare", "OLD1,owned,in_use"))
+    write_file("machines", edited(demo.machines, "OLD1,owned,spare", "OLD1,owned,in_use"))
     expect_line(
       handback("compare --keep 7", date: sales_end),
       "Sales S4 (lost) bought out S2 295.00 260.00 -",
