@@ -1,11 +1,13 @@
-// These tests run the real main on a simulated machine that starts with the files in demo/.
+// Tests the command line, and has the helpers that the files in tests/ share. Each of those runs
+// the command to test one subject.
 import handback { Entry, Outcome, Settlement, Specs }
 import json
 import server/scenarios { CommandResult, run_command, write_file }
 import ../demo { edited, machines_with_d1 }
 import ../leases/model
 
-fn with_demo(scene: fn()) {
+// Runs the real main on a simulated machine that starts with the files in demo/.
+pub fn with_demo(scene: fn()) {
   files: List<(Str, [u8])> = [
     ("terms", demo.terms),
     ("schedule", demo.schedule),
@@ -15,16 +17,30 @@ fn with_demo(scene: fn()) {
   scenarios.run(main, autostart: false, files: files, scene)
 }
 
-fn handback(command: Str, date: Str = "2027-01-15") -> CommandResult {
+pub fn handback(command: Str, date: Str = "2027-01-15") -> CommandResult {
   run_command("{command} --terms terms --schedule schedule --machines machines --on {date}")
 }
 
-fn refused(message: Str) -> CommandResult {
+// Runs `settle` with these options, and outlines its papers.
+pub fn settlement_outline(options: Str = "") -> Text {
+  demo.outline(json.decode<Settlement>(handback("settle --json {options}").stdout))
+}
+
+// Writes a file of needs, and returns the option that names it.
+pub fn needs_option(
+  rows: Str,
+  header: Str = "need,count,until,cpu,ram_gb,weight_kg,keyboard",
+) -> Text {
+  write_file("needs", "{header}\n{rows}\n")
+  "--needs needs"
+}
+
+pub fn refused(message: Str) -> CommandResult {
   CommandResult { exit_code: 1, stderr: "handback: {message}\n" }
 }
 
 // Expects a line with these words, however its columns are spaced.
-fn expect_line(printed: CommandResult, words: Str) {
+pub fn expect_line(printed: CommandResult, words: Str) {
   expect printed.exit_code == 0
   expect printed.stdout.lines().map(line => line.words().list().join(" ")).has(words)
 }
@@ -284,242 +300,6 @@ test "from the files to the printed papers, the plan costs the model's least" wi
       expect outcomes.size == batch.lines.size
       expect world.cost(outcomes) is some(cost) and world.least_cost_by_merging() == cost
     }
-  })
-}
-
-// Writes a file of needs, and returns the option that names it.
-fn needs_option(rows: Str, header: Str = "need,count,until,cpu,ram_gb,weight_kg,keyboard") -> Text {
-  write_file("needs", "{header}\n{rows}\n")
-  "--needs needs"
-}
-
-test "the demo is settled with its needs" with scenarios {
-  with_demo(() => {
-    expect handback("settle --needs needs") == CommandResult { stdout: demo.needs_settlement }
-    expect handback("stand-ins S4 --needs needs") == CommandResult { stdout: demo.stand_ins }
-  })
-}
-
-test "the papers mention needs just when a file is given, even one with no rows" with scenarios {
-  with_demo(() => {
-    without = handback("settle --json").stdout
-    expect not without.contains("kept") and not without.contains("due_at_ends")
-
-    empty = needs_option("")
-    encoded = handback("settle --json {empty}").stdout
-    expect encoded.contains(`"kept":[]`) and encoded.contains(`"due_at_ends":0.00`)
-    expect handback("settle {empty}").stdout.contains("\n\nKept for needs\n(none)\n\n")
-    expect_line(
-      handback("compare {empty}"),
-      "Lease Line Outcome Machine Return Buy Keep renting Kept for",
-    )
-  })
-}
-
-// Runs `settle` with these options, and outlines its papers.
-fn settlement_outline(options: Str = "") -> Text {
-  demo.outline(json.decode<Settlement>(handback("settle --json {options}").stdout))
-}
-
-test "the best machines are kept for a need, and count toward --keep" with scenarios {
-  with_demo(() => {
-    design = needs_option("design,2,,i7,32,,")
-    expected = "design:D1 design:D2 | S2>S2 S3>S3 OLD1>S4 | S1 D1 D2 | 3740.70 148.50 0.00"
-    expect settlement_outline(design) == expected
-    expect settlement_outline("{design} --keep 4") == expected
-    expect settlement_outline("{design} --keep 6")
-      == "design:D1 design:D2 | OLD1>S4 | S1 S2 S3 D1 D2 | 3294.70 213.50 0.00"
-
-    write_file("machines", machines_with_d1("D1,leased,spare,,,,,,"))
-    expect settlement_outline(design) == expected
-    expect_line(handback("stand-ins D4 {design}"), "D1 no, its cpu doesn't meet the lease -")
-  })
-}
-
-test "a machine that's needed past its lease is to be bought at the end" with scenarios {
-  with_demo(() => {
-    travel = needs_option("travel,2,2027-10-02,,,1.5,")
-    expect settlement_outline(travel)
-      == "travel:S1 travel:S3 | S2>S2 OLD1>S4 D1>D1 D2>D2 | S1 S3 | 5063.00 65.00 520.00"
-    papers = handback("settle {travel}")
-    expect_line(papers, "travel S1 2027-10-01 260.00")
-    expect_line(papers, "travel S3 2027-10-01 260.00")
-
-    compared = handback("compare {travel}")
-    expect_line(compared, "Sales S1 still rented S1 (it's in use) - 573.25 552.50 travel")
-    expect_line(compared, "Sales S3 still rented S3 245.50 573.25 552.50 travel")
-    expect_line(compared, "Sales S2 returned S2 200.50 573.25 292.50")
-
-    expect settlement_outline(needs_option("travel,3,2027-10-01,,,1.5,"))
-      == "travel:S1 travel:S2 travel:S3 | OLD1>S4 D1>D1 D2>D2 | S1 S2 S3 | 4862.50 97.50 0.00"
-  })
-}
-
-test "a machine that's needed past its lease is bought now if that's cheaper" with scenarios {
-  with_demo(() => {
-    design = needs_option("design,1,2028-07-02,i7,32,,")
-    expect settlement_outline(design)
-      == "design:D2 | S2>S2 S3>S3 OLD1>S4 D1>D1 | S1 | 5921.70 32.50 0.00"
-    expect_line(
-      handback("compare {design}"),
-      "Design D2 bought out D2 916.40 1,529.60 1,584.00 design",
-    )
-  })
-}
-
-test "needs get the same machines in either order" with scenarios {
-  (analysts, design) = ("analysts,1,2027-12-31,,16,,", "design,2,,i7,32,,")
-  rest = "S3>S3 OLD1>S4 | S1 S2 D1 D2 | 3540.20 181.00 260.00"
-  with_demo(() => {
-    expect settlement_outline(needs_option("{analysts}\n{design}"))
-      == "analysts:S2 design:D1 design:D2 | {rest}"
-    expect settlement_outline(needs_option("{design}\n{analysts}"))
-      == "design:D1 design:D2 analysts:S2 | {rest}"
-  })
-}
-
-test "an owned machine is kept for a long need sooner than sent as a substitute" with scenarios {
-  with_demo(() => {
-    office = if each(true, false) {
-      needs_option("office,2,2029-01-01,,,,US")
-    } else {
-      needs_option("office,2,2029-01-01,us", header: "need,count,until,keyboard")
-    }
-
-    expect settlement_outline(office)
-      == "office:S1 office:OLD1 | S2>S2 S3>S3 D1>D1 D2>D2 | S1 S4 | 5073.00 65.00 260.00"
-
-    encoded = handback("settle --json {office}").stdout
-    s1 = `{"need":"office","machine":"S1","buy_on":"2027-10-01","residual":260.00}`
-    old1 = `{"need":"office","machine":"OLD1","buy_on":null,"residual":null}`
-    expect encoded.contains("\"kept\":[{s1},{old1}]") and encoded.contains(`"due_at_ends":260.00`)
-  })
-}
-
-test "needs that can't all be met are bad input" with scenarios {
-  rows: List<Text> = ["analysts,2,,,16,,", "design,2,,i7,32,,", "london,1,,,,,uk"]
-  command = each("settle", "compare", "stand-ins S4")
-  with_demo(() => {
-    for row in rows {
-      expect handback("{command} {needs_option(row)}").exit_code == 0
-    }
-
-    expect handback("{command} {needs_option(rows.join("\n"))}")
-      == refused("analysts and design take 4 machines and only 3 suit")
-
-    write_file("machines", edited(demo.machines, "in_use,,,i5,8,1.5", "in_use,,,i5,8,"))
-    expect handback("{command} {needs_option("travel,3,,,,1.5,")}")
-      == refused("travel takes 3 machines and only 2 suit")
-  })
-}
-
-test "a bad need is bad input" with scenarios {
-  (rows, reason) = each(
-    ("design,1,,,,,\nDesign,1,,,,,", "Design is listed more than once among the needs"),
-    ("design,-1,,,,,", "count"),
-    ("design,1.5,,,,,", "count"),
-    ("design,,,,,,", "count"),
-    ("design,1,2027-01-14,,,,", "design: its until can't be before the day of the settlement"),
-    ("design,1,,i9,,,", "design: its cpu isn't a value that the terms can compare"),
-    ("design,1,,,-1,,", "design: its ram_gb can't be negative"),
-  )
-  with_demo(() => {
-    printed = handback("settle {needs_option(rows)}")
-    expect printed.exit_code == 1 and printed.stdout == "" and printed.stderr.contains(reason)
-    expect handback("settle {needs_option("design,1,,red", header: "need,count,until,colour")}")
-      == refused("needs: the terms don't say how to compare colour")
-  })
-}
-
-test "a need for no machines changes nothing" with scenarios {
-  with_demo(() => {
-    expect settlement_outline("{needs_option("design,0,2027-01-15,i7,64,,")} --keep 4")
-      == " | OLD1>S4 D1>D1 D2>D2 | S1 S2 S3 | 4862.50 97.50 0.00"
-  })
-}
-
-test "a retired lease is closed in full" with scenarios {
-  with_demo(() => {
-    expect settlement_outline("--retire Sales") == demo.retired_outline
-    papers = handback("settle --retire Sales")
-    expect papers == CommandResult { stdout: demo.retired_settlement }
-    expect_line(papers, "Sales S1 bought out 263.25 260.00 0.00 50.00 573.25")
-    expect_line(papers, "Working machines left: 2")
-    expect handback("settle --retire Sales --retire Sales") == papers
-    expect handback("settle --retire Sales --retire Design") == papers
-    expect handback("settle --retire Design --retire Sales") == papers
-    expect settlement_outline("--retire Design")
-      == "S2>S2 S3>S3 OLD1>S4 D1>D1 D2>D2 | S1 | 5308.50 32.50"
-  })
-}
-
-test "a retired line has no price for renting, and stand-ins don't change" with scenarios {
-  with_demo(() => {
-    compared = handback("compare --retire Sales")
-    expect_line(compared, "Sales S1 bought out S1 (it's in use) - 573.25 -")
-    expect_line(compared, "Sales S2 returned S2 200.50 573.25 -")
-    expect_line(compared, "Sales S3 returned S3 245.50 573.25 -")
-    expect_line(compared, "Sales S4 (lost) returned OLD1 325.50 573.25 -")
-    expect_line(compared, "Design D1 returned D1 651.40 1,529.60 1,044.00")
-    expect handback("stand-ins S4 --retire Sales") == CommandResult { stdout: demo.stand_ins }
-  })
-}
-
-test "a retired machine goes back at a loss, unless the lessor won't take it" with scenarios {
-  s3 = "S3,leased,spare,dent,,i5,8,1.5,us"
-  with_demo(() => {
-    write_file("machines", edited(demo.machines, s3, "S3,leased,broken,dead_board,,i5,8,1.5,us"))
-    expect settlement_outline("--retire Sales")
-      == "S2>S2 S3>S3 OLD1>S4 D1>D1 D2>D2 |  | 6316.75 0.00"
-    expect_line(handback("compare --retire Sales"), "Sales S3 returned S3 680.50 573.25 -")
-
-    write_file("machines", edited(demo.machines, s3, "S3,leased,spare,dent,,i5,8,1.5,uk"))
-    expect settlement_outline("--retire Sales") == "S2>S2 OLD1>S4 D1>D1 D2>D2 |  | 6209.50 0.00"
-  })
-}
-
-test "a retired machine goes back on its own line sooner than on a dearer one" with scenarios {
-  with_demo(() => {
-    write_file("machines", edited(demo.machines, "scratches,,i5,16", "scratches,,i7,32"))
-    expect settlement_outline("--retire Sales") == demo.retired_outline
-    papers = handback("settle")
-    expect_line(papers, "S2 Design D4 substitute scratches")
-    expect_line(papers, "Sales S2 bought out 263.25 260.00 0.00 50.00 573.25")
-  })
-}
-
-test "a retired line that's lost is bought out if no substitute can go" with scenarios {
-  expected = "S2>S2 S3>S3 D1>D1 D2>D2 |  | 6219.50 0.00"
-  with_demo(() => {
-    expect settlement_outline("--retire Sales --keep 3") == expected
-    write_file("terms", edited(demo.terms, "owned_or_leased", "nothing"))
-    expect settlement_outline("--retire Sales") == expected
-  })
-}
-
-test "another lease's machines stay rented for a need" with scenarios {
-  with_demo(() => {
-    expect settlement_outline("--retire Sales {needs_option("design,2,,i7,32,,")}")
-      == "design:D1 design:D2 | S2>S2 S3>S3 OLD1>S4 | D1 D2 | 4313.95 116.00 0.00"
-  })
-}
-
-test "a retired machine that --keep or a need can't do without is bought out" with scenarios {
-  with_demo(() => {
-    expect settlement_outline("--retire Sales --keep 5") == "S2>S2 S3>S3 | D1 D2 | 4651.70 116.00"
-    expect settlement_outline("--retire Sales --keep 6") == "S2>S2 | D1 D2 | 4979.45 116.00"
-    expect settlement_outline("--retire Sales --keep 7") == " | D1 D2 | 5352.20 116.00"
-    expect settlement_outline("--retire Sales --needs needs")
-      == "analysts:S2 design:D1 design:D2 | S3>S3 OLD1>S4 | D1 D2 | 4686.70 116.00 0.00"
-  })
-}
-
-test "a lease that's on no line is bad input" with scenarios {
-  (command, lease) = (each("settle", "compare", "stand-ins S4"), each("Marketing", "sales"))
-  with_demo(() => {
-    refusal = refused("can't retire the lease \"{lease}\", which is on no line")
-    expect handback("{command} --retire {lease}") == refusal
-    expect handback("{command} --retire Sales --retire {lease}") == refusal
   })
 }
 
