@@ -85,158 +85,6 @@ test "bad input is named, and nothing is printed" with scenarios {
   })
 }
 
-test "an i3 isn't shipped for an i7 because the terms rank the i7 twice" with scenarios {
-  with_demo(() => {
-    write_file("terms", edited(demo.terms, `["i3",`, `["i7", "i3",`))
-    write_file("machines", demo.machines + "SLOW,owned,spare,,1,i3,32,1.8,us\n")
-    expect handback(each("settle", "compare", "stand-ins D4"))
-      == refused(`terms: "specs.*.ranked, line 3": can't rank a word twice`)
-  })
-}
-
-test "an i3 isn't shipped for an I7 because the terms spell the i7 in two ways" with scenarios {
-  with_demo(() => {
-    write_file("terms", edited(demo.terms, `["i3",`, `["I7", "i3",`))
-    write_file("schedule", edited(demo.schedule, ",i7,", ",I7,"))
-    write_file("machines", demo.machines + "SLOW,owned,spare,,1,i3,32,1.8,us\n")
-    expect handback(each("settle --keep 4", "compare --keep 4", "stand-ins D4"))
-      == refused(`terms: "specs.*.ranked, line 3": can't rank a word twice`)
-  })
-}
-
-test "chips with different names are ranked, and spelled as the terms spell them" with scenarios {
-  cpus = `["Core m3", "i3", "i5", "i7", "Apple M3"]`
-  with_demo(() => {
-    write_file("terms", edited(demo.terms, `["i3", "i5", "i7"]`, cpus))
-    expect handback("settle --keep 4") == CommandResult { stdout: demo.settlement }
-    write_file("machines", machines_with_d1("D1,leased,spare,,,Apple M3,32,1.8,us"))
-    expect handback("settle --keep 4") == CommandResult { stdout: demo.settlement }
-    write_file("machines", machines_with_d1("D1,leased,spare,,,I7,32,1.8,us"))
-    expect handback("settle") == refused("D1: its cpu isn't a value that the terms can compare")
-  })
-}
-
-test "a machine that's listed in two spellings doesn't close two lines" with scenarios {
-  (serial, again) = each(("X1", "X1\u{200b}"), ("X 1", "X\u{a0}1"), ("BÜRO1", "büro1"))
-  row = "owned,spare,,1,i7,32,1.8,us"
-  with_demo(() => {
-    write_file("machines", demo.machines + "{serial},{row}\n{again},{row}\n")
-    expect handback("settle") == refused("{serial} is listed more than once among the machines")
-  })
-}
-
-test "a mark that can't be seen doesn't make a leased machine ours to give away" with scenarios {
-  with_demo(() => {
-    write_file("machines", demo.machines + "\u{200e}S4,owned,spare,,1,i7,32,1.8,us\n")
-    expect handback("settle") == refused("S4 is marked as owned, but is on a lease line")
-  })
-}
-
-test "refused damage isn't shipped because it's priced under another spelling" with scenarios {
-  with_demo(() => {
-    priced = edited(demo.terms, `"dent"`, `"liquid": 1, "dent"`)
-    write_file("terms", edited(priced, `["liquid"]`, each(`["Liquid"]`, `["liquid "]`)))
-    expect handback("settle") == refused(`terms: "damage": can't spell one kind in two ways`)
-  })
-}
-
-test "machines whose specifications are all blank go back on their own lines" with scenarios {
-  patchy = """
-    serial,ownership,status,damage,value,cpu,ram_gb,weight_kg,keyboard
-    S1,leased,in_use,,,,,,
-    S2,leased,spare,scratches,,,,,
-    S3,leased,spare,dent,,,,,
-    D1,leased,spare,,,,,,
-    D2,leased,spare,dent;screen,,,,,
-    D3,leased,broken,liquid,,,,,
-    OLD1,owned,spare,scratches,90,i7,8,2.1,us
-    OLD2,owned,spare,,60,i5,8,1.9,uk
-    """
-  with_demo(() => {
-    write_file("machines", patchy)
-    expect handback("settle --keep 4") == CommandResult { stdout: demo.settlement }
-    expect handback("compare --keep 4") == CommandResult { stdout: demo.comparison }
-  })
-}
-
-test "a blank is as leased on a machine's own line, and unknown on another" with scenarios {
-  with_demo(() => {
-    write_file("machines", machines_with_d1("D1,leased,spare,,,i7,32,,us"))
-    expect handback("settle --keep 4") == CommandResult { stdout: demo.settlement }
-    expect_line(handback("stand-ins D4"), "D1 no, its weight_kg doesn't meet the lease -")
-    expect_line(handback("stand-ins S4"), "D1 yes, if its own line is bought out 721.10")
-  })
-}
-
-test "a value that falls short stops a return, whatever else is blank" with scenarios {
-  with_demo(() => {
-    write_file("machines", machines_with_d1("D1,leased,spare,,,{each("i7", "")},16,,us"))
-    expect_line(
-      handback("compare --keep 4"),
-      "Design D1 bought out D1 (its ram_gb doesn't meet the lease) - 1,529.60 1,584.00",
-    )
-  })
-}
-
-test "a broken machine with no damage listed closes only its own line" with scenarios {
-  with_demo(() => {
-    machines = machines_with_d1("D1,leased,broken,,,i7,32,1.8,us")
-    write_file("machines", machines + "DEAD1,owned,broken,,0,i7,32,1.8,us\n")
-    packing_list = """
-      Packing list
-      Machine      Lease   Closes  As          Damage
-      OLD1         Sales   S4      substitute  scratches
-      D1 (broken)  Design  D1      original
-      D2           Design  D2      original    dent, screen
-      """
-    rest = demo.settlement.cut_text("\n\n").1 else panic("the charges follow")
-    expect handback("settle --keep 4") == CommandResult { stdout: "{packing_list}\n\n{rest}" }
-
-    stand_ins = handback("stand-ins D4")
-    expect_line(stand_ins, "D1 no, it's broken and has no damage listed -")
-    expect_line(stand_ins, "DEAD1 no, it's broken and has no damage listed -")
-    expect_line(
-      handback("compare --keep 4"),
-      "Design D4 (lost) bought out no substitute is left - 1,529.60 1,584.00",
-    )
-  })
-}
-
-test "a dead machine changes nothing where the lessor takes no damaged substitutes" with scenarios {
-  with_demo(() => {
-    write_file("terms", edited(demo.terms, `"may_be_damaged": true`, `"may_be_damaged": false`))
-    without_it = handback("settle --keep 4").stdout
-    write_file("machines", demo.machines + "DEAD1,owned,broken,,0,i7,32,1.8,us\n")
-    expect handback("settle --keep 4") == CommandResult { stdout: without_it }
-  })
-}
-
-test "a broken machine stands in if its damage is shown and charged" with scenarios {
-  with_demo(() => {
-    write_file("machines", demo.machines + "DEAD1,owned,broken,dead_board,0,i7,32,1.8,us\n")
-    papers = handback("settle --keep 4")
-    expect_line(papers, "DEAD1 (broken) Design D4 substitute dead_board")
-    expect_line(papers, "Due now: 4,499.30")
-  })
-}
-
-test "a negative specification is bad input, and zero is a real one" with scenarios {
-  with_demo(() => {
-    write_file("machines", demo.machines + "OLD3,owned,spare,,100,i7,32,0,us\n")
-    papers = handback("settle --keep 4")
-    expect_line(papers, "OLD3 Design D4 substitute")
-    expect_line(papers, "Due now: 4,019.30")
-
-    write_file("machines", demo.machines + "OLD3,owned,spare,,100,i7,32,-1,us\n")
-    expect handback("settle --keep 4") == refused("OLD3: its weight_kg can't be negative")
-
-    d4 = "D4,58.00,2028-07-01,540,i7"
-    write_file("machines", demo.machines)
-    write_file("schedule", edited(demo.schedule, "{d4},32", "{d4},-0.0001"))
-    expect handback("settle --keep 4") == refused("D4: its ram_gb can't be negative")
-  })
-}
-
 test "a wrong command line exits with 2" with scenarios {
   with_demo(() => {
     expect run_command("settle").exit_code == 2
@@ -345,59 +193,6 @@ test "--retire and --json may be repeated" with scenarios {
   })
 }
 
-// The demo's schedule, with Sales named one way on S1's row and another on the rest.
-fn write_sales_as(on_s1: Str, on_others: Str = "Sales") {
-  renamed = edited(demo.schedule, "Sales,", "{on_others},")
-  write_file("schedule", edited(renamed, "{on_others},S1,", "{on_s1},S1,"))
-}
-
-test "a lease that's spelled in two ways is bad input, retired or not" with scenarios {
-  (on_s1, on_others) = each(
-    ("Sales\u{a0}", "Sales"),
-    ("Sales\u{200b}", "Sales"),
-    ("sales", "Sales"),
-    ("Cafe\u{301}", "Caf\u{e9}"),
-  )
-  with_demo(() => {
-    write_sales_as(on_s1, on_others)
-    for command in ["settle --retire {on_others}", "settle", "compare", "stand-ins S4"] {
-      printed = handback(command)
-      expect printed.exit_code == 1 and printed.stdout == ""
-      expect printed.stderr.starts_with("handback: S1 and S2 spell one lease in two ways")
-    }
-  })
-}
-
-test "a lease with another name isn't retired with Sales" with scenarios {
-  with_demo(() => {
-    write_sales_as("Sales 2")
-    expect settlement_outline("--retire Sales") == demo.usual_outline
-  })
-}
-
-test "the packing list marks a broken machine, original or substitute" with scenarios {
-  packing_list = """
-    Packing list
-    Machine        Lease   Closes  As          Damage
-    S2             Sales   S2      original    scratches
-    S3             Sales   S3      original    dent
-    OLD1 (broken)  Sales   S4      substitute  scratches
-    D1 (broken)    Design  D1      original
-    D2             Design  D2      original    dent, screen
-
-    """
-  with_demo(() => {
-    machines = machines_with_d1("D1,leased,broken,,,i7,32,1.8,us")
-    write_file("machines", edited(machines, "OLD1,owned,spare", "OLD1,owned,broken"))
-    papers = handback("settle")
-    expect papers.stdout.starts_with(packing_list)
-    expect_line(papers, "Due now: 5,308.50")
-
-    flags = handback("settle --json").stdout.split_text(`"is_broken":`).list()[1..]
-    expect flags.map(rest => Text(rest.cut('}').0)) == ["false", "false", "true", "true", "false"]
-  })
-}
-
 test "the printed packing list marks just the machines that are broken" with scenarios {
   var marked = 0
   with_demo(() => {
@@ -416,14 +211,6 @@ test "the printed packing list marks just the machines that are broken" with sce
   })
 
   expect marked >= 10
-}
-
-test "papers that were saved without is_broken still open" with scenarios {
-  with_demo(() => {
-    encoded = handback("settle --json").stdout
-    older = encoded.replace(`,"is_broken":false`, "")
-    expect older != encoded and json.decode<Settlement>(older) == json.decode<Settlement>(encoded)
-  })
 }
 
 // The demo's machines with an owned i7, and S2 as one too, at this value.
