@@ -94,6 +94,12 @@ fn office_with(keyboard: Str) -> Fleet {
   demo_fleet(needed: 0).with_needs([office])
 }
 
+fn with_lease_on_s1(lease: Str) -> Fleet {
+  var lines = copy demo_fleet().lines
+  lines[0].lease = lease
+  demo_with(lines, demo_fleet().machines)
+}
+
 fn expect_demo_answers(batch: Fleet) {
   (s4, old2) = (3, 7)
   expect demo.outline(settle_cheapest(batch)) == demo.usual_outline
@@ -123,4 +129,9 @@ test "a keyboard that's built in code with nothing visible is refused" {
   expect office_with(" ") fails problem and "{problem}" == "office: its keyboard can't be blank"
   expect demo_with(demo_fleet().lines, machines_typed("")) fails problem
     and "{problem}" == "S1: its keyboard can't be blank"
+}
+
+test "a lease's name that's built in code may be empty, and isn't trimmed" {
+  expect demo.outline(settle_cheapest(with_lease_on_s1(""))) == demo.usual_outline
+  expect with_lease_on_s1("Sales ") fails :lease_spelled_twice("S1", "S2")
 }

@@ -61,6 +61,27 @@ test "bad input is named, and nothing is printed" with scenarios {
   })
 }
 
+test "of several faults in the input, the same one is always named first" with scenarios {
+  with_demo(() => {
+    all = needs_option("all,9,", header: "need,count,until")
+    write_file("schedule", edited(demo.schedule, "Sales,S1", "sales,S1"))
+    write_file("machines", edited(demo.machines, "dent;screen", "fire"))
+    expect handback("settle --keep 8 --retire Marketing {all}")
+      == refused("D2: the terms don't list the damage fire")
+
+    write_file("machines", demo.machines)
+    expect handback("settle --keep 8 --retire Marketing {all}")
+      == refused("can't keep 8 working machines, with only 7 on hand")
+    expect handback("settle --retire Marketing {all}")
+      == refused("S1 and S2 spell one lease in two ways, which may look alike")
+
+    write_file("schedule", demo.schedule)
+    expect handback("settle --retire Marketing {all}")
+      == refused(`can't retire the lease "Marketing", which is on no line`)
+    expect handback("settle {all}") == refused("all takes 9 machines and only 7 suit")
+  })
+}
+
 test "a wrong command line exits with 2" with scenarios {
   with_demo(() => {
     expect run_command("settle").exit_code == 2

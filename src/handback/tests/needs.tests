@@ -72,6 +72,15 @@ test "a machine that's needed past its lease is bought now if that's cheaper" wi
   })
 }
 
+test "what's to buy at lease ends leaves out lost and refused machines" with scenarios {
+  with_demo(() => {
+    write_file("terms", edited(demo.terms, `"rent_percent": 90`, `"rent_percent": 100`))
+    expect settlement_outline("--needs needs")
+      == "analysts:S2 design:D1 design:D2 | S3>S3 OLD1>S4 | S1 S2 D1 D2 D3 D4 | 481.00 297.00 260.00"
+    expect_line(handback("settle --needs needs"), "To buy at lease ends: 260.00")
+  })
+}
+
 test "needs get the same machines in either order" with scenarios {
   (analysts, design) = ("analysts,1,2027-12-31,,16,,", "design,2,,i7,32,,")
   rest = "S3>S3 OLD1>S4 | S1 S2 D1 D2 | 3540.20 181.00 260.00"

@@ -1,7 +1,7 @@
 // What each command prints for the demo.
 import handback as library { Settlement }
 import json
-import server/scenarios { CommandResult }
+import server/scenarios { CommandResult, write_file }
 import /src/demo
 import ../main { handback, refused, with_demo }
 
@@ -30,5 +30,29 @@ test "stand-ins are listed for a lost line alone" with scenarios {
     expect handback("stand-ins s4") == CommandResult { stdout: demo.stand_ins }
     expect handback("stand-ins S1") == refused("S1 isn't lost")
     expect handback("stand-ins S9") == refused("S9 is on no lease line")
+  })
+}
+
+test "files with no rows have empty papers" with scenarios {
+  papers = """
+    Packing list
+    (none)
+
+    Settlement on 2027-01-15
+    (none)
+
+    Leases
+    (none)
+
+    Due now: 0.00
+    Monthly rent: 0.00 (was 0.00)
+    Working machines left: 0
+
+    """
+  with_demo(() => {
+    write_file("schedule", "{demo.schedule.lines()[0]}\n")
+    write_file("machines", "{demo.machines.lines()[0]}\n")
+    expect handback("settle") == CommandResult { stdout: papers }
+    expect handback("compare") == CommandResult { stdout: "(none)\n" }
   })
 }

@@ -1,7 +1,7 @@
-// Serials, words and leases that are spelled in more than one way.
+// Serials, words and names that are spelled in more than one way, and cells that look blank.
 import server/scenarios { write_file }
-import /src/demo { edited }
-import ../main { handback, refused, settlement_outline, with_demo }
+import /src/demo { edited, machines_with_d1 }
+import ../main { expect_line, handback, needs_option, refused, settlement_outline, with_demo }
 
 // The demo's schedule, with Sales named one way on S1's row and another on the rest.
 fn write_sales_as(on_s1: Str, on_others: Str = "Sales") {
@@ -64,5 +64,53 @@ test "a lease with another name isn't retired with Sales" with scenarios {
   with_demo(() => {
     write_sales_as("Sales 2")
     expect settlement_outline("--retire Sales") == demo.usual_outline
+  })
+}
+
+test "a plain space after a lease's name is dropped, and an empty name is refused" with scenarios {
+  with_demo(() => {
+    write_sales_as("Sales ")
+    expect settlement_outline("--retire Sales") == demo.retired_outline
+    write_sales_as("")
+    expect handback("settle") == refused("schedule: lease: can't be blank, on line 2")
+  })
+}
+
+test "a dotless i is an i in the name of a lease or a need" with scenarios {
+  with_demo(() => {
+    expect handback("settle {needs_option("K\u{131}ra,1,,,,,\nKira,1,,,,,")}")
+      == refused("Kira is listed more than once among the needs")
+    write_sales_as("K\u{131}ra", on_others: "Kira")
+    expect handback("settle")
+      == refused("S1 and S2 spell one lease in two ways, which may look alike")
+  })
+}
+
+test "a dotless i isn't an i in a word" with scenarios {
+  s4 = "S4,32.50,2027-10-01,260,i5,8,"
+  with_demo(() => {
+    write_file("schedule", edited(demo.schedule, "{s4},us", "{s4},fi"))
+    write_file("machines", edited(demo.machines, ",uk", ",f\u{131}"))
+    expect_line(handback("stand-ins S4"), "OLD2 no, its keyboard doesn't meet the lease -")
+    write_file("machines", edited(demo.machines, ",uk", ",FI"))
+    expect_line(handback("stand-ins S4"), "OLD2 yes 295.50")
+  })
+}
+
+test "a no-break space is no damage, and a direction mark is no specification" with scenarios {
+  row = each("D1,leased,spare,\u{a0},,i7,32,1.8,us", "D1,leased,spare,,,i7,\u{200e},1.8,us")
+  with_demo(() => {
+    write_file("machines", machines_with_d1(row))
+    expect settlement_outline() == demo.usual_outline
+  })
+}
+
+test "a no-break space is refused as a value, and a direction mark as damage" with scenarios {
+  with_demo(() => {
+    write_file("machines", machines_with_d1("D1,leased,spare,,\u{a0},i7,32,1.8,us"))
+    expect handback("settle")
+      == refused("machines: value: must be a number with at most 2 decimal places, on line 5")
+    write_file("machines", machines_with_d1("D1,leased,spare,\u{200e},,i7,32,1.8,us"))
+    expect handback("settle") == refused(`D1: the terms don't list the damage \xe2\x80\x8e`)
   })
 }

@@ -1,7 +1,7 @@
-// The price that's quoted for a substitute.
+// Which substitute is sent, and the price that's quoted for it.
 import server/scenarios { write_file }
-import /src/demo { edited }
-import ../main { expect_line, handback, with_demo }
+import /src/demo { edited, machines_with_d1 }
+import ../main { expect_line, handback, needs_option, settlement_outline, with_demo }
 
 const sales_end: Str = "2027-10-01"
 
@@ -54,5 +54,34 @@ test "compare prices a substitute whose lease has ended as stand-ins does" with 
       handback("compare --keep 7", date: sales_end),
       "Sales S4 (lost) bought out S2 295.00 260.00 -",
     )
+  })
+}
+
+test "the plan counts a retired substitute as bought anyway, and the quotes don't" with scenarios {
+  with_demo(() => {
+    write_file("terms", edited(demo.terms, `90, "fee": 50`, `100, "fee": 400`))
+    machines = machines_with_d1("D1,leased,spare,,,i7,16,1.8,us")
+    write_file("machines", edited(machines, "OLD1,owned,spare", "OLD1,owned,in_use"))
+    expect settlement_outline() == "S2>S2 S3>S3 D2>D2 | S1 S4 D1 D3 D4 | 1362.40 239.00"
+    expect settlement_outline("--retire Design") == "S2>S2 S3>S3 D1>S4 D2>D2 | S1 | 7549.90 32.50"
+    expect_line(
+      handback("compare --retire Design"),
+      "Sales S4 (lost) returned D1 635.50 952.50 552.50",
+    )
+    expect_line(
+      handback("stand-ins S4 --retire Design"),
+      "D1 yes, if its own line is bought out 635.50",
+    )
+  })
+}
+
+test "of two like substitutes the first is sent, with a need or without" with scenarios {
+  row = "owned,spare,,100,i7,32,1.8,us"
+  expected = "S2>S2 S3>S3 OLD1>S4 D1>D1 D2>D2 OLD3>D4 | S1 | 4465.30 32.50"
+  with_demo(() => {
+    write_file("machines", demo.machines + "OLD3,{row}\nOLD4,{row}\n")
+    expect settlement_outline() == expected
+    expect settlement_outline(needs_option("any,1,", header: "need,count,until"))
+      == "any:S1 | {expected} 0.00"
   })
 }
