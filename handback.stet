@@ -11,7 +11,9 @@ import ./src/leases/money
 import ./src/leases/plan
 import ./src/leases/planner
 import ./src/leases/pricing
+import ./src/leases/problems
 import ./src/leases/quotes
+import ./src/leases/records
 import ./src/leases/settlement
 import ./src/leases/sheets
 import ./src/leases/specs
@@ -37,11 +39,11 @@ pub type Accepted = terms.Accepted
 pub type Damage = terms.Damage
 
 pub type Fleet = fleets.Fleet
-pub type Line = fleets.Line
-pub type Machine = fleets.Machine
-pub type Ownership = fleets.Ownership
-pub type Status = fleets.Status
-pub type Need = fleets.Need
+pub type Line = records.Line
+pub type Machine = records.Machine
+pub type Ownership = records.Ownership
+pub type Status = records.Status
+pub type Need = records.Need
 
 pub type Plan = plan.Plan
 pub type Outcome = plan.Outcome
@@ -59,8 +61,8 @@ pub type Answer = quotes.Answer
 pub type Refusal = eligibility.Refusal
 
 pub type BadSheet = sheets.BadSheet
-pub type Problem = fleets.Problem
-pub type SpecFault = fleets.SpecFault
+pub type Problem = problems.Problem
+pub type SpecFault = specs.SpecFault
 pub type Breach = plan.Breach
 pub type TooLarge = money.TooLarge
 

@@ -1,5 +1,6 @@
 // Which machines may close which lease lines, and which lines may stay open.
-import ./fleet { Fleet, Line, Machine }
+import ./fleet { Fleet }
+import ./records { Line, Machine }
 import ./specs
 
 pub type Refusal =

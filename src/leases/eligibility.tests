@@ -1,4 +1,4 @@
-import ./fleet { Line, Machine }
+import ./records { Line, Machine }
 import ./samples { fleet_of, leased, line, owned, ram, today, usual_terms }
 import ./terms { Substitutes, Terms }
 

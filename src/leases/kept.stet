@@ -1,9 +1,10 @@
 // The part of the papers that lists the machines kept for needs, and says which to buy later.
 import json { Json }
 import time { Date }
-import ./fleet { Fleet, Line, Need }
+import ./fleet { Fleet }
 import ./money { Amount }
 import ./plan { Keeping, Plan }
+import ./records { Line, Need }
 import ./spelling { Serial }
 
 // The last two are given only for a machine that's to be bought at its lease's end.

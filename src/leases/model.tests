@@ -2,9 +2,10 @@
 // and has to stay apart from it, so that a slip there isn't repeated here.
 import random { Rng }
 import time { Date }
-import ./fleet { Fleet, Line, Machine, Need, Status }
+import ./fleet { Fleet }
 import ./money { Money, Percent }
 import ./plan { Keeping, Outcome, Plan }
+import ./records { Line, Machine, Need, Status }
 import ./specs { Measure, Scale, Specs }
 import ./spelling { Serial }
 import ./terms { Accepted, Closing, Damage, Substitutes, Terms }

@@ -1,6 +1,6 @@
-import ./fleet { Line, Machine, Need }
 import ./model
 import ./planner
+import ./records { Line, Machine, Need }
 import ./samples { fleet_of, leased, line, owned, ram, today }
 
 // Lines 0 and 1 are lost. Machine 0 is leased on line 2, and machine 1 is broken and too small.

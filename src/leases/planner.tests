@@ -1,5 +1,5 @@
-import ./fleet { Line, Machine, Need }
 import ./model
+import ./records { Line, Machine, Need }
 import ./samples { day, fleet_of, leased, line, owned, ram, today }
 import ./specs { Measure, Specs }
 import ./spelling { Serial }

@@ -5,8 +5,9 @@
 // compare.
 import time { Date }
 import ./eligibility { lessor_refusal }
-import ./fleet { Fleet, Line, Machine, damage_cents }
+import ./fleet { Fleet, damage_cents }
 import ./money { Amount, Money, Percent }
+import ./records { Line, Machine }
 import ./terms { Closing }
 
 // What the lessor bills today for one line.

@@ -1,4 +1,4 @@
-import ./fleet { Line, Machine }
+import ./records { Line, Machine }
 import ./samples { day, fleet_of, leased, line, owned, ram, today }
 
 test "payments are counted after the day of the settlement" {

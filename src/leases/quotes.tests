@@ -1,5 +1,5 @@
-import ./fleet { Line, Machine }
 import ./model
+import ./records { Line, Machine }
 import ./samples { fleet_of, leased, line, owned, ram }
 import ./settlement
 

@@ -1,7 +1,8 @@
 // Small terms, lines and machines for the library's tests to vary.
 import time { Date }
-import ./fleet { Fleet, Line, Machine }
+import ./fleet { Fleet }
 import ./money { Amount }
+import ./records { Line, Machine }
 import ./specs { Measure, Scale, Specs, Value }
 import ./spelling { Serial }
 import ./terms { Closing, Damage, Substitutes, Terms }

@@ -2,12 +2,13 @@
 import json { Json }
 import time { Date }
 import ./eligibility
-import ./fleet { Fleet, Line, is_suitable }
+import ./fleet { Fleet, is_suitable }
 import ./kept { Kept }
 import ./money { Money, TooLarge }
 import ./plan { Breach, Outcome, Plan }
 import ./planner
 import ./pricing { Charges }
+import ./records { Line }
 import ./spelling { Serial }
 
 pub data Settlement {

@@ -1,6 +1,6 @@
-import ./fleet { Line, Machine, Need }
 import ./model
 import ./plan { Keeping }
+import ./records { Line, Machine, Need }
 import ./samples { day, fleet_of, leased, line, owned, today, usual_terms }
 
 test "the papers for a leased machine that stands in for a lost one" {

@@ -2,9 +2,9 @@
 import csv
 import format { Flat }
 import time { Date }
-import ./fleet { Line, Machine, Need, Ownership, SpecFault, Status }
 import ./money { Amount }
-import ./specs { Measure, Scale, Scales, Specs, Value }
+import ./records { Line, Machine, Need, Ownership, Status }
+import ./specs { Measure, Scale, Scales, SpecFault, Specs, Value }
 import ./spelling { Serial }
 
 pub data BadSheet { message: Text }

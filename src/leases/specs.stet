@@ -82,6 +82,24 @@ pub fn Scale.has(self, value: Value) -> Bool {
   }
 }
 
+// What's wrong with the specification of this name.
+pub type SpecFault =
+  | unknown(name: Text)
+  | off_scale(name: Text)
+  | negative(name: Text)
+  | blank(name: Text)
+
+SpecFault is Shown {
+  fn text(self) -> Text {
+    match self {
+      :unknown(name) => "the terms don't say how to compare {name}"
+      :off_scale(name) => "its {name} isn't a value that the terms can compare"
+      :negative(name) => "its {name} can't be negative"
+      :blank(name) => "its {name} can't be blank"
+    }
+  }
+}
+
 pub fn Scale.is_as_good(self, offered: Value, wanted: Value) -> Bool {
   // An equal value always passes, and one that can't be compared never does.
   claim if offered == wanted and @has(wanted) { result }
