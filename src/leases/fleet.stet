@@ -4,7 +4,7 @@ import ./assignment { Bid, Supply }
 import ./money { Amount }
 import ./problems { Problem }
 import ./records { Line, Machine, Need }
-import ./specs { Scales, SpecFault, Specs, is_respelled, respell }
+import ./specs { Scales, Specs, is_respelled, respell }
 import ./spelling { Serial }
 import ./terms { Damage, Terms }
 
@@ -33,8 +33,8 @@ pub type Fleet {
   claim every machine in @machines { has_right_owner(@lines, machine) }
 
   // No negative number is ever compared as a specification.
-  claim every line in @lines { has_no_negatives(line.specs) }
-  claim every machine in @machines { has_no_negatives(machine.specs) }
+  claim every line in @lines { specs.has_no_negatives(line.specs) }
+  claim every machine in @machines { specs.has_no_negatives(machine.specs) }
 
   // Shipping nothing always leaves enough machines. `with_needs` refuses needs that they can't
   // meet, so there's always a plan.
@@ -59,20 +59,6 @@ spec fn spells_each_lease_once(lines: [Line]) -> Bool {
 
 spec fn has_right_owner(lines: [Line], machine: Machine) -> Bool {
   (machine.ownership is :leased) == any line in lines { line.serial == machine.serial }
-}
-
-spec fn are_comparable(scales: Scales, values: Specs) -> Bool {
-  every name, value in values {
-    scales.get(name) is some(scale)
-      and scale.has(value)
-      and not (scale is :same and value is :word(word) and spelling.looks_blank(word))
-  }
-}
-
-spec fn has_no_negatives(values: Specs) -> Bool {
-  every _, value in values {
-    if value is :number(number) { number >= 0 }
-  }
 }
 
 // The terms list each kind, and its price fits in an Amount.
@@ -119,13 +105,10 @@ pub fn Fleet.new(
     == (lines.all_distinct(line => line.serial)
       and machines.all_distinct(machine => machine.serial)
       and spells_each_lease_once(lines)
-      and (every line in lines {
-        are_comparable(terms.specs, line.specs) and has_no_negatives(line.specs)
-      })
+      and (every line in lines { specs.are_usable(terms.specs, line.specs) })
       and (every machine in machines {
         has_right_owner(lines, machine)
-          and are_comparable(terms.specs, machine.specs)
-          and has_no_negatives(machine.specs)
+          and specs.are_usable(terms.specs, machine.specs)
           and can_price(terms.damage, machine.damage)
       })
       and needed <= machines.count(machine => machine.status is not :broken))
@@ -167,9 +150,9 @@ pub fn Fleet.new(
 
 // The same fleet with these needs, in place of any that it had.
 pub fn Fleet.with_needs(take self, take needs: List<Need>) -> Fleet fails Problem {
-  claim if succeeds { are_valid(self, needs) }
+  claim if succeeds { are_valid_needs(self, needs) }
   claim if fails problem {
-    (problem is :too_few_suit(_, _, _)) == are_valid(self, needs)
+    (problem is :too_few_suit(_, _, _)) == are_valid_needs(self, needs)
   }
 
   claim if succeeds {
@@ -211,20 +194,18 @@ spec fn has_lease(lines: [Line], lease: Text) -> Bool {
   any line in lines { line.lease == lease }
 }
 
-spec fn are_valid(fleet: Fleet, needs: [Need]) -> Bool {
+spec fn are_valid_needs(fleet: Fleet, needs: [Need]) -> Bool {
   needs.all_distinct(need => Serial.read(need.name)) and every need in needs {
     Serial.read(need.name) is not none and has_valid_demands(fleet, need)
   }
 }
 
 spec fn has_valid_demands(fleet: Fleet, need: Need) -> Bool {
-  (need.until else fleet.date) >= fleet.date
-    and are_comparable(fleet.terms.specs, need.specs)
-    and has_no_negatives(need.specs)
+  (need.until else fleet.date) >= fleet.date and specs.are_usable(fleet.terms.specs, need.specs)
 }
 
 fn check_needs(fleet: Fleet, needs: [Need]) fails Problem {
-  claim succeeds == are_valid(fleet, needs)
+  claim succeeds == are_valid_needs(fleet, needs)
   claim if fails problem { problem is not :too_few_suit(_, _, _) }
 
   var names = List<Serial>()
@@ -235,7 +216,7 @@ fn check_needs(fleet: Fleet, needs: [Need]) fails Problem {
 
     names.push(Serial.read(need.name) else fail :blank_need)
     if need.until is some(until) and until < fleet.date { fail :past_need(need.name) }
-    if spec_fault(fleet.terms.specs, need.specs) is some(fault) {
+    if specs.first_fault(fleet.terms.specs, need.specs) is some(fault) {
       fail :bad_need_spec(need.name, fault)
     }
   }
@@ -404,30 +385,15 @@ fn check_ownership(machine: Machine, is_on_schedule: Bool) {
 }
 
 fn check_specs(scales: Scales, serial: Serial, values: Specs) {
-  claim succeeds == (are_comparable(scales, values) and has_no_negatives(values))
+  claim succeeds == specs.are_usable(scales, values)
 
-  fault = spec_fault(scales, values) else return
+  fault = specs.first_fault(scales, values) else return
   match fault {
     :unknown(name) => fail Problem.unknown_spec(serial, name)
     :off_scale(name) => fail Problem.off_scale(serial, name)
     :negative(name) => fail Problem.negative_spec(serial, name)
     :blank(name) => fail Problem.blank_spec(serial, name)
   }
-}
-
-fn spec_fault(scales: Scales, values: Specs) -> SpecFault? {
-  claim (result is none) == (are_comparable(scales, values) and has_no_negatives(values))
-
-  for name, value in values {
-    scale = scales.get(name) else return :unknown(name)
-    if not scale.has(value) { return :off_scale(name) }
-    if value is :number(number) and number < 0 { return :negative(name) }
-    if scale is :same and value is :word(word) and spelling.looks_blank(word) {
-      return :blank(name)
-    }
-  }
-
-  none
 }
 
 fn total_damage(damage: Damage, machine: Machine) -> Amount {

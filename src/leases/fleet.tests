@@ -1,5 +1,6 @@
 import ./model
 import ./samples { day, fleet_of, leased, line, owned, ram, today, usual_terms }
+import ./specs { SpecFault }
 
 test "lines and machines are linked by serial" {
   fleet = fleet_of([line("LOST"), line("A")], [leased("A"), owned("OURS")])

@@ -1,4 +1,4 @@
-// Says whether a machine equals or exceeds the specifications on a lease line.
+// Says which specifications are usable, and whether a machine equals or exceeds those of a line.
 import ./spelling
 
 pub type Measure = Decimal(4)
@@ -82,24 +82,6 @@ pub fn Scale.has(self, value: Value) -> Bool {
   }
 }
 
-// What's wrong with the specification of this name.
-pub type SpecFault =
-  | unknown(name: Text)
-  | off_scale(name: Text)
-  | negative(name: Text)
-  | blank(name: Text)
-
-SpecFault is Shown {
-  fn text(self) -> Text {
-    match self {
-      :unknown(name) => "the terms don't say how to compare {name}"
-      :off_scale(name) => "its {name} isn't a value that the terms can compare"
-      :negative(name) => "its {name} can't be negative"
-      :blank(name) => "its {name} can't be blank"
-    }
-  }
-}
-
 pub fn Scale.is_as_good(self, offered: Value, wanted: Value) -> Bool {
   // An equal value always passes, and one that can't be compared never does.
   claim if offered == wanted and @has(wanted) { result }
@@ -128,6 +110,60 @@ pub fn Scale.is_as_good(self, offered: Value, wanted: Value) -> Bool {
       words.find(have) is some(rank) and words.find(want) is some(needed) and rank >= needed
     else => false
   }
+}
+
+// What a Fleet asks of the specifications of each line, machine and need.
+pub spec fn are_usable(scales: Scales, values: Specs) -> Bool {
+  are_comparable(scales, values) and has_no_negatives(values) and has_no_blank_words(scales, values)
+}
+
+spec fn are_comparable(scales: Scales, values: Specs) -> Bool {
+  every name, value in values { scales.get(name) is some(scale) and scale.has(value) }
+}
+
+pub spec fn has_no_negatives(values: Specs) -> Bool {
+  every _, value in values {
+    if value is :number(number) { number >= 0 }
+  }
+}
+
+spec fn has_no_blank_words(scales: Scales, values: Specs) -> Bool {
+  every name, value in values {
+    if scales.get(name) is some(:same) and value is :word(word) { not spelling.looks_blank(word) }
+  }
+}
+
+// What's wrong with the specification of this name.
+pub type SpecFault =
+  | unknown(name: Text)
+  | off_scale(name: Text)
+  | negative(name: Text)
+  | blank(name: Text)
+
+SpecFault is Shown {
+  fn text(self) -> Text {
+    match self {
+      :unknown(name) => "the terms don't say how to compare {name}"
+      :off_scale(name) => "its {name} isn't a value that the terms can compare"
+      :negative(name) => "its {name} can't be negative"
+      :blank(name) => "its {name} can't be blank"
+    }
+  }
+}
+
+pub fn first_fault(scales: Scales, values: Specs) -> SpecFault? {
+  claim (result is none) == are_usable(scales, values)
+
+  for name, value in values {
+    scale = scales.get(name) else return :unknown(name)
+    if not scale.has(value) { return :off_scale(name) }
+    if value is :number(number) and number < 0 { return :negative(name) }
+    if scale is :same and value is :word(word) and spelling.looks_blank(word) {
+      return :blank(name)
+    }
+  }
+
+  none
 }
 
 // Every specification that's wanted is known of the machine, and is at least as good.
