@@ -1,4 +1,6 @@
 // The lease lines and the machines on hand, checked against each other and the lessor's terms.
+part fleet/damage, fleet/leases, fleet/serials
+
 import time { Date }
 import ./assignment { Bid, Supply }
 import ./money { Amount }
@@ -43,34 +45,6 @@ pub type Fleet {
   // The papers tell needs apart by name.
   claim @needs.all_distinct(need => need.name)
   claim @are_needs_given or @needs.size == 0
-
-spec fn is_index(positions: Map<Serial, Size>, serials: [Serial]) -> Bool {
-  (every at, serial in serials { positions.get(serial) == at })
-    and (every serial, at in positions { at < serials.size and serials[at] == serial })
-}
-
-spec fn spells_each_lease_once(lines: [Line]) -> Bool {
-  every line in lines {
-    every other in lines {
-      if Serial.read(line.lease) == Serial.read(other.lease) { line.lease == other.lease }
-    }
-  }
-}
-
-spec fn has_right_owner(lines: [Line], machine: Machine) -> Bool {
-  (machine.ownership is :leased) == any line in lines { line.serial == machine.serial }
-}
-
-// The terms list each kind, and its price fits in an Amount.
-spec fn can_price(damage: Damage, names: [Text]) -> Bool {
-  (every name in names { damage.charges.has(name) or damage.refused.has(name) })
-    and damage_cents(damage, names) <= 10_000_000_000 * 100
-}
-
-// A kind is charged each time that it's listed. One that's only refused has no price.
-pub spec fn damage_cents(damage: Damage, names: [Text]) -> Int {
-  names.sum(name => damage.charges.get(name)?.units else 0)
-}
 
 // A Fleet's records are those that it was given, but for the spelling of their `same` words.
 spec fn holds_lines(scales: Scales, given: [Line], held: [Line]) -> Bool {
@@ -169,31 +143,6 @@ pub fn Fleet.with_needs(take self, take needs: List<Need>) -> Fleet fails Proble
   Fleet { ..self, needs, are_needs_given: true }
 }
 
-// The same fleet with these leases retired, in place of any that were.
-pub fn Fleet.with_retired(take self, leases: [Text]) -> Fleet fails Problem {
-  claim succeeds == every lease in leases { has_lease(@lines, lease) }
-  claim if fails problem {
-    problem is :unknown_lease(lease) and leases.has(lease) and not has_lease(@lines, lease)
-  }
-
-  claim if succeeds {
-    identical(result, Fleet { ..self, retired: result.retired })
-      and every lease: Text { result.retired.has(lease) == leases.has(lease) }
-  }
-
-  if leases.is_empty() { return Fleet { ..self, retired: Set() } }
-  on_schedule = Set.of(@lines.map(line => line.lease))
-  for lease in leases {
-    if not on_schedule.has(lease) { fail :unknown_lease(lease) }
-  }
-
-  Fleet { ..self, retired: Set.of(leases) }
-}
-
-spec fn has_lease(lines: [Line], lease: Text) -> Bool {
-  any line in lines { line.lease == lease }
-}
-
 spec fn are_valid_needs(fleet: Fleet, needs: [Need]) -> Bool {
   needs.all_distinct(need => Serial.read(need.name)) and every need in needs {
     Serial.read(need.name) is not none and has_valid_demands(fleet, need)
@@ -278,52 +227,6 @@ pub fn Fleet.suited(self, machine: Size, needs: [Need]) -> List<Size> {
   suited
 }
 
-// The machine that was leased on this line, or none if it's lost.
-pub fn Fleet.original_of(self, line: Size) -> Size? {
-  require line < @lines.size
-  claim match result {
-    some(at) => at < @machines.size and @machines[at].serial == @lines[line].serial
-    none => every machine in @machines { machine.serial != @lines[line].serial }
-  }
-
-  @machine_positions.get(@lines[line].serial)
-}
-
-// The line on which this machine is leased, or none if it's owned.
-pub fn Fleet.line_of(self, machine: Size) -> Size? {
-  require machine < @machines.size
-
-  @find_line(@machines[machine].serial)
-}
-
-pub fn Fleet.find_line(self, serial: Serial) -> Size? {
-  claim if result is some(at) { at < @lines.size }
-  claim every at, line in @lines { (line.serial == serial) == (result == at) }
-
-  @line_positions.get(serial)
-}
-
-pub fn Fleet.lost_lines(self) -> List<Size> {
-  var lost = List<Size>()
-  for line in 0..@lines.size {
-    if @original_of(line) is none { lost.push(line) }
-  }
-
-  lost
-}
-
-pub fn Fleet.has_ended(self, line: Size) -> Bool { @lines[line].ends <= @date }
-
-pub fn Fleet.is_retired(self, line: Size) -> Bool { @retired.has(@lines[line].lease) }
-
-// What the lessor charges for this machine's damage, if it takes the machine.
-pub fn Fleet.damage_charge(self, machine: Size) -> Amount {
-  require machine < @machines.size
-  claim result.units == damage_cents(@terms.damage, @machines[machine].damage)
-
-  total_damage(@terms.damage, @machines[machine]) catch _ { panic("new has added up the damage") }
-}
-
 fn respell_lines(scales: Scales, edit lines: List<Line>) {
   claim holds_lines(scales, old lines, lines)
 
@@ -336,54 +239,6 @@ fn respell_machines(scales: Scales, edit machines: List<Machine>) {
   for edit machine in machines { respell(scales, edit machine.specs) }
 }
 
-data Repeated { serial: Serial, at: Size }
-
-fn index(serials: [Serial]) -> Map<Serial, Size> {
-  claim succeeds == serials.all_distinct(serial => serial)
-  claim if succeeds { is_index(result, serials) }
-
-  var positions = Map<Serial, Size>()
-  for at, serial in serials {
-    invariant is_index(positions, serials[..at])
-
-    if positions.has(serial) { fail Repeated { serial, at } }
-    positions[serial] = at
-  }
-
-  positions
-}
-
-// Names are matched as serials are. Each is read only on the first line that has it.
-fn check_leases(lines: [Line]) fails Problem {
-  claim succeeds == spells_each_lease_once(lines)
-
-  var seen = Set<Text>(), first_lines = Map<Serial?, Size>()
-  for at, line in lines {
-    invariant every earlier in 0..at { seen.has(lines[earlier].lease) }
-    invariant every name in seen {
-      first_lines.get(Serial.read(name)) is some(first)
-        and first < at
-        and lines[first].lease == name
-    }
-
-    invariant every name, first in first_lines {
-      first < at and Serial.read(lines[first].lease) == name
-    }
-
-    if not seen.add(line.lease) { continue }
-    first = first_lines.get_or_insert(Serial.read(line.lease), at)
-    if first != at { fail :lease_spelled_twice(lines[first].serial, line.serial) }
-  }
-}
-
-// Without this, a mistyped serial would pass as one lost machine and one that's ours to give away.
-fn check_ownership(machine: Machine, is_on_schedule: Bool) {
-  match machine.ownership {
-    :leased => if not is_on_schedule { fail Problem.not_on_schedule(machine.serial) }
-    :owned => if is_on_schedule { fail Problem.owned_but_on_schedule(machine.serial) }
-  }
-}
-
 fn check_specs(scales: Scales, serial: Serial, values: Specs) {
   claim succeeds == specs.are_usable(scales, values)
 
@@ -394,20 +249,4 @@ fn check_specs(scales: Scales, serial: Serial, values: Specs) {
     :negative(name) => fail Problem.negative_spec(serial, name)
     :blank(name) => fail Problem.blank_spec(serial, name)
   }
-}
-
-fn total_damage(damage: Damage, machine: Machine) -> Amount {
-  claim succeeds == can_price(damage, machine.damage)
-  claim if succeeds { result.units == damage_cents(damage, machine.damage) }
-
-  var total: Amount = 0
-  for name in machine.damage {
-    if damage.charges.get(name) is some(charge) {
-      total = Amount.of(total + charge) else fail Problem.damage_too_costly(machine.serial)
-    } else if not damage.refused.has(name) {
-      fail Problem.unknown_damage(machine.serial, name)
-    }
-  }
-
-  total
 }

@@ -2,22 +2,6 @@ import ./model
 import ./samples { day, fleet_of, leased, line, owned, ram, today, usual_terms }
 import ./specs { SpecFault }
 
-test "lines and machines are linked by serial" {
-  fleet = fleet_of([line("LOST"), line("A")], [leased("A"), owned("OURS")])
-  expect fleet.original_of(0) is none and fleet.original_of(1) == 0
-  expect fleet.line_of(0) == 1 and fleet.line_of(1) is none
-}
-
-test "a repeated serial is refused" {
-  expect fleet_of([line("A"), line("A")], []) fails :repeated_line("A")
-  expect fleet_of([], [owned("A"), owned("A")]) fails :repeated_machine("A")
-}
-
-test "a mistyped serial isn't taken for a loss" {
-  expect fleet_of([line("A10")], [leased("A1O")]) fails :not_on_schedule("A1O")
-  expect fleet_of([line("A")], [owned("A")]) fails :owned_but_on_schedule("A")
-}
-
 test "a specification that the terms can't compare is refused" {
   gpu: Specs = Map.of_pairs([("gpu", specs.Value.number(1))])
   vague: Specs = Map.of_pairs([("ram", specs.Value.word("plenty"))])
@@ -32,16 +16,6 @@ test "a negative specification is refused on either scale, on a line or a machin
   refusal = Problem.negative_spec("A", name)
   expect fleet_of([Line { ..line("A"), specs: values }], []) fails e and e == refusal
   expect fleet_of([], [Machine { ..owned("A"), specs: values }]) fails e and e == refusal
-}
-
-test "damage is charged each time that it's listed, and has to be in the terms" {
-  battered = Machine { ..owned("A"), damage: ["dent", "screen", "dent"] }
-  expect fleet_of([], [battered]).damage_charge(0) == 330
-  expect fleet_of([], [Machine { ..battered, damage: ["fire"] }]) fails :unknown_damage("A", "fire")
-
-  var steep = usual_terms()
-  steep.damage.charges["dent"] = 10_000_000_000
-  expect Fleet.new(steep, [], [battered], today()) fails :damage_too_costly("A")
 }
 
 test "more machines can't be kept than work" {
@@ -132,14 +106,4 @@ test "needs are refused just when the model can't meet them, naming some that co
   }
 
   expect groups >= 100
-}
-
-test "a lease is retired by its exact name, however often it's named" {
-  fleet = fleet_of([line("A"), Line { ..line("B"), lease: "Sales" }], [])
-  retiring = fleet.with_retired(["Sales", "Sales"]).with_needs([])
-  expect retiring.is_retired(1) and not retiring.is_retired(0)
-  expect not fleet.is_retired(1) and not retiring.with_retired([]).is_retired(1)
-
-  name: Text = each("sales", "Sales ", "B", "")
-  expect fleet.with_retired(["Sales", name]) fails :unknown_lease(lease) and lease == name
 }
