@@ -1,19 +1,17 @@
-import json
-import random { Rng }
-import ./eligibility
-import ./fleet { Fleet }
 import ./samples { leased, line, owned }
-import ./terms
+import ./typing
 
-const scales: Scales = Map.of_pairs([("ram", Scale.at_least), ("keys", Scale.same)])
+pub const scales: Scales = Map.of_pairs([("ram", Scale.at_least), ("keys", Scale.same)])
 
-fn schedule_with(row: Str) -> List<Line> {
+pub fn schedule_with(row: Str) -> List<Line> {
   read_schedule("lease,serial,rent,ends,residual,ram,keys\n{row}\n", scales)
 }
 
-fn machines_with(row: Str) -> List<Machine> {
+pub fn machines_with(row: Str) -> List<Machine> {
   read_machines("serial,ownership,status,damage,value,ram,keys,user\r\n{row}\r\n", scales)
 }
+
+fn needs_with(row: Str) -> List<Need> { read_needs("need,count,until,ram\n{row}\n", scales) }
 
 test "a line names only the specifications that aren't blank" {
   expect schedule_with("L, a1 ,30.00,2027-11-15,200,16,") == [line("A1")]
@@ -94,78 +92,13 @@ test "a specification's cell that looks blank is blank" {
   expect schedule_with("L,A,30,2027-11-15,200,16,\u{a0}") == [line("A")]
 }
 
-// Each entry has the ways to type one letter, and no two entries are the same letter.
-const letters: List<List<Text>> = [
-  ["A", "a", "\u{ff21}"],
-  ["1", "\u{ff11}"],
-  ["E", "e"],
-  ["É", "é", "E\u{301}", "e\u{301}"],
-  ["Ж", "ж"],
-  ["Σ", "σ", "ς"],
-  ["X Y", "x\u{a0}y", "X  y", "x\tY"],
-  ["XY"],
-]
-
-const unseen: List<Text> = ["", "", "\u{200b}", "\u{200e}", "\u{feff}", "\u{ad}", "\u{0}"]
-const margins: List<Text> = ["", "", " ", "\u{a0}", "\u{3000}", "\u{feff} ", " \u{202c}"]
-
-fn pick(edit rng: Rng, choices: [Text]) -> Text { choices[rng.below(choices.size)] }
-
-fn random_name(edit rng: Rng) -> List<Int> {
-  List.filled_by(1 + rng.below(3), _ => Int(rng.below(letters.size)))
-}
-
-fn type_out(edit rng: Rng, name: [Int]) -> Text {
-  var typed = pick(edit rng, margins)
-  for letter in name {
-    typed += pick(edit rng, letters[letter])
-    typed += pick(edit rng, unseen)
-  }
-
-  typed + pick(edit rng, margins)
-}
-
-test "serials and words match just when a person would read them as the same" (seed: u64) {
-  var rng = random.new(seed)
-  name = random_name(edit rng)
-  other = if rng.below(2) == 0 { name } else { random_name(edit rng) }
-  (first, second) = (type_out(edit rng, name), type_out(edit rng, other))
-
-  lines = schedule_with("L,{first},30,2027-11-15,200,,{first}")
-  machines = machines_with("{second},leased,spare,,,,{second},")
-  expect (lines[0].serial == machines[0].serial) == (name == other)
-  expect (lines[0].specs == machines[0].specs) == (name == other)
-}
-
-fn accepts_terms(ranked: List<Text>, refused: List<Text>) -> Bool {
-  var usual = samples.usual_terms()
-  usual.specs["cpu"] = :ranked(["RANKED"])
-  source = json.encode(usual)
-    .replace(`["RANKED"]`, json.encode(ranked))
-    .replace(`["liquid"]`, json.encode(refused))
-  _ = terms.read_json(source) catch _ { return false }
-  true
-}
-
-test "two ranked words clash, as two kinds of damage do, just when they read the same" (seed: u64) {
-  var rng = random.new(seed)
-  name = random_name(edit rng)
-  other = if rng.below(2) == 0 { name } else { random_name(edit rng) }
-  words: List<Text> = [type_out(edit rng, name), "between", type_out(edit rng, other)]
-
-  expect accepts_terms(ranked: words, refused: []) == (name != other)
-  expect accepts_terms(ranked: [], refused: words) == (name != other or words[0] == words[2])
-}
-
 test "a cell with nothing to see is no serial, and no specification" {
-  blank = each(margins) + each(unseen)
+  blank = typing.each_blank()
   expect schedule_with("L,{blank},30,2027-11-15,200,,") fails BadSheet { .. }
   expect machines_with("{blank},owned,spare,,1,,,") fails BadSheet { .. }
   expect schedule_with("L,A,30,2027-11-15,200,{blank},{blank}")[0].specs.is_empty()
   expect machines_with("A,leased,spare,,,{blank},{blank},")[0].specs.is_empty()
 }
-
-fn needs_with(row: Str) -> List<Need> { read_needs("need,count,until,ram\n{row}\n", scales) }
 
 test "needs are read, and a blank or a missing column asks nothing" {
   expect needs_with(" Design ,2,2027-10-02,16")
@@ -203,103 +136,4 @@ test "the needs' header is read as the schedule's is" {
     scales,
   )
   expect read_needs("{before}need,count,until{after}\nn,1,,16,", scales)[0].specs == lines[0].specs
-}
-
-fn keys(word: Str) -> Specs { Map.of_pairs([("keys", Value.word(word))]) }
-
-fn keyed_fleet(take lines: List<Line>, take machines: List<Machine>) -> Fleet {
-  Fleet.new(
-    terms.Terms { ..samples.usual_terms(), specs: scales },
-    lines,
-    machines,
-    samples.today(),
-  )
-}
-
-fn line_from(is_read: Bool, serial: Serial, word: Str) -> List<Line> {
-  if is_read { return schedule_with("L,{serial},30,2027-11-15,200,,{word}") }
-  [Line { ..line(serial), specs: keys(word) }]
-}
-
-fn machine_from(is_read: Bool, word: Str) -> List<Machine> {
-  if is_read { return machines_with("A,leased,spare,,,,{word},") }
-  [Machine { ..leased("A"), specs: keys(word) }]
-}
-
-fn need_from(is_read: Bool, word: Str) -> List<Need> {
-  if is_read {
-    return read_needs("need,count,until,keys\nn,1,,{word}", scales)
-  }
-
-  [Need { name: "n", count: 1, specs: keys(word) }]
-}
-
-fn meets_need(batch: Fleet, take needs: List<Need>) -> Bool {
-  _ = batch.with_needs(needs) catch :too_few_suit(_, _, _) { return false }
-  true
-}
-
-test "words match just when they read the same, whichever are read or built in code" (seed: u64) {
-  var rng = random.new(seed)
-  name = random_name(edit rng)
-  other = if rng.below(2) == 0 { name } else { random_name(edit rng) }
-  (offered, wanted) = (type_out(edit rng, name), type_out(edit rng, other))
-  (is_offer_read, is_want_read) = (each(true, false), each(true, false))
-
-  // The machine is tried on its own line, on a lost one and for a need.
-  lines = line_from(is_want_read, "A", wanted) + line_from(is_want_read, "LOST", wanted)
-  batch = keyed_fleet(lines, machine_from(is_offer_read, offered))
-  for at in 0..lines.size {
-    expect (eligibility.refusal(batch, at, 0) is none) == (name == other)
-  }
-
-  expect meets_need(batch, need_from(is_want_read, wanted)) == (name == other)
-
-  // A machine's blank counts as what its line names.
-  as_leased = keyed_fleet(line_from(is_offer_read, "A", offered), machine_from(is_read: true, ""))
-  expect meets_need(as_leased, need_from(is_want_read, wanted)) == (name == other)
-}
-
-test "a word that's built in code with nothing to see is refused, wherever it is" {
-  blank = each(margins) + each(unseen)
-  refusal = "its keys can't be blank"
-  expect keyed_fleet(line_from(is_read: false, "A", blank), []) fails e and "{e}" == "A: {refusal}"
-  expect keyed_fleet([line("A")], machine_from(is_read: false, blank)) fails e
-    and "{e}" == "A: {refusal}"
-  expect keyed_fleet([], []).with_needs(need_from(is_read: false, blank)) fails e
-    and "{e}" == "n: {refusal}"
-}
-
-test "leases are refused just when two spellings of one would read the same" (seed: u64) {
-  var rng = random.new(seed)
-  names = [random_name(edit rng), random_name(edit rng)]
-  var lines = List<Line>(), meant = List<List<Int>>()
-  for at in 0..2 + rng.below(4) {
-    name = names[rng.below(2)]
-    earlier = meant.find(name)
-    lease = if earlier is some(same) and rng.below(4) > 0 {
-      lines[same].lease
-    } else {
-      type_out(edit rng, name)
-    }
-
-    lines.push(Line { ..line(Serial("S{at}")), lease })
-    meant.push(name)
-  }
-
-  var clashes = List<Text>()
-  for at, later in lines {
-    for before, first in lines[..at] {
-      if meant[before] == meant[at] and first.lease != later.lease {
-        clashes.push("{first.serial} and {later.serial} spell one lease in two ways")
-      }
-    }
-  }
-
-  if clashes.is_empty() {
-    batch = samples.fleet_of(lines, []).with_retired([lines[0].lease])
-    for at, name in meant { expect batch.is_retired(at) == (name == meant[0]) }
-  } else {
-    expect samples.fleet_of(lines, []) fails e and clashes.any(clash => "{e}".starts_with(clash))
-  }
 }

@@ -1,3 +1,6 @@
+import ./sheets { machines_with, schedule_with }
+import ./typing { Pair }
+
 fn expect_one_spelling(typed: Str) {
   match Serial.read(typed) {
     some(serial) => expect Serial.read("{serial}") == serial and not looks_blank(typed)
@@ -34,4 +37,12 @@ test "ASCII is spelled the same with an invisible character, which takes the lon
     expect key(typed) == key("{typed}\u{200b}")
     expect Serial.read(typed) == Serial.read("{typed}\u{200b}")
   }
+}
+
+test "serials and words match just when a person would read them as the same" (seed: u64) {
+  Pair { first, second, read_the_same } = typing.random_pair(seed)
+  lines = schedule_with("L,{first},30,2027-11-15,200,,{first}")
+  machines = machines_with("{second},leased,spare,,,,{second},")
+  expect (lines[0].serial == machines[0].serial) == read_the_same
+  expect (lines[0].specs == machines[0].specs) == read_the_same
 }

@@ -1,3 +1,6 @@
+import ./samples
+import ./typing { Pair }
+
 const sample = """
   \{
     "specs": \{"ram": "at_least", "cpu": \{"ranked": ["i5", "i7"]}},
@@ -34,4 +37,21 @@ test "a kind of damage may be both priced and refused, but only in one spelling"
   again = each("Dent", " dent", "de\u{200b}nt")
   expect read_json(sample.replace("liquid", again)) fails json.Error { .. }
   expect read_json(sample.replace("39.99", "39.99, \"{again}\": 0")) fails json.Error { .. }
+}
+
+fn accepts_terms(ranked: List<Text>, refused: List<Text>) -> Bool {
+  var usual = samples.usual_terms()
+  usual.specs["cpu"] = :ranked(["RANKED"])
+  source = json.encode(usual)
+    .replace(`["RANKED"]`, json.encode(ranked))
+    .replace(`["liquid"]`, json.encode(refused))
+  _ = read_json(source) catch _ { return false }
+  true
+}
+
+test "two ranked words clash, as two kinds of damage do, just when they read the same" (seed: u64) {
+  Pair { first, second, read_the_same } = typing.random_pair(seed)
+  words: List<Text> = [first, "between", second]
+  expect accepts_terms(ranked: words, refused: []) == not read_the_same
+  expect accepts_terms(ranked: [], refused: words) == (not read_the_same or first == second)
 }
