@@ -3,6 +3,7 @@ part fleet/damage, fleet/leases, fleet/needs, fleet/serials
 
 import time { Date }
 import ./assignment { Bid, Supply }
+import ./indexes { index, is_index }
 import ./money { Amount }
 import ./problems { Problem }
 import ./records { Line, Machine, Need }
@@ -99,11 +100,11 @@ pub fn Fleet.new(
   }
 
   line_positions = index(lines.map(line => line.serial)) catch e {
-    fail Problem.repeated_line(e.serial)
+    fail Problem.repeated_line(lines[e.at].serial)
   }
 
   machine_positions = index(machines.map(machine => machine.serial)) catch e {
-    fail Problem.repeated_machine(e.serial)
+    fail Problem.repeated_machine(machines[e.at].serial)
   }
 
   for line in lines { check_specs(terms.specs, line.serial, line.specs) }

@@ -248,7 +248,7 @@ pub proof fn retired_leases_are_closed(
   entry: Entry,
 ) {
   require is_sound(fleet, papers), papers.lines.has(entry), fleet.retired.has(lease)
-  require Serial.read(entry.lease) == Serial.read(lease)
+  require spelling.of_name(entry.lease) == spelling.of_name(lease)
 
   claim entry.state is :returned | :bought_out
   claim entry.rent_after == 0

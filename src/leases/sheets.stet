@@ -13,7 +13,7 @@ BadSheet is Shown {
   fn text(self) -> Text { @message }
 }
 
-type Name = Text where not it.is_blank(), "can't be blank"
+type Name = Text where not spelling.is_only_spaces(it), "can't be blank"
 type Cells = Map<Text, Text>
 
 // Each `same` word that a sheet has had so far, with its one spelling. Most rows repeat a few.
@@ -76,7 +76,7 @@ fn read_machine(row: MachineRow, scales: Scales, edit words: Words) -> Machine f
     ownership: row.ownership,
     status: row.status,
     damage: row.damage.split(';')
-      .filter(name => not name.is_blank())
+      .filter(name => not spelling.is_only_spaces(name))
       .map(name => Text(name.trim())),
     value: row.value else 0,
     specs: read_specs(cells, scales, edit words),
@@ -131,7 +131,7 @@ fn read_specs(cells: Cells, scales: Scales, edit words: Words) -> Specs {
 fn read_value(cell: Str, scale: read Scale?, edit words: Words) -> Value {
   match scale {
     some(:at_least | :at_most) if Measure.read(cell) is some(number) => :number(number)
-    some(:same) => :word(words.get_or_insert_by(cell, () => spelling.key(cell)))
+    some(:same) => :word(words.get_or_insert_by(cell, () => spelling.of_word(cell)))
     else => :word(cell)
   }
 }

@@ -16,15 +16,15 @@ pub type Scale =
 pub type Ranking = List<Text> where is_order(it), "can't rank a word twice"
 
 fn is_order(words: [Text]) -> Bool {
-  claim result == words.all_distinct(word => spelling.key(word))
+  claim result == words.all_distinct(word => spelling.of_word(word))
 
   var seen = Set<Text>()
   for at, word in words {
     invariant every key in seen {
-      any earlier in 0..at { spelling.key(words[earlier]) == key }
+      any earlier in 0..at { spelling.of_word(words[earlier]) == key }
     }
 
-    if not seen.add(spelling.key(word)) { return false }
+    if not seen.add(spelling.of_word(word)) { return false }
   }
 
   true

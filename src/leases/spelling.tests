@@ -34,7 +34,7 @@ test "ASCII is spelled the same with an invisible character, which takes the lon
   }
 
   for typed in texts {
-    expect key(typed) == key("{typed}\u{200b}")
+    expect of_word(typed) == of_word("{typed}\u{200b}")
     expect Serial.read(typed) == Serial.read("{typed}\u{200b}")
   }
 }

@@ -33,5 +33,5 @@ pub data Damage {
 
 // Damage that's refused under one spelling would otherwise be shipped under the other.
 fn has_one_spelling_each(kinds: [Text]) -> Bool {
-  Set.of(kinds.map(kind => spelling.key(kind))).size == Set.of(kinds).size
+  Set.of(kinds.map(kind => spelling.of_word(kind))).size == Set.of(kinds).size
 }

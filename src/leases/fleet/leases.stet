@@ -4,30 +4,30 @@ part of fleet
 spec fn spells_each_lease_once(lines: [Line]) -> Bool {
   every line in lines {
     every other in lines {
-      if Serial.read(line.lease) == Serial.read(other.lease) { line.lease == other.lease }
+      if spelling.of_name(line.lease) == spelling.of_name(other.lease) { line.lease == other.lease }
     }
   }
 }
 
-// Names are matched as serials are. Each is read only on the first line that has it.
+// Each name is spelled only on the first line that has it.
 fn check_leases(lines: [Line]) fails Problem {
   claim succeeds == spells_each_lease_once(lines)
 
-  var seen = Set<Text>(), first_lines = Map<Serial?, Size>()
+  var seen = Set<Text>(), first_lines = Map<Text, Size>()
   for at, line in lines {
     invariant every earlier in 0..at { seen.has(lines[earlier].lease) }
     invariant every name in seen {
-      first_lines.get(Serial.read(name)) is some(first)
+      first_lines.get(spelling.of_name(name)) is some(first)
         and first < at
         and lines[first].lease == name
     }
 
     invariant every name, first in first_lines {
-      first < at and Serial.read(lines[first].lease) == name
+      first < at and spelling.of_name(lines[first].lease) == name
     }
 
     if not seen.add(line.lease) { continue }
-    first = first_lines.get_or_insert(Serial.read(line.lease), at)
+    first = first_lines.get_or_insert(spelling.of_name(line.lease), at)
     if first != at { fail :lease_spelled_twice(lines[first].serial, line.serial) }
   }
 }

@@ -23,8 +23,8 @@ pub fn Fleet.with_needs(take self, take needs: List<Need>) -> Fleet fails Proble
 }
 
 spec fn are_valid_needs(fleet: Fleet, needs: [Need]) -> Bool {
-  needs.all_distinct(need => Serial.read(need.name)) and every need in needs {
-    Serial.read(need.name) is not none and has_valid_demands(fleet, need)
+  needs.all_distinct(need => spelling.of_name(need.name)) and every need in needs {
+    not spelling.looks_blank(need.name) and has_valid_demands(fleet, need)
   }
 }
 
@@ -36,19 +36,15 @@ fn check_needs(fleet: Fleet, needs: [Need]) fails Problem {
   claim succeeds == are_valid_needs(fleet, needs)
   claim if fails problem { problem is not :too_few_suit(_, _, _) }
 
-  var names = List<Serial>()
-  for at, need in needs {
-    invariant names.size == at and every earlier, name in names {
-      Serial.read(needs[earlier].name) == name and has_valid_demands(fleet, needs[earlier])
-    }
-
-    names.push(Serial.read(need.name) else fail :blank_need)
+  for need in needs {
+    if spelling.looks_blank(need.name) { fail :blank_need }
     if need.until is some(until) and until < fleet.date { fail :past_need(need.name) }
     if specs.first_fault(fleet.terms.specs, need.specs) is some(fault) {
       fail :bad_need_spec(need.name, fault)
     }
   }
 
+  names = needs.map(need => spelling.of_name(need.name))
   _ = index(names) catch e { fail :repeated_need(needs[e.at].name) }
 }
 

@@ -35,28 +35,6 @@ pub fn Fleet.lost_lines(self) -> List<Size> {
   lost
 }
 
-spec fn is_index(positions: Map<Serial, Size>, serials: [Serial]) -> Bool {
-  (every at, serial in serials { positions.get(serial) == at })
-    and (every serial, at in positions { at < serials.size and serials[at] == serial })
-}
-
-data Repeated { serial: Serial, at: Size }
-
-fn index(serials: [Serial]) -> Map<Serial, Size> {
-  claim succeeds == serials.all_distinct(serial => serial)
-  claim if succeeds { is_index(result, serials) }
-
-  var positions = Map<Serial, Size>()
-  for at, serial in serials {
-    invariant is_index(positions, serials[..at])
-
-    if positions.has(serial) { fail Repeated { serial, at } }
-    positions[serial] = at
-  }
-
-  positions
-}
-
 spec fn has_right_owner(lines: [Line], machine: Machine) -> Bool {
   (machine.ownership is :leased) == any line in lines { line.serial == machine.serial }
 }
