@@ -7,7 +7,8 @@ import ./indexes { index, is_index }
 import ./money { Amount }
 import ./problems { Problem }
 import ./records { Line, Machine, Need }
-import ./specs { Scales, Specs, is_respelled, respell }
+import ./respelling
+import ./specs { Scales, Specs }
 import ./spelling { Serial }
 import ./terms { Damage, Terms }
 
@@ -47,28 +48,6 @@ pub type Fleet {
   claim @needs.all_distinct(need => need.name)
   claim @are_needs_given or @needs.size == 0
 
-// A Fleet's records are those that it was given, but for the spelling of their `same` words.
-spec fn holds_lines(scales: Scales, given: [Line], held: [Line]) -> Bool {
-  held.size == given.size and every at, line in held {
-    identical(line, Line { ..given[at], specs: line.specs })
-      and is_respelled(scales, given[at].specs, line.specs)
-  }
-}
-
-spec fn holds_machines(scales: Scales, given: [Machine], held: [Machine]) -> Bool {
-  held.size == given.size and every at, machine in held {
-    identical(machine, Machine { ..given[at], specs: machine.specs })
-      and is_respelled(scales, given[at].specs, machine.specs)
-  }
-}
-
-spec fn holds_needs(scales: Scales, given: [Need], held: [Need]) -> Bool {
-  held.size == given.size and every at, need in held {
-    identical(need, Need { ..given[at], specs: need.specs })
-      and is_respelled(scales, given[at].specs, need.specs)
-  }
-}
-
 pub fn Fleet.new(
   take terms: Terms,
   take lines: List<Line>,
@@ -91,8 +70,8 @@ pub fn Fleet.new(
   // Every later proof is about the Fleet, so it has to hold just what the caller gave.
   claim if succeeds {
     identical(result.terms, terms)
-      and holds_lines(terms.specs, lines, result.lines)
-      and holds_machines(terms.specs, machines, result.machines)
+      and respelling.holds_lines(terms.specs, lines, result.lines)
+      and respelling.holds_machines(terms.specs, machines, result.machines)
       and result.date == date
       and result.needed == needed
       and not result.are_needs_given
@@ -118,21 +97,9 @@ pub fn Fleet.new(
   if working < needed { fail Problem.too_few_working(working, needed) }
   check_leases(lines)
 
-  respell_lines(terms.specs, edit lines)
-  respell_machines(terms.specs, edit machines)
+  respelling.respell_lines(terms.specs, edit lines)
+  respelling.respell_machines(terms.specs, edit machines)
   Fleet { terms, lines, machines, date, needed, line_positions, machine_positions }
-}
-
-fn respell_lines(scales: Scales, edit lines: List<Line>) {
-  claim holds_lines(scales, old lines, lines)
-
-  for edit line in lines { respell(scales, edit line.specs) }
-}
-
-fn respell_machines(scales: Scales, edit machines: List<Machine>) {
-  claim holds_machines(scales, old machines, machines)
-
-  for edit machine in machines { respell(scales, edit machine.specs) }
 }
 
 fn check_specs(scales: Scales, serial: Serial, values: Specs) {

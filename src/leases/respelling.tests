@@ -1,9 +1,7 @@
 import ./eligibility
 import ./fleet { Fleet }
-import ./records { Line, Machine, Need }
 import ./samples { leased, line }
 import ./sheets { machines_with, read_needs, scales, schedule_with }
-import ./specs { Specs, Value }
 import ./spelling { Serial }
 import ./terms { Terms }
 import ./typing { Pair }

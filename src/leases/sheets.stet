@@ -4,6 +4,7 @@ import format { Flat }
 import time { Date }
 import ./money { Amount }
 import ./records { Line, Machine, Need, Ownership, Status }
+import ./respelling
 import ./specs { Measure, Scale, Scales, SpecFault, Specs, Value }
 import ./spelling { Serial }
 
@@ -15,9 +16,6 @@ BadSheet is Shown {
 
 type Name = Text where not spelling.is_only_spaces(it), "can't be blank"
 type Cells = Map<Text, Text>
-
-// Each `same` word that a sheet has had so far, with its one spelling. Most rows repeat a few.
-type Words = Map<Text, Text>
 
 data LineRow is csv.Csv {
   lease: Name,
@@ -42,24 +40,27 @@ data NeedRow is csv.Csv { need: Name, count: Size, until: Text, others: Flat<Cel
 // Every column beyond a Line's own is a specification. None is ignored, since a lease's condition
 // would then go unchecked.
 pub fn read_schedule(text: Str, scales: Scales) -> List<Line> fails BadSheet {
-  var words = Words()
-  rows<LineRow>(text).map(row => Line {
+  var lines = rows<LineRow>(text).map(row => Line {
     lease: row.lease,
     serial: row.serial,
     rent: row.rent,
     ends: row.ends,
     residual: row.residual,
-    specs: read_specs(row.others.value, scales, edit words),
+    specs: read_specs(row.others.value, scales),
   })
+
+  respelling.respell_lines(scales, edit lines)
+  lines
 }
 
 // Columns that the terms don't name, such as a machine's user, are ignored.
 pub fn read_machines(text: Str, scales: Scales) -> List<Machine> fails BadSheet {
-  var words = Words()
-  rows<MachineRow>(text).map(row => read_machine(row, scales, edit words))
+  var machines = rows<MachineRow>(text).map(row => read_machine(row, scales))
+  respelling.respell_machines(scales, edit machines)
+  machines
 }
 
-fn read_machine(row: MachineRow, scales: Scales, edit words: Words) -> Machine fails BadSheet {
+fn read_machine(row: MachineRow, scales: Scales) -> Machine fails BadSheet {
   // Taken as 0, this would have a new machine given away to save a few cents.
   if row.ownership is :owned and row.status is not :in_use and row.value is none {
     fail BadSheet { message: "{row.serial} is owned and could be shipped, so it needs a value" }
@@ -79,18 +80,17 @@ fn read_machine(row: MachineRow, scales: Scales, edit words: Words) -> Machine f
       .filter(name => not spelling.is_only_spaces(name))
       .map(name => Text(name.trim())),
     value: row.value else 0,
-    specs: read_specs(cells, scales, edit words),
+    specs: read_specs(cells, scales),
   }
 }
 
 // Every column beyond a Need's own has to be a specification, even if it's left blank.
 pub fn read_needs(text: Str, scales: Scales) -> List<Need> fails BadSheet {
-  var words = Words()
-  needs = rows<NeedRow>(text).map(row => Need {
+  var needs = rows<NeedRow>(text).map(row => Need {
     name: row.need,
     count: row.count,
     until: read_until(row),
-    specs: read_specs(row.others.value, scales, edit words),
+    specs: read_specs(row.others.value, scales),
   })
 
   header = csv.named_reader(text, ',') catch e { fail BadSheet { message: "{e}" } }
@@ -100,6 +100,7 @@ pub fn read_needs(text: Str, scales: Scales) -> List<Need> fails BadSheet {
     fail BadSheet { message: "{SpecFault.unknown(name)}" }
   }
 
+  respelling.respell_needs(scales, edit needs)
   needs
 }
 
@@ -116,22 +117,20 @@ fn rows<Row: csv.Csv + Owned>(text: Str) -> List<Row> fails BadSheet {
   }
 }
 
-fn read_specs(cells: Cells, scales: Scales, edit words: Words) -> Specs {
+fn read_specs(cells: Cells, scales: Scales) -> Specs {
   var values = Specs()
   for name, cell in cells {
-    if not spelling.looks_blank(cell) {
-      values[name] = read_value(cell, scales.get(name), edit words)
-    }
+    if not spelling.looks_blank(cell) { values[name] = read_value(cell, scales.get(name)) }
   }
 
   values
 }
 
 // A cell that doesn't suit its scale is kept as a word, which Fleet.new then refuses by name.
-fn read_value(cell: Str, scale: read Scale?, edit words: Words) -> Value {
-  match scale {
-    some(:at_least | :at_most) if Measure.read(cell) is some(number) => :number(number)
-    some(:same) => :word(words.get_or_insert_by(cell, () => spelling.of_word(cell)))
-    else => :word(cell)
+fn read_value(cell: Str, scale: read Scale?) -> Value {
+  if scale is some(:at_least | :at_most) and Measure.read(cell) is some(number) {
+    return :number(number)
   }
+
+  :word(cell)
 }

@@ -34,45 +34,6 @@ fn is_order(words: [Text]) -> Bool {
 pub type Specs = Map<Text, Value>
 pub type Scales = Map<Text, Scale>
 
-// The values are those that were typed, except that each `same` word has its one spelling.
-pub spec fn is_respelled(scales: Scales, typed: Specs, values: Specs) -> Bool {
-  identical(values.keys(), typed.keys()) and every name, held in values {
-    typed.get(name) is some(value) and is_spelling_of(scales, name, value, held)
-  }
-}
-
-spec fn is_spelling_of(scales: Scales, name: Text, typed: Value, held: Value) -> Bool {
-  if scales.get(name) is some(:same)
-      and typed is :word(word)
-      and spelling.read_word(word) is some(key) {
-    held is :word(spelled) and spelled == key
-  } else {
-    held == typed
-  }
-}
-
-// Words are compared far more often than they're given, so their spelling is settled beforehand.
-pub fn respell(scales: Scales, edit values: Specs) {
-  claim is_respelled(scales, old values, values)
-
-  for name, edit value in values {
-    invariant every other, held in values {
-      (old values).get(other) is some(typed)
-        and if _rest.has(other) {
-          held == typed
-        } else {
-          is_spelling_of(scales, other, typed, held)
-        }
-    }
-
-    if value is :word(word)
-        and scales.get(name) is some(:same)
-        and spelling.read_word(word) is some(key) {
-      value = :word(key)
-    }
-  }
-}
-
 // Whether the value is one that this scale can compare.
 pub fn Scale.has(self, value: Value) -> Bool {
   match self {

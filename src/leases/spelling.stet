@@ -39,12 +39,26 @@ pub fn of_word(typed: Str) -> Text {
 
 // Most text is visible ASCII with single spaces inside, which can differ only in case.
 fn is_plain(typed: Str) -> Bool {
-  typed.bytes.all(byte => byte is ' '..='~') and typed.trim() == typed and not typed.contains("  ")
+  var may_be_space = false
+  for byte in typed.bytes {
+    if byte is not ' '..='~' or (byte == ' ' and not may_be_space) { return false }
+    may_be_space = byte != ' '
+  }
+
+  not typed.ends_with(" ")
 }
 
-// The one spelling of a word, or none if it has nothing to see.
-pub fn read_word(typed: Str) -> Text? {
-  if looks_blank(typed) { none } else { of_word(typed) }
+// Spells many words, and remembers those that aren't plain, which are slow and tend to repeat.
+pub type Speller { known: Map<Text, Text> }
+  claim every typed, spelled in @known { spelled == of_word(typed) }
+
+pub fn Speller.new() -> Speller { Speller { known: Map() } }
+
+pub fn Speller.of_word(edit self, typed: Str) -> Text {
+  claim result == of_word(typed)
+
+  if is_plain(typed) { return typed.lower_ascii() }
+  @known.get_or_insert_by(typed, () => of_word(typed))
 }
 
 // Whether there's nothing to see.

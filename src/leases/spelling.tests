@@ -7,8 +7,9 @@ fn expect_one_spelling(typed: Str) {
     none => expect looks_blank(typed)
   }
 
-  // A word from a file is read twice, and one from code once.
-  if read_word(typed) is some(word) { expect read_word(word) == word }
+  // A word from a file is spelled twice, and one from code once.
+  word = of_word(typed)
+  expect of_word(word) == word and looks_blank(word) == looks_blank(typed)
 }
 
 test "all but a blank is a serial, which reads back as itself" (typed: Text) {

@@ -10,11 +10,11 @@ pub fn Fleet.with_needs(take self, take needs: List<Need>) -> Fleet fails Proble
 
   claim if succeeds {
     identical(result, Fleet { ..self, needs: result.needs, are_needs_given: true })
-      and holds_needs(@terms.specs, needs, result.needs)
+      and respelling.holds_needs(@terms.specs, needs, result.needs)
   }
 
   check_needs(self, needs)
-  for edit need in needs { respell(@terms.specs, edit need.specs) }
+  respelling.respell_needs(@terms.specs, edit needs)
   if shortage(self, needs) is some(short) {
     fail :too_few_suit(short.demands.map(at => needs[at].name), short.wanted, short.candidates)
   }
