@@ -1,7 +1,7 @@
 // Which machines may close which lease lines, and which lines may stay open.
 import ./fleet { Fleet }
 import ./records { Line, Machine }
-import ./specs
+import ./specs { Specs }
 
 pub type Refusal =
   | in_use
@@ -33,8 +33,12 @@ pub fn refusal(fleet: Fleet, line: Size, machine: Size) -> Refusal? {
   require line < fleet.lines.size, machine < fleet.machines.size
   claim (result is none) == may_close(fleet, line, machine)
 
-  if fleet.machines[machine].status is :in_use { return :in_use }
-  lessor_refusal(fleet, line, machine)
+  leased = fleet.lines[line]
+  offered = fleet.machines[machine]
+  original = fleet.original_of(line) else return substitute_refusal(fleet, offered, leased.specs)
+  if offered.status is :in_use { return :in_use }
+  if machine != original { return :original_on_hand }
+  own_line_refusal(fleet, leased, offered)
 }
 
 pub spec fn may_close(fleet: Fleet, line: Int, machine: Int) -> Bool {
@@ -72,34 +76,48 @@ pub spec fn is_lost(fleet: Fleet, leased: Line) -> Bool {
   every machine in fleet.machines { machine.serial != leased.serial }
 }
 
+// Whether this machine may close any lost line whose specifications it meets.
+pub fn may_stand_in(fleet: Fleet, machine: Size) -> Bool {
+  substitute_refusal(fleet, fleet.machines[machine], wanted: Specs()) is none
+}
+
+// Why the lessor wouldn't take this machine on its own line, even if the customer could spare it.
+pub fn own_line_refusal(fleet: Fleet, leased: Line, original: Machine) -> Refusal? {
+  if damage_refusal(fleet, original) is some(reason) { return reason }
+  :falls_short(try specs.known_shortfall(fleet.terms.specs, original.specs, leased.specs))
+}
+
+// Why this machine can't close a lost line that has these specifications. Of several reasons, the
+// first is given.
+fn substitute_refusal(fleet: Fleet, offered: Machine, wanted: Specs) -> Refusal? {
+  if offered.status is :in_use { return :in_use }
+
+  substitutes = fleet.terms.substitutes
+  match substitutes.accepted {
+    :nothing => return :no_substitutes
+    :owned => if offered.ownership is :leased { return :leased_substitute }
+    :owned_or_leased => {}
+  }
+
+  if not (substitutes.may_be_damaged or offered.damage.is_empty()) { return :damaged_substitute }
+  if damage_refusal(fleet, offered) is some(reason) { return reason }
+  if specs.shortfall(fleet.terms.specs, offered.specs, wanted) is some(name) {
+    return :falls_short(name)
+  }
+
+  // The lessor is only shown listed damage, so this machine would pass for a sound one.
+  if offered.status is :broken and offered.damage.is_empty() { return :unlisted_damage }
+  none
+}
+
+fn damage_refusal(fleet: Fleet, machine: Machine) -> Refusal? {
+  :refused_damage(try machine.damage.first_where(name => fleet.terms.damage.refused.has(name)))
+}
+
 pub spec fn may_stay_open(fleet: Fleet, leased: Line) -> Bool {
   leased.ends > fleet.date
     and (fleet.terms.lost_may_stay_rented or not is_lost(fleet, leased))
     and not fleet.retired.has(leased.lease)
-}
-
-// Why the lessor wouldn't take this machine for this line, even if the customer could spare it.
-pub fn lessor_refusal(fleet: Fleet, line: Size, machine: Size) -> Refusal? {
-  match fleet.original_of(line) {
-    some(original) => if original != machine { return :original_on_hand }
-    none => if substitute_refusal(fleet, machine) is some(reason) { return reason }
-  }
-
-  if damage_refusal(fleet, machine) is some(reason) { return reason }
-  if shortfall(fleet, line, machine) is some(reason) { return reason }
-
-  // This reason is given only where nothing else rules the machine out.
-  is_substitute = fleet.machines[machine].serial != fleet.lines[line].serial
-  if is_substitute and has_unlisted_damage(fleet.machines[machine]) { return :unlisted_damage }
-  none
-}
-
-// Whether this machine may close any lost line whose specifications it meets.
-pub fn may_stand_in(fleet: Fleet, machine: Size) -> Bool {
-  fleet.machines[machine].status is not :in_use
-    and substitute_refusal(fleet, machine) is none
-    and damage_refusal(fleet, machine) is none
-    and not has_unlisted_damage(fleet.machines[machine])
 }
 
 pub fn may_stay_rented(fleet: Fleet, line: Size) -> Bool {
@@ -109,38 +127,4 @@ pub fn may_stay_rented(fleet: Fleet, line: Size) -> Bool {
   not fleet.has_ended(line)
     and (fleet.terms.lost_may_stay_rented or fleet.original_of(line) is not none)
     and not fleet.is_retired(line)
-}
-
-fn substitute_refusal(fleet: Fleet, machine: Size) -> Refusal? {
-  substitutes = fleet.terms.substitutes
-  offered = fleet.machines[machine]
-  match substitutes.accepted {
-    :nothing => return :no_substitutes
-    :owned => if offered.ownership is :leased { return :leased_substitute }
-    :owned_or_leased => {}
-  }
-
-  if substitutes.may_be_damaged or offered.damage.is_empty() { none } else { :damaged_substitute }
-}
-
-// The lessor is only shown listed damage, so this machine would pass for a sound one.
-fn has_unlisted_damage(machine: Machine) -> Bool {
-  machine.status is :broken and machine.damage.is_empty()
-}
-
-fn damage_refusal(fleet: Fleet, machine: Size) -> Refusal? {
-  refused = fleet.terms.damage.refused
-  :refused_damage(try fleet.machines[machine].damage.first_where(name => refused.has(name)))
-}
-
-fn shortfall(fleet: Fleet, line: Size, machine: Size) -> Refusal? {
-  offered = fleet.machines[machine].specs
-  wanted = fleet.lines[line].specs
-  name = if fleet.machines[machine].serial == fleet.lines[line].serial {
-    specs.known_shortfall(fleet.terms.specs, offered, wanted)
-  } else {
-    specs.shortfall(fleet.terms.specs, offered, wanted)
-  }
-
-  :falls_short(try name)
 }

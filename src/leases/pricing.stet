@@ -4,7 +4,7 @@
 // until the lease ends, including the value of a machine that's handed over, so costs are what to
 // compare.
 import time { Date }
-import ./eligibility { lessor_refusal }
+import ./eligibility { own_line_refusal }
 import ./fleet { Fleet, damage_cents }
 import ./money { Amount, Money, Percent }
 import ./records { Line, Machine }
@@ -127,7 +127,7 @@ pub fn renting_cost(fleet: Fleet, line: Size, kept_for: Size? = none) -> Money {
   var ending: Money = fleet.lines[line].residual
   if not must_buy
       and fleet.original_of(line) is some(machine)
-      and lessor_refusal(fleet, line, machine) is none {
+      and own_line_refusal(fleet, fleet.lines[line], fleet.machines[machine]) is none {
     ending = min(ending, fleet.damage_charge(machine) + fleet.machines[machine].value)
   }
 
