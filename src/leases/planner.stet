@@ -22,13 +22,15 @@ pub fn cheapest(fleet: Fleet) -> Plan {
 
 fn search(fleet: Fleet) -> Plan {
   lost = fleet.lost_lines()
+  holdings = List.filled_by(fleet.lines.size, line => holding(fleet, line))
+  market = market_of(fleet, lost, holdings)
   if fleet.needs.all(need => need.count == 0) {
-    return Plan { outcomes: outcomes_of(fleet, lost, matching.best_uses(market(fleet, lost))) }
+    return Plan { outcomes: outcomes_of(fleet, lost, holdings, matching.best_uses(market)) }
   }
 
-  suits = List.filled_by(fleet.machines.size, machine => suits_of(fleet, machine))
-  best = reserving.best_choice(market(fleet, lost), fleet.needs.map(need => need.count), suits)
-  var chosen = Plan { outcomes: outcomes_of(fleet, lost, best.uses) }
+  suits = List.filled_by(fleet.machines.size, machine => suits_of(fleet, holdings, machine))
+  best = reserving.best_choice(market, fleet.needs.map(need => need.count), suits)
+  var chosen = Plan { outcomes: outcomes_of(fleet, lost, holdings, best.uses) }
   for machine, kept_for in best.kept_for {
     need = kept_for else continue
     chosen.kept.push(Keeping { need, machine })
@@ -40,8 +42,13 @@ fn search(fleet: Fleet) -> Plan {
   chosen
 }
 
-fn outcomes_of(fleet: Fleet, lost: [Size], uses: [matching.Use]) -> List<Outcome> {
-  var outcomes = List.filled_by(fleet.lines.size, line => holding(fleet, line).outcome)
+fn outcomes_of(
+  fleet: Fleet,
+  lost: [Size],
+  holdings: [Holding],
+  uses: [matching.Use],
+) -> List<Outcome> {
+  var outcomes = holdings.map(held => held.outcome)
   for machine, use in uses {
     own_line = fleet.line_of(machine)
     match use {
@@ -57,7 +64,7 @@ fn outcomes_of(fleet: Fleet, lost: [Size], uses: [matching.Use]) -> List<Outcome
   outcomes
 }
 
-fn suits_of(fleet: Fleet, machine: Size) -> Suits {
+fn suits_of(fleet: Fleet, holdings: [Holding], machine: Size) -> Suits {
   needs = fleet.suited(machine, fleet.needs)
   line = fleet.line_of(machine) else return Suits { free: needs }
   var suits = Suits {}
@@ -71,26 +78,10 @@ fn suits_of(fleet: Fleet, machine: Size) -> Suits {
 
   // Making the machine ours costs the same, however long the need outlasts its lease.
   if suits.costly.first() is some(need) {
-    suits.cost = holding(fleet, line, need).cost - holding(fleet, line).cost
+    suits.cost = holding(fleet, line, need).cost - holdings[line].cost
   }
 
   suits
-}
-
-// What this machine adds to the cost of a lost line's return. A leased one has to be bought first.
-// That's set against letting its lease run out, even if only the ending is left. This is the price
-// that's quoted, which takes no account of retiring.
-pub fn stand_in_cost(fleet: Fleet, machine: Size) -> Money {
-  var cost = handover_cost(fleet, machine)
-  if fleet.line_of(machine) is some(line) {
-    cost += max(pricing.buyout_cost(fleet, line) - pricing.renting_cost(fleet, line), 0)
-  }
-
-  cost
-}
-
-fn handover_cost(fleet: Fleet, machine: Size) -> Money {
-  fleet.terms.substitutes.fee + fleet.damage_charge(machine) + fleet.machines[machine].value
 }
 
 type Holding { outcome: Outcome, cost: Money }
@@ -99,15 +90,15 @@ type Holding { outcome: Outcome, cost: Money }
 fn holding(fleet: Fleet, line: Size, kept_for: Size? = none) -> Holding {
   buying = Holding { outcome: :bought_out, cost: pricing.buyout_cost(fleet, line) }
   if not eligibility.may_stay_rented(fleet, line) { return buying }
-  cost = pricing.renting_cost(fleet, line, kept_for)
+  cost = pricing.run_out_cost(fleet, line, kept_for)
   if cost <= buying.cost { Holding { outcome: :rented, cost } } else { buying }
 }
 
 // It has an offer for each machine, and a gap for each of the lost lines.
-fn market(fleet: Fleet, lost: [Size]) -> Market {
+fn market_of(fleet: Fleet, lost: [Size], holdings: [Holding]) -> Market {
   var wanted = Kinds.new(), gaps = List<Gap>()
   for line in lost {
-    saving = holding(fleet, line).cost - pricing.early_return_charges(fleet, line).total()
+    saving = holdings[line].cost - pricing.early_return_charges(fleet, line).total()
     gaps.push(Gap { kind: wanted.kind_of(fleet.lines[line].specs), saving })
   }
 
@@ -120,29 +111,27 @@ fn market(fleet: Fleet, lost: [Size]) -> Market {
       List<Size>()
     }
 
-    offers.push(offer_of(fleet, at, kind: offer_kinds.get_or_insert(fits, offer_kinds.size)))
+    kind = offer_kinds.get_or_insert(fits, offer_kinds.size)
+    offers.push(offer_of(fleet, holdings, at, kind))
   }
 
   limit = fleet.machines.count(machine => machine.works()) - fleet.needed
   Market { offers, gaps, gap_kind_count: wanted.count(), fits: offer_kinds.keys(), limit }
 }
 
-// A leased machine's prices are set against holding on to its line. A retired line is held only by
-// buying it, so there the buyout adds nothing to standing in.
-fn offer_of(fleet: Fleet, machine: Size, kind: Size) -> Offer {
-  var offer = Offer {
+// A leased machine's prices are set against holding on to its line.
+fn offer_of(fleet: Fleet, holdings: [Holding], machine: Size, kind: Size) -> Offer {
+  offer = Offer {
     kind,
     is_limited: fleet.machines[machine].works(),
     own_saving: 0,
-    filling_cost: handover_cost(fleet, machine),
+    filling_cost: pricing.stand_in_cost(fleet, machine, :planning),
   }
 
   line = fleet.line_of(machine) else return offer
-  held = holding(fleet, line).cost
-  offer.filling_cost += pricing.buyout_cost(fleet, line) - held
   if eligibility.refusal(fleet, line, machine) is not none { return offer }
 
   is_due_back = fleet.is_retired(line)
-  saving = held - pricing.return_cost(fleet, line, machine)
+  saving = holdings[line].cost - pricing.return_cost(fleet, line, machine)
   Offer { ..offer, is_due_back, own_saving: if is_due_back { saving } else { max(saving, 0) } }
 }

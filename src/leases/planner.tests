@@ -18,7 +18,7 @@ test "a spare stays if returning it costs as much as its rent" {
 
 test "renting wins a tie with buying" {
   tied = fleet_of([Line { ..line("LOST"), rent: 10 }], [])
-  expect pricing.renting_cost(tied, 0) == 300 and pricing.buyout_cost(tied, 0) == 300
+  expect pricing.run_out_cost(tied, 0) == 300 and pricing.buyout_cost(tied, 0) == 300
   expect cheapest_outcomes(tied) == [:rented]
 }
 

@@ -1,10 +1,10 @@
-// What it costs to return, buy or keep renting one line.
+// What it costs to return, buy or keep renting one line, and to send a substitute.
 //
 // A charge is what the lessor bills today. A cost is all that a choice takes from the customer
 // until the lease ends, including the value of a machine that's handed over, so costs are what to
 // compare.
 import time { Date }
-import ./eligibility { own_line_refusal }
+import ./eligibility { may_stay_rented, own_line_refusal }
 import ./fleet { Fleet, damage_cents }
 import ./money { Amount, Money, Percent }
 import ./records { Line, Machine }
@@ -119,17 +119,36 @@ pub fn return_cost(fleet: Fleet, line: Size, machine: Size) -> Money {
   return_charges(fleet, line, machine).total() + fleet.machines[machine].value
 }
 
-// The rest of the rent, and then the cheaper way to end the lease: paying the residual, or sending
-// back the line's own machine if the lessor would take it as it is today, and the need that it's
-// kept for is over by then.
-pub fn renting_cost(fleet: Fleet, line: Size, kept_for: Size? = none) -> Money {
+// The cost of letting a lease run out, whether or not its line may stay rented. That's any rent
+// that's left, and then the cheaper ending: paying the residual, or sending back the line's own
+// machine if the lessor would take it as it is today, and the need that it's kept for is over.
+pub fn run_out_cost(fleet: Fleet, line: Size, kept_for: Size? = none) -> Money {
   must_buy = kept_for is some(need) and fleet.needs[need].outlasts(fleet.lines[line], fleet.date)
   var ending: Money = fleet.lines[line].residual
   if not must_buy
       and fleet.original_of(line) is some(machine)
       and own_line_refusal(fleet, fleet.lines[line], fleet.machines[machine]) is none {
-    ending = min(ending, fleet.damage_charge(machine) + fleet.machines[machine].value)
+    ending = min(ending, handover_cost(fleet, machine))
   }
 
   rent_left(fleet, line) + ending
+}
+
+// What it costs to part with this machine, on any line.
+fn handover_cost(fleet: Fleet, machine: Size) -> Money {
+  fleet.damage_charge(machine) + fleet.machines[machine].value
+}
+
+pub type Purpose = quoting | planning
+
+// What this machine adds to the cost of a lost line's early return. A leased one has to be bought
+// out first, which adds whatever that costs beyond letting its lease run out.
+pub fn stand_in_cost(fleet: Fleet, machine: Size, purpose: Purpose) -> Money {
+  cost = fleet.terms.substitutes.fee + handover_cost(fleet, machine)
+  line = fleet.line_of(machine) else return cost
+
+  // The planner starts with a retired or ended line bought out already, and weighs sending the
+  // machine back on that line as another choice. A quote stands alone, and ignores retiring.
+  if purpose is :planning and not may_stay_rented(fleet, line) { return cost }
+  cost + max(buyout_cost(fleet, line) - run_out_cost(fleet, line), 0)
 }

@@ -45,7 +45,7 @@ test "a lease that has ended has no closing fees" {
   expect return_cost(batch, 0, 0) == 0 and buyout_cost(batch, 0) == 200
 }
 
-fn cost_of_renting(machine: Machine) -> Money { renting_cost(fleet_of([line("A")], [machine]), 0) }
+fn cost_of_renting(machine: Machine) -> Money { run_out_cost(fleet_of([line("A")], [machine]), 0) }
 
 test "renting on costs the rent and the cheaper ending" {
   machine = leased("A")
@@ -59,4 +59,17 @@ test "a machine that can't go back at the end costs its residual" {
   expect cost_of_renting(Machine { ..leased("A"), damage: ["liquid"] }) == 500
   expect cost_of_renting(Machine { ..leased("A"), specs: ram(8) }) == 500
   expect cost_of_renting(owned("B")) == 500
+}
+
+// Machine 0 is leased on this line. Its dent, its value and the fee come to 60.
+fn stand_in_costs(own: Line, retired: [Text] = []) -> (Money, Money) {
+  batch =
+    fleet_of([own], [Machine { ..leased("A"), damage: ["dent"], value: 5 }]).with_retired(retired)
+  (stand_in_cost(batch, 0, :quoting), stand_in_cost(batch, 0, :planning))
+}
+
+test "a substitute's buyout is quoted always, and planned only if its line could stay rented" {
+  expect stand_in_costs(line("A")) == (195, 195)
+  expect stand_in_costs(line("A"), retired: ["L"]) == (195, 60)
+  expect stand_in_costs(Line { ..line("A"), ends: today() }) == (215, 60)
 }

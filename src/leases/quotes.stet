@@ -3,7 +3,6 @@ import ./eligibility { Refusal }
 import ./fleet { Fleet }
 import ./money { Money }
 import ./plan { Breach, Outcome, Plan }
-import ./planner
 import ./pricing
 import ./specs { Kinds }
 
@@ -74,7 +73,7 @@ pub fn for_lines(fleet: Fleet, chosen: Plan) -> List<Quote> fails Breach {
     kept_for = needs_by_line.get(line)
     quotes.push(Quote {
       line,
-      renting: if may_rent { pricing.renting_cost(fleet, line, kept_for) } else { none },
+      renting: if may_rent { pricing.run_out_cost(fleet, line, kept_for) } else { none },
       buying: pricing.buyout_cost(fleet, line),
       returning: machine.map(offered => for_return(fleet, line, offered)),
       kept_for,
@@ -103,7 +102,8 @@ fn for_return(fleet: Fleet, line: Size, machine: Size) -> ReturnQuote {
   cost = if fleet.original_of(line) == machine {
     pricing.return_cost(fleet, line, machine)
   } else {
-    pricing.early_return_charges(fleet, line).total() + planner.stand_in_cost(fleet, machine)
+    pricing.early_return_charges(fleet, line).total()
+      + pricing.stand_in_cost(fleet, machine, :quoting)
   }
 
   ReturnQuote { machine, answer: :costs(cost) }
@@ -130,6 +130,6 @@ fn unshipped_substitutes(fleet: Fleet, outcomes: [Outcome]) -> List<Size> {
     if free { spares.push(machine) }
   }
 
-  spares.sort_by_int(machine => planner.stand_in_cost(fleet, machine).units)
+  spares.sort_by_int(machine => pricing.stand_in_cost(fleet, machine, :quoting).units)
   spares
 }

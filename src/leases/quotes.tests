@@ -1,4 +1,5 @@
 import ./model
+import ./planner
 import ./records { Line, Machine }
 import ./samples { fleet_of, leased, line, owned, ram }
 import ./settlement

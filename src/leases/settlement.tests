@@ -58,7 +58,7 @@ test "what's due, what's handed over and what's still to pay add up to the model
 
   var cost = papers.due_now
   for at, entry in papers.lines {
-    if entry.state is :rented { cost += pricing.renting_cost(batch, at) }
+    if entry.state is :rented { cost += pricing.run_out_cost(batch, at) }
   }
 
   for machine in batch.machines {
