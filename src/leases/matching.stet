@@ -1,9 +1,9 @@
-// Chooses the fewest machines to ship that save the most money. It knows nothing of leases.
+// The solver for a Market with no needs: it chooses the fewest machines to ship that save the most
+// money. `planner.search` says why reserving.stet hasn't replaced it.
 //
-// Each machine is an offer, which can close its own line or fill a gap (a lost line). This is a
-// min-cost flow, solved by successive best paths: each round ships one more machine, and may move
-// earlier substitutes to make room for it. No round saves more than the one before, so it's right
-// to stop at the limit, or when nothing more is saved.
+// This is a min-cost flow, solved by successive best paths: each round ships one more machine, and
+// may move earlier substitutes to make room for it. No round saves more than the one before, so
+// it's right to stop at the limit, or when nothing more is saved.
 //
 // Filling a gap saves the gap's saving less the offer's cost, whichever two they are. So a path's
 // worth depends only on its two ends, and the search can run over kinds of machine, which are few,
@@ -11,30 +11,8 @@
 //
 // Offers that are due back come before any saving: as many as the limit allows close their own
 // lines.
+import ./market { Market, Use }
 import ./money { Money }
-
-pub data Offer {
-  kind: Size,
-  is_limited: Bool,   // whether it counts toward the market's limit
-  own_saving: Money,  // from closing its own line, or 0 if it can't or wouldn't
-  filling_cost: Money,
-  is_due_back: Bool = false,  // whether it should close its own line even at a loss
-} where is_due_back or own_saving >= 0
-
-// Whether it closes its own line, if it has no other use and the limit allows.
-pub fn Offer.would_return(self) -> Bool { @is_due_back or @own_saving > 0 }
-
-pub data Gap { kind: Size, saving: Money }
-
-pub data Market {
-  offers: List<Offer>,
-  gaps: List<Gap>,
-  gap_kind_count: Size,
-  fits: List<List<Size>>,  // for each kind of offer, the kinds of gap that it can fill
-  limit: Size,
-}
-
-pub type Use = stays | closes_own_line | fills(gap: Size)
 
 // Returns what to do with each offer.
 pub fn best_uses(market: Market) -> List<Use> {

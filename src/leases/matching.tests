@@ -1,5 +1,6 @@
 import graph
 import random
+import ./market { Gap, Offer }
 
 fn offer(kind: Size, own_saving: Money = 0, filling_cost: Money = 0) -> Offer {
   Offer { kind, is_limited: true, own_saving, filling_cost }

@@ -1,10 +1,11 @@
-// Finds the cheapest plan. Every line starts with the cheaper way to hold on to it, and the
-// matching then picks the returns that save most against that. If machines have to be kept for
+// Finds the cheapest plan. Every line starts with the cheaper way to hold on to it, and a
+// solver then picks the returns that save most against that. If machines have to be kept for
 // needs, they're picked together with the returns. A retired lease's machines go back ahead of any
 // saving, unless `needed` or the needs can't be met without them.
 import ./eligibility
 import ./fleet { Fleet }
-import ./matching { Gap, Market, Offer }
+import ./market { Gap, Market, Offer, Use }
+import ./matching
 import ./money { Money }
 import ./plan { Keeping, Outcome, Plan }
 import ./pricing
@@ -20,6 +21,10 @@ pub fn cheapest(fleet: Fleet) -> Plan {
   chosen
 }
 
+// There are two solvers. matching.stet came first, and can't keep machines for needs.
+// reserving.stet could solve every fleet, at the same cost and with as few machines shipped, and
+// is often faster. But where plans tie it may pick other machines, or pair them with other lines,
+// so using it here without needs would change people's packing lists.
 fn search(fleet: Fleet) -> Plan {
   lost = fleet.lost_lines()
   holdings = List.filled_by(fleet.lines.size, line => holding(fleet, line))
@@ -42,12 +47,7 @@ fn search(fleet: Fleet) -> Plan {
   chosen
 }
 
-fn outcomes_of(
-  fleet: Fleet,
-  lost: [Size],
-  holdings: [Holding],
-  uses: [matching.Use],
-) -> List<Outcome> {
+fn outcomes_of(fleet: Fleet, lost: [Size], holdings: [Holding], uses: [Use]) -> List<Outcome> {
   var outcomes = holdings.map(held => held.outcome)
   for machine, use in uses {
     own_line = fleet.line_of(machine)

@@ -6,6 +6,8 @@ import ./spelling { Serial }
 
 fn cheapest_outcomes(batch: Fleet) -> List<Outcome> { cheapest(batch).outcomes }
 
+fn in_use() -> Machine { Machine { ..owned("USED"), status: :in_use } }
+
 test "the dearest leases are closed, down to the number that's needed" {
   lines: List<Line> = [line("A"), Line { ..line("B"), rent: 50 }, Line { ..line("C"), rent: 40 }]
   batch = fleet_of(lines, [leased("A"), leased("B"), leased("C")], needed: 1)
@@ -114,6 +116,14 @@ test "the longer need gets the longer lease, whichever comes first" {
   expect cheapest(batch.with_needs([long, brief])).kept.has(Keeping { need: 0, machine: 0 })
 }
 
+test "the two solvers pair substitutes with like lines in different orders" {
+  machines: List<Machine> = [Machine { ..owned("DEAR"), value: 100 }, owned("CHEAP"), in_use()]
+  batch = fleet_of([line("X"), line("Y")], machines)
+  expect cheapest_outcomes(batch) == [:returned(1), :returned(0)]
+  expect cheapest_outcomes(batch.with_needs([Need { name: "any", count: 1 }]))
+    == [:returned(0), :returned(1)]
+}
+
 test "a retired lease's lines close, though renting them is cheaper" {
   cheap = Line { ..line("LOST"), rent: 1 }
   lines: List<Line> = [
@@ -143,8 +153,6 @@ fn cracked(serial: Serial) -> Machine { Machine { ..leased(serial), damage: ["sc
 fn retiring(batch: Fleet) -> Fleet {
   batch.with_retired(["L"]).with_needs([Need { name: "any", count: each(0, 1) }])
 }
-
-fn in_use() -> Machine { Machine { ..owned("USED"), status: :in_use } }
 
 test "a retired machine goes back on its own line, though buying it or standing in is cheaper" {
   lines: List<Line> = [line("A"), line("B"), Line { ..line("LOST"), residual: 9000 }]

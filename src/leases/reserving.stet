@@ -1,4 +1,4 @@
-// Does the matching's job when some offers have to be kept for needs: of the choices that meet
+// The solver for a Market in which some offers have to be kept for needs: of the choices that meet
 // every need, return the most offers that are due back and then save the most, it finds one that
 // ships the fewest.
 //
@@ -9,7 +9,7 @@
 // - each need;
 // - the reserve, which is the other offers that have to stay because of the market's limit.
 import ./assignment { Bid, Cost, Supply }
-import ./matching { Market, Offer, Use }
+import ./market { Market, Offer, Use }
 import ./money { Money }
 
 // The needs that an offer can be kept for, at no more cost than its staying or at `cost` more. Only
@@ -45,9 +45,12 @@ pub fn best_choice(market: Market, counts: [Size], suits: [Suits]) -> Choice {
 
 fn gap_demand(kind: Size, reserve: Size) -> Size { reserve + 1 + kind }
 
+// Whether it closes its own line, if it has no other use and the limit allows.
+fn would_return(offer: Offer) -> Bool { offer.is_due_back or offer.own_saving > 0 }
+
 // An offer that's due back pays the penalty for any other use.
 fn bids(market: Market, offer: Offer, suits: Suits, reserve: Size, penalty: Cost) -> List<Bid> {
-  var given_up = weigh(market, offer.own_saving, -Int(offer.would_return()))
+  var given_up = weigh(market, offer.own_saving, -Int(would_return(offer)))
   if offer.is_due_back { given_up += penalty }
   var free = copy suits.free
   if offer.is_limited { free.push(reserve) }
@@ -92,7 +95,7 @@ fn read_choice(market: Market, met: [Size?], reserve: Size) -> Choice {
 
   for at, offer in market.offers {
     match met[at] {
-      none => if offer.would_return() { choice.uses[at] = :closes_own_line }
+      none => if would_return(offer) { choice.uses[at] = :closes_own_line }
       some(need) if need < reserve => choice.kept_for[at] = need
       some(demand) if demand > reserve =>
         choice.uses[at] = :fills(to_fill[demand].pop() else panic("a gap isn't left open for it"))
