@@ -68,6 +68,16 @@ fn respell(scales: Scales, edit values: Specs, edit speller: Speller) {
   claim is_respelled(scales, old values, values)
 
   for name, scale in scales {
+    invariant identical(values.keys(), (old values).keys())
+    invariant every other, held in values {
+      (old values).get(other) is some(typed)
+        and if _rest.has(other) {
+          held == typed
+        } else {
+          is_spelling_of(scales, other, typed, held)
+        }
+    }
+
     if scale is :same and edit values.get(name) is some(:word(word)) {
       word = speller.of_word(word)
     }
