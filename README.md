@@ -1,28 +1,63 @@
 # handback
 
-A library that settles early returns of leased computers, and a small command that drives it. Give it the lease schedules, the machines on hand and the lessor's terms. It decides which lines to return, buy out or keep renting at the least total cost, and which machines stand in for lost ones. It produces a packing list, a settlement and the reduced monthly rent.
+handback is for system administrators who lease laptops in batches, and then find that they need fewer and can't locate some. You give it the lease schedule, the machines on hand and the lessor's terms. It decides which leased machines to return, buy out or keep renting at the least total cost, and which machines stand in for lost ones. Then it writes a packing list, a settlement and the new monthly rent. It's a library, with a small command that drives it.
 
-## Try it
+Its papers are proved to keep the lessor's terms and to add up, but that its plan is the cheapest is only tested. [The last section](#whats-proved-and-whats-tested) has the details. Read [the limits](#limits) before you rely on its figures.
+
+## Settle the demo
+
+The demo has two leases of four laptops each. Two of those laptops, S4 and D4, are lost, and the company owns two old ones. From the top of this project, build the command and settle the demo on 15 January 2027, keeping at least four working machines:
 
 ```sh
 stet build src/handback/main.stet -o tmp/handback
 files="--terms demo/terms.json --schedule demo/schedule.csv --machines demo/machines.csv"
 tmp/handback settle $files --on 2027-01-15 --keep 4
+```
+
+The last command prints this:
+
+```text
+Packing list
+Machine  Lease   Closes  As          Damage
+OLD1     Sales   S4      substitute  scratches
+D1       Design  D1      original
+D2       Design  D2      original    dent, screen
+
+Settlement on 2027-01-15
+Lease   Line       Outcome         Rent  Residual  Damage   Fees   Due now
+Sales   S1         still rented    0.00      0.00    0.00   0.00      0.00
+Sales   S2         still rented    0.00      0.00    0.00   0.00      0.00
+Sales   S3         still rented    0.00      0.00    0.00   0.00      0.00
+Sales   S4 (lost)  returned      175.50      0.00    0.00  60.00    235.50
+Design  D1         returned      626.40      0.00    0.00  25.00    651.40
+Design  D2         returned      626.40      0.00  265.00  25.00    916.40
+Design  D3         bought out    939.60    540.00    0.00  50.00  1,529.60
+Design  D4 (lost)  bought out    939.60    540.00    0.00  50.00  1,529.60
+
+Leases
+Lease   Returned  Bought out  Still rented   Due now  Monthly rent
+Sales          1           0             3    235.50         97.50
+Design         2           2             0  4,627.00          0.00
+
+Due now: 4,862.50
+Monthly rent: 97.50 (was 362.00)
+Working machines left: 4
+```
+
+So three machines go back, and the old laptop OLD1 stands in for the lost S4. D3 is bought out because the lessor refuses its liquid damage, and D4 because no machine is left to stand in for it. The company pays 4,862.50 now, and its rent falls from 362.00 to 97.50 a month.
+
+Two more commands show why the plan chose as it did:
+
+```sh
 tmp/handback compare $files --on 2027-01-15 --keep 4
 tmp/handback stand-ins S4 $files --on 2027-01-15
 ```
 
-| Command | Prints |
-|-|-|
-| `settle` | [The packing list, the settlement and the new rent](demo/settle.txt), or with `--json` the same for a program |
-| `compare` | [What each line costs to return, buy or keep renting](demo/compare.txt), with the cheapest to close first |
-| `stand-ins SERIAL` | [Which machines may stand in for a lost one](demo/stand-ins.txt), and why the others may not |
-
-`--on` is the day of the settlement, and `--keep` is how many working machines you still need, counting those in use. `--needs` says [which kinds, and for how long](#needs), and `--retire` [closes a whole lease](#retiring-a-lease). Giving `--terms`, `--schedule`, `--machines`, `--on`, `--keep` or `--needs` twice is a wrong command line, even with the same value. The command exits with 1 for bad input, 2 for a wrong command line and 3 if output was lost.
+`compare` prints [what each line costs to return, buy or keep renting](demo/compare.txt), with the cheapest to close first. `stand-ins` prints [which machines may stand in for a lost one](demo/stand-ins.txt), and why the others may not.
 
 ## The three files
 
-**[The schedule](demo/schedule.csv)** has a row for each leased machine: its `lease`, `serial`, monthly `rent`, the date that the lease `ends`, and its `residual`, which is the price of keeping it at the end. Every other column is a specification, left blank where the lease doesn't name it.
+**[The schedule](demo/schedule.csv)** has a row for each leased machine, which is called a line. It gives the machine's `lease`, `serial`, monthly `rent`, the date that the lease `ends`, and its `residual`, which is the price of keeping it at the end. Every other column is a specification, left blank where the lease doesn't name it.
 
 A lease has to be spelled the same on all its lines, whether they're read or built in code. Two names that differ only as two spellings of one serial do, such as in case, spaces or invisible characters, are bad input. The message gives the serial of a line with each.
 
@@ -52,6 +87,19 @@ The packing list marks every broken machine, original or substitute, as in `OLD1
 | `substitutes` | Which are `accepted` (`"nothing"`, `"owned"` or `"owned_or_leased"`), their `fee`, and whether one `may_be_damaged` |
 | `damage` | The `charges` for each kind, and the kinds that are `refused` |
 | `lost_may_stay_rented` | Whether a lost machine's line may stay open |
+
+## The command line
+
+| Option | Gives |
+|-|-|
+| `--terms`, `--schedule`, `--machines` | [The three files](#the-three-files), which every command needs |
+| `--on DATE` | The day of the settlement, which every command needs too |
+| `--keep N` | How many working machines you still need, counting those in use. It's 0 if you leave it out |
+| `--needs FILE` | [Which kinds of machine you need, and for how long](#needs) |
+| `--retire LEASE` | [A lease to close in full](#retiring-a-lease) |
+| `--json` | The papers of `settle` as JSON, for a program to read |
+
+Only `--retire` and `--json` may be repeated. Giving any other option twice is a wrong command line, even with the same value. The command exits with 1 for bad input, 2 for a wrong command line and 3 if its output was lost.
 
 ## Needs
 
@@ -112,7 +160,7 @@ Due now: 5,881.75
 Monthly rent: 0.00 (was 362.00)
 ```
 
-`--keep` and the needs come first. If they can't be met without some of a retired lease's spares, as few as possible stay, and are bought out. With `--keep 6` that's S3, and with the demo's needs it's S2.
+`--keep` and the needs come first. If they can't be met without some of a retired lease's spares, as few as possible stay and are bought out, and the cheapest plan decides which. With `--keep 6` that's S3, and with the demo's needs it's S2.
 
 `compare` shows `-` for renting a retired line. Its other prices, and `stand-ins`, take no account of retiring.
 
@@ -152,15 +200,39 @@ pub fn retire_sales(fleet: Fleet) -> Settlement {
 
 `with_needs` takes needs that are built in code, as here, or read by `handback.read_needs`. `with_retired` takes the list of leases to retire.
 
-A `same` word matches as it does between two files, whether its line, machine or need was read or built in code. So the Fleet holds it in one spelling, such as `us` for `US`. One with nothing visible in it is refused: leave the specification out instead. Ranked words and kinds of damage have to be spelled as in the terms.
+A `same` word matches as it does between two files, whether its line, machine or need was read or built in code. So the readers return it, and the Fleet holds it, in one spelling, such as `us` for `US`. One with nothing visible in it is refused: leave the specification out instead. Ranked words and kinds of damage have to be spelled as in the terms.
 
-To overrule a choice, change the `Plan` that `handback.cheapest_plan` returns and pass it to `handback.settle`, which refuses a plan that breaks a rule. A plan has `outcomes`, one for each line, and `kept`, which pairs needs with machines by their positions. `quote_lines` and `quote_machines` give the prices behind `compare` and `stand-ins`. `quote_lines` refuses such a plan too, and fails with the same `Breach` as `settle`. Your plan may buy out a retired line that we'd have returned, but one that leaves it rented is refused with `must_close`.
+To overrule a choice, change the `Plan` that `handback.cheapest_plan` returns and pass it to `handback.settle`, which refuses a plan that breaks a rule. A plan has `outcomes`, one for each line, and `kept`, which pairs needs with machines by their positions. `quote_lines` and `quote_machines` give the prices behind `compare` and `stand-ins`. `quote_lines` refuses such a plan too, and fails with the same `Breach` as `settle`. Your plan may close a retired line in any way that the other rules allow, but one that leaves it rented is refused with `must_close`.
 
-100,000 lines in 100 batches of like machines take about a second, with a tenth of them lost. Variety costs far more than size. With four specifications, the same fleet takes about 8 seconds in 1,000 batches, and 20 if each machine differs from its batch. If no two lines are alike, 10,000 take about 4 seconds and 20,000 take 30.
+## Limits
 
-With ten needs, 10,000 lines in 100 batches, a tenth of them lost, were measured to settle in 0.1 seconds, or up to 0.7 if each machine and each lease's end differs from its batch. 100,000 lines took 1 to 2 seconds, or up to 17. The needs took from half to nearly all of the working machines. Retiring anything from one to all 100 of the batches made little difference to the time for 100,000 lines, with needs or without.
+**Some mistakes in the files pass without a warning,** so check them before you settle:
+- A row that's missing from the machines passes as a lost machine.
+- A year that's mistyped as an earlier one passes as a lease that has ended.
+- A placeholder such as `?` or `n/a` passes as a known `same` word, and matches another like it. Leave the cell blank instead.
+
+**"To buy at lease ends" isn't a full budget.** It counts only the machines that are kept for needs. A lost or refused machine whose line stays rented will cost its residual at the end too, and isn't in that figure.
+
+**The library leaves two things to its caller.** `quote_machines` takes only the position of a line that exists, and panics on any other, so get it from `Fleet.find_line`. A `Breach` has no text to print for a user, so match on its cases and word the message yourself.
+
+**A large, varied fleet can take minutes.** Variety costs far more than size. These times were measured with a tenth of the machines lost, and aren't promises:
+
+| Fleet | Seconds to settle |
+|-|-|
+| 100,000 lines in 100 batches of like machines | 1 to 2 |
+| 100,000 lines in 1,000 batches of like machines, with four specifications | 8 to 23 |
+| The same, where each machine differs a little from its batch | 20 for one fleet, but 158 to 213 for another, which took 15 with one need |
+| 100,000 lines in 1,000 batches, where the terms rank 1,000 words | About 200 |
+| 10,000 lines, with no two alike | About 4 |
+| 20,000 lines, with no two alike | About 30 |
+| 10,000 lines in 100 batches, with ten needs | 0.1, or up to 0.7 if each machine and each lease's end differs from its batch |
+| 100,000 lines in 100 batches, with ten needs | 1 to 2, or up to 17 if they differ in that way |
+
+The ten needs took from half to nearly all of the working machines. Retiring anything from one to all 100 of the batches made little difference to the time for 100,000 lines, with needs or without.
 
 ## What's proved, and what's tested
+
+A rule that's proved holds for every input, and `stet prove` checks it. One that's only tested has been tried on examples and on random fleets, which `stet test --scripts` runs.
 
 These are proved of every settlement that the library returns:
 - No machine closes more than one line.
